@@ -1,0 +1,28 @@
+// Dates and times on the platform's own clock, on which every day has 24 hours.
+import time
+
+pub const minutes_per_day = 1440
+pub const days_in_calendar = 3_652_425  // These are the years 0000 to 9999.
+
+// A date, as the number of days since 1970-01-01.
+pub type Day = time.DayNumber
+
+// A length of time that fits in the calendar.
+pub type Days = Int where 1 <= it <= days_in_calendar
+
+// A time of day, as the number of minutes since midnight.
+pub type ClockTime = Int where 0 <= it < minutes_per_day
+
+// A date and a time, as the number of minutes since 1970-01-01 began.
+pub type Minute = Int
+
+pub fn minute_of(day: Int, clock: ClockTime) -> Minute { day * minutes_per_day + clock }
+
+pub fn parse_day(text: Str) -> Day? { time.Date.parse(text).map(date => date.day_number()) }
+
+// Reads HH:MM or H:MM.
+pub fn parse_clock(text: Str) -> ClockTime? {
+  if text.size != 4 and text.size != 5 { return none }
+  parsed = try time.TimeOfDay.parse(text.pad_start(5, '0'))
+  parsed.hour * 60 + parsed.minute
+}
