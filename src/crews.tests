@@ -1,18 +1,4 @@
-import ./helpers { clock, day, minute }
-
-// Two weeks on and three off, on days and then on nights.
-fn drillers() -> Crew {
-  Crew {
-    name: "Drillers",
-    people: 20,
-    first_day: day("2027-01-04"),
-    days_on: 14,
-    days_off: 21,
-    arrives: clock("09:30"),
-    leaves: clock("15:00"),
-    shifts: [:day, :night],
-  }
-}
+import ./helpers { drillers, minute }
 
 fn shift_at(at: Str) -> Shift? { drillers().shift_at(minute(at)) }
 

@@ -1,5 +1,6 @@
-// Lets the tests write dates and times as a plan does.
+// What the tests share: dates and times as a plan writes them, and a sample crew.
 import ./calendar { ClockTime, Day, Minute }
+import ./crews { Crew }
 
 pub fn day(text: Str) -> Day {
   calendar.parse_day(text) else panic("the test's date is valid")
@@ -11,3 +12,17 @@ pub fn clock(text: Str) -> ClockTime {
 
 // Reads a date and a time, such as "2027-01-04 09:30".
 pub fn minute(text: Str) -> Minute { calendar.minute_of(day(text[..10]), clock(text[11..])) }
+
+// Two weeks on and three off, on days and then on nights.
+pub fn drillers() -> Crew {
+  Crew {
+    name: "Drillers",
+    people: 20,
+    first_day: day("2027-01-04"),
+    days_on: 14,
+    days_off: 21,
+    arrives: clock("09:30"),
+    leaves: clock("15:00"),
+    shifts: [:day, :night],
+  }
+}

@@ -1,0 +1,19 @@
+import ./helpers { day, drillers }
+
+fn counts(plan: Plan, date: Str) -> List<Int> { Meal.all.map(meal => plan.diners(day(date), meal)) }
+
+test "a crew counts only for the meals when it's aboard and awake" {
+  plan = Plan { galley: Galley { seats: 40 }, crews: [drillers()] }
+  expect counts(plan, "2027-01-04") == [0, 20, 20, 0]
+  expect counts(plan, "2027-01-18") == [20, 20, 0, 0]
+  expect counts(plan, "2027-01-19") == [0, 0, 0, 0]
+  expect counts(plan, "2027-02-09") == [20, 0, 20, 20]
+}
+
+test "crews add up" {
+  divers = Crew { ..drillers(), people: 3, shifts: [:night] }
+  plan = Plan { galley: Galley { seats: 40 }, crews: [drillers(), divers] }
+  expect counts(plan, "2027-01-05") == [23, 20, 23, 3]
+}
+
+expect counts(Plan { galley: Galley { seats: 40 } }, "2027-01-05") == [0, 0, 0, 0]
