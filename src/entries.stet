@@ -1,6 +1,6 @@
 // The form that every line of a plan has, `KIND NAME: VALUE`, and the values that it may hold.
 import unicode
-import ./calendar { ClockTime, Day }
+import ./calendar { ClockTime, Day, Days }
 
 // What's wrong with a plan, and on which line, unless the trouble is that a line is missing.
 pub data Mistake { line: Int?, message: Text }
@@ -44,4 +44,39 @@ pub fn Entry.clock(self, text: Str) -> ClockTime {
 
 pub fn Entry.day(self, text: Str) -> Day {
   calendar.parse_day(text) else fail @expected("a date such as 2027-01-31", text)
+}
+
+// The unit is required, so that two weeks can't be taken for two days.
+pub fn Entry.days(self, text: Str) -> Days {
+  (digits, unit) = text.cut(' ')
+  days_each = match unit else "" {
+    "day" | "days" => 1
+    "week" | "weeks" => 7
+    else => fail @expected("a length such as '14 days' or '2 weeks'", text)
+  }
+
+  days = digits.to_int()?.checked_mul(days_each)
+  if days is some(count) and Days.of(count) is some(length) { return length }
+  fail @expected("a whole number of days or weeks, from 1 day to 10,000 years", text)
+}
+
+// The parts of a value such as `people 20, on 2 weeks`, by their first words.
+pub type Details { entry: read Entry, by_label: Map<Text, Text> }
+
+pub fn Entry.details(self, labels: [Str]) -> Details {
+  var by_label = Map<Text, Text>()
+  for part in @value.split(',') {
+    (label, rest) = part.trim().cut(' ')
+    if not labels.has(label) { fail @expected("one of {labels.join(", ")}", label) }
+    if by_label.has(label) { fail @mistake("'{label}' is given twice") }
+    by_label[label] = rest else ""
+  }
+
+  Details { entry: self, by_label }
+}
+
+pub fn Details.optional(self, label: Str) -> Text? { @by_label.get(label) }
+
+pub fn Details.required(self, label: Str) -> Text {
+  @optional(label) else fail @entry.mistake("'{label}' is missing")
 }

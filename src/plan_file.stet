@@ -1,20 +1,26 @@
 // Reads the text of a plan. README.md describes its lines.
 import unicode
-import ./crews { Shift }
+import ./calendar { ClockTime, Day }
+import ./crews { Crew, People, Shift, Shifts }
 import ./entries { Entry, Mistake }
 import ./galley { Galley, Meal, Seats, WakingHours }
 import ./plans { Plan }
 
+// The time at which each helicopter is due every day, by its name in lower case.
+type Flights = Map<Text, ClockTime>
+
 pub fn parse(text: Str) -> Plan {
   lines = entries.split(text)
   refuse_repeats(lines)
+  flights = read_flights(lines)
   var plan = Plan { galley: Galley { seats: read_seats(lines) } }
   for entry in lines {
     match entry.kind {
-      "seats" => {}  // This was read first.
+      "seats" | "flight" => {}  // These were read first.
       "meal" => set_meal_time(edit plan.galley, entry)
       "awake" => set_waking_hours(edit plan.galley, entry)
-      else => fail entry.expected("seats, meal or awake", entry.kind)
+      "crew" => plan.crews.push(read_crew(entry, flights))
+      else => fail entry.expected("seats, meal, awake, flight or crew", entry.kind)
     }
   }
 
@@ -65,4 +71,58 @@ fn set_waking_hours(edit galley: Galley, entry: Entry) {
 
 fn read_shift(entry: Entry, text: Str) -> Shift {
   Shift.from_name(text) else fail entry.expected("day or night", text)
+}
+
+fn read_flights(lines: [Entry]) -> Flights {
+  var flights = Flights()
+  for entry in lines {
+    if entry.kind != "flight" { continue }
+    if entry.name.contains(",") { fail entry.mistake("a flight's name can't have a comma") }
+    flights[unicode.name_key(read_name(entry))] = entry.clock(entry.value)
+  }
+
+  flights
+}
+
+fn read_name(entry: Entry) -> Text {
+  if entry.name.is_empty() { fail entry.expected("a name before the colon", "") }
+  entry.name
+}
+
+fn flight_time(entry: Entry, name: Str, flights: Flights) -> ClockTime {
+  flights.get(unicode.name_key(name)) else fail entry.mistake("no flight is named '{name}'")
+}
+
+// Reads a date and a flight, such as `2027-01-04 morning`.
+fn read_booking(entry: Entry, text: Str, flights: Flights) -> (Day, ClockTime) {
+  (date, some(name)) = text.cut(' ') else fail entry.expected("a date and a flight's name", text)
+  (entry.day(date), flight_time(entry, name, flights))
+}
+
+fn read_people(entry: Entry, text: Str) -> People {
+  if text.to_int() is some(number) and People.of(number) is some(people) { return people }
+  fail entry.expected("a number of people, from 1 to a billion", text)
+}
+
+fn read_shifts(entry: Entry, text: Str) -> Shifts {
+  var shifts = List<Shift>()
+  for word in text.words() { shifts.push(read_shift(entry, word)) }
+  if shifts.is_empty() { fail entry.expected("day or night", text) }
+  shifts
+}
+
+fn read_crew(entry: Entry, flights: Flights) -> Crew {
+  details = entry.details(["people", "on", "off", "arrive", "leave", "shifts"])
+  (first_day, arrives) = read_booking(entry, details.required("arrive"), flights)
+  homeward = details.optional("leave")
+  Crew {
+    name: read_name(entry),
+    people: read_people(entry, details.required("people")),
+    first_day,
+    days_on: entry.days(details.required("on")),
+    days_off: entry.days(details.required("off")),
+    arrives,
+    leaves: if homeward is some(name) { flight_time(entry, name, flights) } else { arrives },
+    shifts: read_shifts(entry, details.optional("shifts") else "day"),
+  }
 }

@@ -1,8 +1,8 @@
-import ./helpers { clock }
+import ./helpers { clock, drillers }
 
-// What's wrong with a plan that has these lines, and then its seats.
+// What's wrong with a plan that has these lines, and then its seats and a flight.
 fn refusal(lines: Str) -> Text {
-  _ = parse("{lines}\nseats: 40") catch mistake {
+  _ = parse("{lines}\nseats: 40\nflight early: 09:30") catch mistake {
     return "{mistake.line else 0}: {mistake.message}"
   }
 
@@ -42,3 +42,48 @@ test "a mistake in the galley's lines is named" {
   expect refusal("awake day: 05:00 to 5:00")
     == "1: a shift can't wake and go to sleep at the same time"
 }
+
+const divers = "crew Divers: people 6, on 10 days, off 1 week, arrive 2027-01-04 early"
+
+test "a crew may name flights that come later in the plan" {
+  plan = parse("""
+    crew Drillers: people 20, on 2 weeks, off 21 days, arrive 2027-01-04 Early, leave Late Ø, shifts day night
+    flight early: 09:30
+    flight late ø: 15:00
+    seats: 40
+    """)
+  expect plan.crews == [drillers()]
+}
+
+test "a crew works days and leaves by the flight that brings it, unless its line says otherwise" {
+  crew = parse("seats: 40\nflight early: 09:30\n{divers}").crews[0]
+  expect (crew.leaves, crew.shifts) == (clock("09:30"), [:day])
+}
+
+test "a crew can't be entered twice" {
+  expect refusal("{divers}\n{divers.upper_ascii()}") == "2: 'crew DIVERS' is already on line 1"
+}
+
+test "a mistake in a crew's line is named" {
+  (right, wrong, message) = each(
+    ("Divers", "", "expected a name before the colon, but found nothing"),
+    ("people 6, ", "", "'people' is missing"),
+    ("people 6", "people 0", "expected a number of people, from 1 to a billion, but found '0'"),
+    ("people 6", "people 6, people 7", "'people' is given twice"),
+    ("people", "men", "expected one of people, on, off, arrive, leave, shifts, but found 'men'"),
+    ("10 days", "2", "expected a length such as '14 days' or '2 weeks', but found '2'"),
+    ("01-04", "02-30", "expected a date such as 2027-01-31, but found '2027-02-30'"),
+    (" early", "", "expected a date and a flight's name, but found '2027-01-04'"),
+    ("early", "early, leave late", "no flight is named 'late'"),
+    ("early", "early, shifts day swing", "expected day or night, but found 'swing'"),
+    ("early", "early, shifts", "expected day or night, but found nothing"),
+  )
+  expect refusal(divers.replace(right, wrong)) == "1: {message}"
+}
+
+test "a rotation is made of whole days that fit in the calendar" {
+  length = each("0 days", "-1 week", "1.5 weeks", "3652426 days", "9223372036854775807 weeks")
+  expect refusal(divers.replace("1 week", length)).ends_with("10,000 years, but found '{length}'")
+}
+
+expect refusal("flight a, b: 10:00") == "1: a flight's name can't have a comma"
