@@ -26,3 +26,22 @@ pub fn parse_clock(text: Str) -> ClockTime? {
   parsed = try time.TimeOfDay.parse(text.pad_start(5, '0'))
   parsed.hour * 60 + parsed.minute
 }
+
+// One or more consecutive dates.
+pub data Span { first: Day, last: Day } where first <= last
+
+// Returns none if the dates would run off the end of the calendar.
+pub fn Span.starting(first: Day, length: Days) -> Span? {
+  Span { first, last: try Day.of(first + length - 1) }
+}
+
+const weekdays: [Str; 7] = ["Mon", "Tue", "Wed", "Thu", "Fri", "Sat", "Sun"]
+
+pub fn day_text(day: Day) -> Text {
+  date = time.Date.from_day_number(day)
+  "{weekdays[date.weekday() - 1]} {date}"
+}
+
+pub fn clock_text(clock: ClockTime) -> Text {
+  "{(clock / 60).zero_pad(2)}:{(clock % 60).zero_pad(2)}"
+}
