@@ -42,6 +42,10 @@ pub fn day_text(day: Day) -> Text {
   "{weekdays[date.weekday() - 1]} {date}"
 }
 
+pub fn Span.describe(self) -> Text {
+  if @first == @last { day_text(@first) } else { "{day_text(@first)} to {day_text(@last)}" }
+}
+
 pub fn clock_text(clock: ClockTime) -> Text {
   "{(clock / 60).zero_pad(2)}:{(clock % 60).zero_pad(2)}"
 }

@@ -9,14 +9,19 @@ import ./entries { Mistake }
 import ./plan_file
 import ./report
 
+const default_days_ahead = 90
+
 // Counts an offshore galley's meals, from a plan of crews and flights.
 data Options {
   plan: cli.FileOrDash,  // the plan's file, or - for standard input
-  from: time.Date?,      // the first date to report on, if it isn't today
-  days: Days = 14,       // how many days of meal counts to print
+  from: time.Date?,  // the first date to report on, if it isn't today
+  days: Days = 14,  // how many days of meal counts to print
+  ahead: Days?,  // how many days to check for second sittings (90, or --days if that's more)
 }
 
-Options is cli.Cli { plan as "PLAN", from as "--from DATE", days as "--days N" }
+Options is cli.Cli {
+  plan as "PLAN", from as "--from DATE", days as "--days N", ahead as "--ahead N"
+}
 
 type Failure { exit_code: u8, message: Text }
 
@@ -47,10 +52,11 @@ fn read_text(path: Path?) -> Text {
 fn run(options: Options) {
   first = options.from?.day_number() else today()
   counted = span_of(first, options.days)
+  ahead = span_of(first, options.ahead else max(options.days, default_days_ahead))
   text = read_text(options.plan.path())
   plan = plan_file.parse(text) catch mistake { fail bad_plan(mistake) }
-  output = report.meal_counts(plan, counted)
-  io.with_stdout(add => add(output)) catch e {
+  sections = [report.meal_counts(plan, counted), report.second_sittings(plan, ahead)]
+  io.with_stdout(add => add(sections.join("\n"))) catch e {
     fail Failure { exit_code: 3, message: "the report is incomplete: {e}" }
   }
 }

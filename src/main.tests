@@ -26,10 +26,17 @@ test "the whole report" with scenarios {
     Wed 2027-01-06        *25      5       5         0
     Thu 2027-01-07          5      5     *25        20
 
+    Second sittings, Mon 2027-01-04 to Sat 2027-01-09
+      Tue 2027-01-05  lunch 25, dinner 25
+      Wed 2027-01-06  breakfast 25
+      Thu 2027-01-07  dinner 25
+      Fri 2027-01-08  breakfast 25, dinner 25
+      Sat 2027-01-09  breakfast 25
+
     """
   with_tool(() => {
-    expect run_command("plan --from 2027-01-04 --days 4") == CommandResult { stdout }
-    expect run_command("- --from 2027-01-04 --days 4", input: small_plan)
+    expect run_command("plan --from 2027-01-04 --days 4 --ahead 6") == CommandResult { stdout }
+    expect run_command("- --from 2027-01-04 --days 4 --ahead 6", input: small_plan)
       == CommandResult { stdout }
   })
 }
@@ -39,6 +46,13 @@ test "the report begins today, in the user's time zone" with scenarios {
     (zone_rule, offset) = each(("EAST-12", 12h), ("WEST12", -12h))
     expect run_command("TZ={zone_rule} plan")
       == run_command("plan --from {time.date(Clock.now() + offset)}")
+  })
+}
+
+test "second sittings are looked for 90 days ahead, or as far as the counts go" with scenarios {
+  with_tool(() => {
+    expect run_command("plan --from 2027-01-01").stdout.contains("01-01 to Wed 2027-03-31\n")
+    expect run_command("plan --from 2027-01-01 --days 365").stdout.contains("to Fri 2027-12-31\n")
   })
 }
 

@@ -1,5 +1,5 @@
 // All that the galley manager has entered, and the headcounts that follow from it.
-import ./calendar { Day, minute_of }
+import ./calendar { Day, Span, minute_of }
 import ./crews { Crew }
 import ./galley { Galley, Meal }
 
@@ -11,4 +11,20 @@ pub fn Plan.diners(self, day: Day, meal: Meal) -> Int {
   @crews.sum(crew => {
     if crew.shift_at(at) is some(shift) and @galley.is_awake(shift, meal) { crew.people } else { 0 }
   })
+}
+
+pub fn Plan.second_sitting_days(self, dates: Span) -> List<Day> {
+  // A date is listed exactly when one of its meals exceeds the seats.
+  claim every day: Day {
+    result.has(day)
+      == (dates.first <= day <= dates.last
+        and any meal in Meal.all { @diners(day, meal) > @galley.seats })
+  }
+
+  var found = List<Day>()
+  for day in dates.first..dates.last + 1 {
+    if Meal.all.any(meal => @galley.sittings(@diners(day, meal)) > 1) { found.push(day) }
+  }
+
+  found
 }

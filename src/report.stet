@@ -1,6 +1,6 @@
 // The sections of the report, as the galley manager reads them.
 import unicode
-import ./calendar { Span, clock_text, day_text }
+import ./calendar { Day, Span, clock_text, day_text }
 import ./plans { Plan }
 
 pub fn meal_counts(plan: Plan, dates: Span) -> Text {
@@ -24,4 +24,39 @@ pub fn meal_counts(plan: Plan, dates: Span) -> Text {
 
   "Meal counts (* is more than the {galley.seats.with_noun("seat")})\n"
     + unicode.format_table(rows, [:left, :right, :right, :right, :right])
+}
+
+pub fn second_sittings(plan: Plan, dates: Span) -> Text {
+  var runs = List<Run>()
+  for day in plan.second_sitting_days(dates) { add_day(edit runs, day, crowded_meals(plan, day)) }
+  "Second sittings, {dates.describe()}\n" + list_runs(runs)
+}
+
+fn crowded_meals(plan: Plan, day: Day) -> Text {
+  var notes = List<Text>()
+  for meal in plan.galley.meals_in_order() {
+    diners = plan.diners(day, meal)
+    sittings = plan.galley.sittings(diners)
+    if sittings == 2 { notes.push("{meal.name} {diners}") }
+    if sittings > 2 { notes.push("{meal.name} {diners} ({sittings} sittings)") }
+  }
+
+  notes.join(", ")
+}
+
+// Consecutive dates that have the same note share a line.
+data Run { dates: Span, note: Text }
+
+fn add_day(edit runs: List<Run>, day: Day, note: Str) {
+  if edit runs.last() is some(run) and run.dates.last + 1 == day and run.note == note {
+    run.dates.last = day
+  } else {
+    runs.push(Run { dates: Span { first: day, last: day }, note })
+  }
+}
+
+fn list_runs(runs: [Run]) -> Text {
+  if runs.is_empty() { return "  None\n" }
+  rows: List<List<Text>> = runs.map(run => ["  {run.dates.describe()}", run.note])
+  unicode.format_table(rows, [])
 }
