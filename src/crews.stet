@@ -1,4 +1,4 @@
-// A crew's rotation, and which of its trips it's on at a given time.
+// Crews and visitors, and which trip they're on at a given time.
 import ./calendar { ClockTime, Day, Days, Minute, minute_of, minutes_per_day }
 
 pub type Shift = day | night
@@ -7,6 +7,8 @@ pub type People = Int where 1 <= it <= 1_000_000_000
 
 // One stay on the platform, between the times when its two flights are due.
 pub data Trip { arrival: Minute, departure: Minute, shift: Shift }
+
+pub data Visitors { name: Text, people: People, trip: Trip }
 
 pub data Crew {
   name: Text,
@@ -17,6 +19,10 @@ pub data Crew {
   arrives: ClockTime,
   leaves: ClockTime,
   shifts: Shifts,  // Successive trips take these in turn.
+}
+
+pub fn Visitors.shift_at(self, at: Minute) -> Shift? {
+  if @trip.arrival <= at < @trip.departure { @trip.shift } else { none }
 }
 
 // The days from one arrival to the next.

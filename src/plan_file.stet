@@ -1,7 +1,7 @@
 // Reads the text of a plan. README.md describes its lines.
 import unicode
-import ./calendar { ClockTime, Day }
-import ./crews { Crew, People, Shift, Shifts }
+import ./calendar { ClockTime, Day, Minute, minute_of }
+import ./crews { Crew, People, Shift, Shifts, Trip, Visitors }
 import ./entries { Entry, Mistake }
 import ./galley { Galley, Meal, Seats, WakingHours }
 import ./plans { Plan }
@@ -20,7 +20,8 @@ pub fn parse(text: Str) -> Plan {
       "meal" => set_meal_time(edit plan.galley, entry)
       "awake" => set_waking_hours(edit plan.galley, entry)
       "crew" => plan.crews.push(read_crew(entry, flights))
-      else => fail entry.expected("seats, meal, awake, flight or crew", entry.kind)
+      "visitors" => plan.visitors.push(read_visitors(entry, flights))
+      else => fail entry.expected("seats, meal, awake, flight, crew or visitors", entry.kind)
     }
   }
 
@@ -99,6 +100,11 @@ fn read_booking(entry: Entry, text: Str, flights: Flights) -> (Day, ClockTime) {
   (entry.day(date), flight_time(entry, name, flights))
 }
 
+fn read_due_time(entry: Entry, text: Str, flights: Flights) -> Minute {
+  (day, clock) = read_booking(entry, text, flights)
+  minute_of(day, clock)
+}
+
 fn read_people(entry: Entry, text: Str) -> People {
   if text.to_int() is some(number) and People.of(number) is some(people) { return people }
   fail entry.expected("a number of people, from 1 to a billion", text)
@@ -125,4 +131,19 @@ fn read_crew(entry: Entry, flights: Flights) -> Crew {
     leaves: if homeward is some(name) { flight_time(entry, name, flights) } else { arrives },
     shifts: read_shifts(entry, details.optional("shifts") else "day"),
   }
+}
+
+fn read_visitors(entry: Entry, flights: Flights) -> Visitors {
+  details = entry.details(["people", "arrive", "leave", "shift"])
+  trip = Trip {
+    arrival: read_due_time(entry, details.required("arrive"), flights),
+    departure: read_due_time(entry, details.required("leave"), flights),
+    shift: read_shift(entry, details.optional("shift") else "day"),
+  }
+
+  if trip.departure <= trip.arrival {
+    fail entry.mistake("visitors have to leave after they arrive")
+  }
+
+  Visitors { name: read_name(entry), people: read_people(entry, details.required("people")), trip }
 }

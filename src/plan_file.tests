@@ -1,4 +1,4 @@
-import ./helpers { clock, drillers }
+import ./helpers { clock, drillers, minute }
 
 // What's wrong with a plan that has these lines, and then its seats and a flight.
 fn refusal(lines: Str) -> Text {
@@ -87,3 +87,17 @@ test "a rotation is made of whole days that fit in the calendar" {
 }
 
 expect refusal("flight a, b: 10:00") == "1: a flight's name can't have a comma"
+
+const auditors = "visitors Auditors: people 3, arrive 2027-01-12 early, leave 2027-01-14 early"
+
+test "visitors keep the day shift's hours, unless their line says otherwise" {
+  (ending, shift) = each(("", Shift.day), (", shift night", Shift.night))
+  trip = Trip { arrival: minute("2027-01-12 09:30"), departure: minute("2027-01-14 09:30"), shift }
+  expect parse("seats: 40\nflight early: 09:30\n{auditors}{ending}").visitors
+    == [Visitors { name: "Auditors", people: 3, trip }]
+}
+
+test "visitors have to leave after they arrive" {
+  expect refusal(auditors.replace("01-14", each("01-11", "01-12")))
+    == "1: visitors have to leave after they arrive"
+}

@@ -1,16 +1,20 @@
 // All that the galley manager has entered, and the headcounts that follow from it.
 import ./calendar { Day, Span, minute_of }
-import ./crews { Crew }
+import ./crews { Crew, People, Shift, Visitors }
 import ./galley { Galley, Meal }
 
-pub data Plan { galley: Galley, crews: List<Crew> = [] }
+pub data Plan { galley: Galley, crews: List<Crew> = [], visitors: List<Visitors> = [] }
 
 // The number of people who are aboard and awake when a meal is served.
 pub fn Plan.diners(self, day: Day, meal: Meal) -> Int {
   at = minute_of(day, @galley.time_of(meal))
-  @crews.sum(crew => {
-    if crew.shift_at(at) is some(shift) and @galley.is_awake(shift, meal) { crew.people } else { 0 }
-  })
+  @crews.sum(crew => @eating(crew.people, crew.shift_at(at), meal))
+    + @visitors.sum(party => @eating(party.people, party.shift_at(at), meal))
+}
+
+// People who are ashore have no shift.
+fn Plan.eating(self, people: People, shift: Shift?, meal: Meal) -> Int {
+  if shift is some(worked) and @galley.is_awake(worked, meal) { people } else { 0 }
 }
 
 pub fn Plan.second_sitting_days(self, dates: Span) -> List<Day> {

@@ -1,4 +1,5 @@
-import ./helpers { day, drillers }
+import ./crews { Trip }
+import ./helpers { day, drillers, minute }
 
 fn counts(plan: Plan, date: Str) -> List<Int> { Meal.all.map(meal => plan.diners(day(date), meal)) }
 
@@ -17,3 +18,15 @@ test "crews add up" {
 }
 
 expect counts(Plan { galley: Galley { seats: 40 } }, "2027-01-05") == [0, 0, 0, 0]
+
+test "visitors count for a meal that's served as they land, and not for one as they leave" {
+  trip = Trip {
+    arrival: minute("2027-01-05 12:00"),
+    departure: minute("2027-01-05 18:00"),
+    shift: :day,
+  }
+
+  visitors: List<Visitors> = [Visitors { name: "Auditors", people: 3, trip }]
+  plan = Plan { galley: Galley { seats: 40 }, crews: [drillers()], visitors }
+  expect counts(plan, "2027-01-05") == [20, 23, 20, 0]
+}
