@@ -1,5 +1,6 @@
 // Crews and visitors, and which trip they're on at a given time.
 import ./calendar { ClockTime, Day, Days, Minute, minute_of, minutes_per_day }
+import ./delays { Delays }
 
 pub type Shift = day | night
 pub type Shifts = List<Shift> where it.size > 0
@@ -21,8 +22,12 @@ pub data Crew {
   shifts: Shifts,  // Successive trips take these in turn.
 }
 
-pub fn Visitors.shift_at(self, at: Minute) -> Shift? {
-  if @trip.arrival <= at < @trip.departure { @trip.shift } else { none }
+fn Trip.is_aboard(self, delays: Delays, at: Minute) -> Bool {
+  delays.flies(@arrival) <= at < delays.flies(@departure)
+}
+
+pub fn Visitors.shift_at(self, delays: Delays, at: Minute) -> Shift? {
+  if @trip.is_aboard(delays, at) { @trip.shift } else { none }
 }
 
 // The days from one arrival to the next.
@@ -45,10 +50,21 @@ fn Crew.last_trip_due(self, at: Minute) -> Int {
   (at - minute_of(@first_day, @arrives)).floor_div(@rotation_days() * minutes_per_day)
 }
 
-// The shift that the crew is working, or none if it's ashore.
-pub fn Crew.shift_at(self, at: Minute) -> Shift? {
-  number = @last_trip_due(at)
-  if number < 0 { return none }
-  trip = @trip(number)
-  if at < trip.departure { trip.shift } else { none }
+// The shift that the crew is working, or none if it's ashore. A long delay can keep it aboard into
+// its next trip, and it changes shifts when that trip's flight lands.
+pub fn Crew.shift_at(self, delays: Delays, at: Minute) -> Shift? {
+  @trip_at(delays, at).map(number => @trip(number).shift)
+}
+
+// The number of the latest trip that has the crew aboard.
+fn Crew.trip_at(self, delays: Delays, at: Minute) -> Int? {
+  var number = @last_trip_due(at)
+  while number >= 0 {
+    trip = @trip(number)
+    if trip.is_aboard(delays, at) { return number }
+    if trip.departure + delays.longest <= at { break }  // No earlier trip can last until now.
+    number -= 1
+  }
+
+  none
 }

@@ -1,6 +1,11 @@
 import ./helpers { drillers, minute }
 
-fn shift_at(at: Str) -> Shift? { drillers().shift_at(minute(at)) }
+// Each late flight is given by when it's due and when it flies.
+fn shift_at(at: Str, late: [(Str, Str)] = []) -> Shift? {
+  var delays = Delays()
+  for (due, flies) in late { delays.add(minute(due), minute(flies)) }
+  drillers().shift_at(delays, minute(at))
+}
 
 test "a crew is aboard from the minute that it lands until the minute that it leaves" {
   expect shift_at("2027-01-04 09:29") is none
@@ -16,3 +21,29 @@ test "successive trips take the shifts in turn" {
 }
 
 test "a crew makes no trips before its first" { expect shift_at("2026-12-01 12:00") is none }
+
+test "a late flight out keeps a crew ashore, and it still leaves on time" {
+  late: List<(Str, Str)> = [("2027-01-04 09:30", "2027-01-06 13:00")]
+  expect shift_at("2027-01-06 12:59", late) is none
+  expect shift_at("2027-01-06 13:00", late) == :day
+  expect shift_at("2027-01-18 15:00", late) is none
+}
+
+test "a late flight home keeps a crew aboard, and it still comes back on time" {
+  late: List<(Str, Str)> = [("2027-01-18 15:00", "2027-01-20 08:00")]
+  expect shift_at("2027-01-20 07:59", late) == :day
+  expect shift_at("2027-01-20 08:00", late) is none
+  expect shift_at("2027-02-08 09:30", late) == :night
+}
+
+test "a crew that's kept ashore for a whole trip misses it, and that trip's shift" {
+  late: List<(Str, Str)> = [("2027-01-04 09:30", "2027-01-19 09:30")]
+  expect shift_at(each("2027-01-10 12:00", "2027-01-19 09:30"), late) is none
+  expect shift_at("2027-02-08 09:30", late) == :night
+}
+
+test "a crew that's kept aboard into its next trip changes shifts, and stays" {
+  late: List<(Str, Str)> = [("2027-01-18 15:00", "2027-02-10 15:00")]
+  expect shift_at("2027-02-08 09:29", late) == :day
+  expect shift_at(each("2027-02-08 09:30", "2027-02-10 15:00"), late) == :night
+}

@@ -1,15 +1,21 @@
 // All that the galley manager has entered, and the headcounts that follow from it.
 import ./calendar { Day, Span, minute_of }
 import ./crews { Crew, People, Shift, Visitors }
+import ./delays { Delays }
 import ./galley { Galley, Meal }
 
-pub data Plan { galley: Galley, crews: List<Crew> = [], visitors: List<Visitors> = [] }
+pub data Plan {
+  galley: Galley,
+  crews: List<Crew> = [],
+  visitors: List<Visitors> = [],
+  delays: Delays = Delays(),
+}
 
 // The number of people who are aboard and awake when a meal is served.
 pub fn Plan.diners(self, day: Day, meal: Meal) -> Int {
   at = minute_of(day, @galley.time_of(meal))
-  @crews.sum(crew => @eating(crew.people, crew.shift_at(at), meal))
-    + @visitors.sum(party => @eating(party.people, party.shift_at(at), meal))
+  @crews.sum(crew => @eating(crew.people, crew.shift_at(@delays, at), meal))
+    + @visitors.sum(party => @eating(party.people, party.shift_at(@delays, at), meal))
 }
 
 // People who are ashore have no shift.

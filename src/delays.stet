@@ -1,0 +1,34 @@
+// When flights really fly. One helicopter lands at a time, so a flight is known by when it's due.
+import ./calendar { Minute }
+
+pub type Delays {
+  pub readonly flown: Map<Minute, Minute> = Map(),  // When each late flight flies, by its due time.
+  pub readonly longest: Int = 0,                    // In minutes.
+}
+  claim @longest >= 0
+  claim every due, flies in @flown { due < flies <= due + @longest }
+
+pub fn Delays.new() -> Delays {
+  claim result.flown.is_empty() and result.longest == 0
+
+  Delays {}
+}
+
+pub fn Delays.add(edit self, due: Minute, flies: Minute) {
+  require due < flies
+
+  // Only this flight moves.
+  claim @flies(due) == flies
+  claim every other: Minute {
+    if other != due { @flies(other) == (old self).flies(other) }
+  }
+
+  @longest = max(@longest, flies - due)
+  @flown[due] = flies
+}
+
+pub fn Delays.flies(self, due: Minute) -> Minute {
+  claim due <= result <= due + @longest
+
+  @flown.get(due) else due
+}
