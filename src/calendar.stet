@@ -49,3 +49,7 @@ pub fn Span.describe(self) -> Text {
 pub fn clock_text(clock: ClockTime) -> Text {
   "{(clock / 60).zero_pad(2)}:{(clock % 60).zero_pad(2)}"
 }
+
+pub fn minute_text(at: Minute) -> Text {
+  "{day_text(at.floor_div(minutes_per_day))} {clock_text(at.floor_mod(minutes_per_day))}"
+}

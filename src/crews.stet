@@ -26,6 +26,8 @@ fn Trip.is_aboard(self, delays: Delays, at: Minute) -> Bool {
   delays.flies(@arrival) <= at < delays.flies(@departure)
 }
 
+pub fn Trip.is_booked_on(self, due: Minute) -> Bool { due == @arrival or due == @departure }
+
 pub fn Visitors.shift_at(self, delays: Delays, at: Minute) -> Shift? {
   if @trip.is_aboard(delays, at) { @trip.shift } else { none }
 }
@@ -48,6 +50,11 @@ pub fn Crew.trip(self, number: Int) -> Trip {
 // The number of the last trip that's due to have begun, which is negative before the first.
 fn Crew.last_trip_due(self, at: Minute) -> Int {
   (at - minute_of(@first_day, @arrives)).floor_div(@rotation_days() * minutes_per_day)
+}
+
+pub fn Crew.is_booked_on(self, due: Minute) -> Bool {
+  number = @last_trip_due(due)
+  number >= 0 and @trip(number).is_booked_on(due)
 }
 
 // The shift that the crew is working, or none if it's ashore. A long delay can keep it aboard into

@@ -55,6 +55,12 @@ fn run(options: Options) {
   ahead = span_of(first, options.ahead else max(options.days, default_days_ahead))
   text = read_text(options.plan.path())
   plan = plan_file.parse(text) catch mistake { fail bad_plan(mistake) }
+  for due in plan.empty_delays() {
+    io.print_error(
+      "headcount: warning: nobody is booked on the delayed flight of {calendar.minute_text(due)}"
+    )
+  }
+
   sections = [report.meal_counts(plan, counted), report.second_sittings(plan, ahead)]
   io.with_stdout(add => add(sections.join("\n"))) catch e {
     fail Failure { exit_code: 3, message: "the report is incomplete: {e}" }

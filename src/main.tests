@@ -56,6 +56,17 @@ test "second sittings are looked for 90 days ahead, or as far as the counts go" 
   })
 }
 
+test "a delay that holds nobody up gets a warning, and the same report" with scenarios {
+  with_tool(() => {
+    on_time = run_command("plan --from 2027-01-01")
+    stderr = "headcount: warning: nobody is booked on the delayed flight of Sun 2027-01-03 09:30\n"
+    expect run_command(
+      "- --from 2027-01-01",
+      input: "{small_plan}\ndelay 2027-01-03 early: until 19:00",
+    ) == CommandResult { ..on_time, stderr }
+  })
+}
+
 test "a bad plan exits with 1, and prints no counts" with scenarios {
   with_tool(() => {
     expect run_command("-", input: "{small_plan}\nmeal lunch: noon")

@@ -2,6 +2,7 @@
 import unicode
 import ./calendar { ClockTime, Day, Minute, minute_of }
 import ./crews { Crew, People, Shift, Shifts, Trip, Visitors }
+import ./delays { Delays }
 import ./entries { Entry, Mistake }
 import ./galley { Galley, Meal, Seats, WakingHours }
 import ./plans { Plan }
@@ -21,7 +22,8 @@ pub fn parse(text: Str) -> Plan {
       "awake" => set_waking_hours(edit plan.galley, entry)
       "crew" => plan.crews.push(read_crew(entry, flights))
       "visitors" => plan.visitors.push(read_visitors(entry, flights))
-      else => fail entry.expected("seats, meal, awake, flight, crew or visitors", entry.kind)
+      "delay" => add_delay(edit plan.delays, entry, flights)
+      else => fail entry.expected("seats, meal, awake, flight, crew, visitors or delay", entry.kind)
     }
   }
 
@@ -79,7 +81,14 @@ fn read_flights(lines: [Entry]) -> Flights {
   for entry in lines {
     if entry.kind != "flight" { continue }
     if entry.name.contains(",") { fail entry.mistake("a flight's name can't have a comma") }
-    flights[unicode.name_key(read_name(entry))] = entry.clock(entry.value)
+    due = entry.clock(entry.value)
+
+    // Delays are kept by their due times, so one of these couldn't be late without the other.
+    if flights.values().has(due) {
+      fail entry.mistake("another flight is due at the same minute")
+    }
+
+    flights[unicode.name_key(read_name(entry))] = due
   }
 
   flights
@@ -146,4 +155,20 @@ fn read_visitors(entry: Entry, flights: Flights) -> Visitors {
   }
 
   Visitors { name: read_name(entry), people: read_people(entry, details.required("people")), trip }
+}
+
+fn add_delay(edit delays: Delays, entry: Entry, flights: Flights) {
+  (day, clock) = read_booking(entry, entry.name, flights)
+  flies = match entry.value.words().list() {
+    ["until", time] => minute_of(day, entry.clock(time))
+    ["until", date, time] => minute_of(entry.day(date), entry.clock(time))
+    else => fail entry.expected("'until TIME' or 'until DATE TIME'", entry.value)
+  }
+
+  due = minute_of(day, clock)
+  if flies <= due {
+    fail entry.mistake("a delayed flight has to fly later than it's due")
+  }
+
+  delays.add(due, flies)
 }

@@ -101,3 +101,20 @@ test "visitors have to leave after they arrive" {
   expect refusal(auditors.replace("01-14", each("01-11", "01-12")))
     == "1: visitors have to leave after they arrive"
 }
+
+test "a delay lasts until a time on the same day, or on a later one" {
+  (until, flies) = each(("14:00", "2027-01-18 14:00"), ("2027-01-20 8:00", "2027-01-20 08:00"))
+  plan = parse("seats: 40\nflight early: 09:30\ndelay 2027-01-18 early: until {until}")
+  expect plan.delays.flown == Map.of_pairs([(minute("2027-01-18 09:30"), minute(flies))])
+}
+
+test "a mistake in a delay is named" {
+  expect refusal("delay 2027-01-18 early: until {each("09:30", "01:00", "2027-01-17 14:00")}")
+    == "1: a delayed flight has to fly later than it's due"
+  expect refusal("delay 2027-01-18 early: 2 hours")
+    == "1: expected 'until TIME' or 'until DATE TIME', but found '2 hours'"
+  expect refusal("delay 2027-01-18 early: until 14:00\ndelay 2027-01-18  Early : until 15:00")
+    == "2: 'delay 2027-01-18 Early' is already on line 1"
+}
+
+expect refusal("flight other: 9:30") == "3: another flight is due at the same minute"

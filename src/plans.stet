@@ -1,5 +1,5 @@
 // All that the galley manager has entered, and the headcounts that follow from it.
-import ./calendar { Day, Span, minute_of }
+import ./calendar { Day, Minute, Span, minute_of }
 import ./crews { Crew, People, Shift, Visitors }
 import ./delays { Delays }
 import ./galley { Galley, Meal }
@@ -37,4 +37,12 @@ pub fn Plan.second_sitting_days(self, dates: Span) -> List<Day> {
   }
 
   found
+}
+
+// The due times of the delayed flights that carry nobody, whose dates may have been mistyped.
+pub fn Plan.empty_delays(self) -> List<Minute> {
+  @delays.flown.keys().filter(due => {
+    not @crews.any(crew => crew.is_booked_on(due))
+      and not @visitors.any(party => party.trip.is_booked_on(due))
+  })
 }

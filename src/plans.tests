@@ -1,4 +1,5 @@
 import ./crews { Trip }
+import ./plan_file
 import ./helpers { day, drillers, minute }
 
 fn counts(plan: Plan, date: Str) -> List<Int> { Meal.all.map(meal => plan.diners(day(date), meal)) }
@@ -29,4 +30,38 @@ test "visitors count for a meal that's served as they land, and not for one as t
   visitors: List<Visitors> = [Visitors { name: "Auditors", people: 3, trip }]
   plan = Plan { galley: Galley { seats: 40 }, crews: [drillers()], visitors }
   expect counts(plan, "2027-01-05") == [20, 23, 20, 0]
+}
+
+test "one late flight holds up the crew that's leaving, its relief and the visitors" {
+  plan = plan_file.parse("""
+    seats: 40
+    flight early: 09:30
+    crew Leaving: people 20, on 2 weeks, off 2 weeks, arrive 2027-01-04 early
+    crew Relief: people 30, on 2 weeks, off 2 weeks, arrive 2027-01-18 early
+    visitors Auditors: people 3, arrive 2027-01-18 early, leave 2027-01-20 early
+    delay 2027-01-18 early: until 2027-01-19 14:00
+    """)
+  expect counts(plan, "2027-01-18") == [20, 20, 20, 0]
+  expect counts(plan, "2027-01-19") == [20, 20, 33, 0]
+  expect counts(plan, "2027-01-20") == [33, 30, 30, 0]
+  expect counts(plan, "2027-02-01") == [30, 20, 20, 0]
+}
+
+test "a delay is empty only if nobody arrives or leaves by it" {
+  (date, is_empty) = each(
+    ("2026-12-14", true),
+    ("2027-01-04", false),
+    ("2027-01-05", true),
+    ("2027-01-06", false),
+    ("2027-01-07", false),
+    ("2027-02-22", false),
+  )
+  plan = plan_file.parse("""
+    seats: 40
+    flight early: 09:30
+    crew Drillers: people 20, on 2 weeks, off 3 weeks, arrive 2027-01-04 early
+    visitors Auditors: people 3, arrive 2027-01-06 early, leave 2027-01-07 early
+    delay {date} early: until 14:00
+    """)
+  expect plan.empty_delays().size == Int(is_empty)
 }
