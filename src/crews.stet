@@ -35,6 +35,20 @@ pub fn Visitors.shift_at(self, delays: Delays, at: Minute) -> Shift? {
 // The days from one arrival to the next.
 pub fn Crew.rotation_days(self) -> Int { @days_on + @days_off }
 
+// The days after which the rotation and the shifts both repeat.
+pub fn Crew.cycle_days(self) -> Int { @rotation_days() * shortest_repeat(@shifts) }
+
+// The number of trips after which the shifts repeat, which is 2 for `day night day night`.
+fn shortest_repeat(shifts: Shifts) -> Int {
+  for trips in 1..shifts.size {
+    if shifts.size % trips == 0 and every i in 0..shifts.size { shifts[i] == shifts[i % trips] } {
+      return trips
+    }
+  }
+
+  shifts.size
+}
+
 // The first trip is number 0.
 pub fn Crew.trip(self, number: Int) -> Trip {
   require number >= 0

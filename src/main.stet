@@ -61,7 +61,11 @@ fn run(options: Options) {
     )
   }
 
-  sections = [report.meal_counts(plan, counted), report.second_sittings(plan, ahead)]
+  sections = [
+    report.meal_counts(plan, counted),
+    report.combined_cycle(plan),
+    report.second_sittings(plan, ahead),
+  ]
   io.with_stdout(add => add(sections.join("\n"))) catch e {
     fail Failure { exit_code: 3, message: "the report is incomplete: {e}" }
   }

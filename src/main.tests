@@ -26,6 +26,8 @@ test "the whole report" with scenarios {
     Wed 2027-01-06        *25      5       5         0
     Thu 2027-01-07          5      5     *25        20
 
+    Combined cycle: 42 days
+
     Second sittings, Mon 2027-01-04 to Sat 2027-01-09
       Tue 2027-01-05  lunch 25, dinner 25
       Wed 2027-01-06  breakfast 25

@@ -1,6 +1,7 @@
 // The sections of the report, as the galley manager reads them.
 import unicode
 import ./calendar { Day, Span, clock_text, day_text }
+import ./cycles
 import ./plans { Plan }
 
 pub fn meal_counts(plan: Plan, dates: Span) -> Text {
@@ -24,6 +25,11 @@ pub fn meal_counts(plan: Plan, dates: Span) -> Text {
 
   "Meal counts (* is more than the {galley.seats.with_noun("seat")})\n"
     + unicode.format_table(rows, [:left, :right, :right, :right, :right])
+}
+
+pub fn combined_cycle(plan: Plan) -> Text {
+  if plan.crews.is_empty() { return "Combined cycle: none, since there are no crews\n" }
+  "Combined cycle: {cycles.combined_days(plan.crews).decimal().with_commas()} days\n"
 }
 
 pub fn second_sittings(plan: Plan, dates: Span) -> Text {

@@ -21,3 +21,6 @@ test "one diner too many needs one, and like days share a line" {
 
 expect crowded_meals(drillers_with(9), day("2027-01-04"))
   == "lunch 20 (3 sittings), dinner 20 (3 sittings)"
+
+expect combined_cycle(Plan { galley: Galley { seats: 1 } })
+  == "Combined cycle: none, since there are no crews\n"
