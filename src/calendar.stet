@@ -3,6 +3,7 @@ import time
 
 pub const minutes_per_day = 1440
 pub const days_in_calendar = 3_652_425  // These are the years 0000 to 9999.
+pub const last_day = 2_932_896          // This is 9999-12-31.
 
 // A date, as the number of days since 1970-01-01.
 pub type Day = time.DayNumber

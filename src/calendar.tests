@@ -2,6 +2,7 @@ import ./helpers { day }
 
 expect parse_day("1970-01-02") == 1
 expect parse_day("2027-02-29") is none
+expect day("9999-12-31") == last_day
 expect day("9999-12-31") - day("0000-01-01") + 1 == days_in_calendar
 
 expect parse_clock("00:00") == 0

@@ -1,6 +1,9 @@
-// How the crews' cycles combine.
+// How the crews' cycles combine, and when they peak together.
 import big { Nat }
+import ./calendar { Day, Span, last_day }
 import ./crews { Crew }
+import ./galley { Meal }
+import ./plans { Plan }
 
 // The days after which every crew is back on the same day of its rotation, and the same shift.
 // A dozen unequal cycles can make this too large for an Int.
@@ -16,4 +19,34 @@ fn least_common_multiple(large: Nat, small: Int) -> Nat {
   division = large.div_rem(Nat.from_u64(u64(small))) else panic("the divisor is positive")
   remainder = division.remainder.to_u64() else panic("a remainder is less than its divisor")
   large.mul(Nat.from_u64(u64(small / small.gcd(Int(remainder)))))
+}
+
+// The dates from `first` until all the crews have been through one combined cycle together, after
+// which they only repeat themselves. It's none if the calendar ends sooner.
+pub fn whole_cycle(crews: [Crew], first: Day) -> Span? {
+  var all_started = first
+  for crew in crews { all_started = max(all_started, crew.first_day) }
+  days = try combined_days(crews).to_u64()
+  if days > u64(last_day - all_started + 1) { return none }
+  Span { first, last: all_started + Int(days) - 1 }
+}
+
+// The largest meal in some dates, and the days that have one so large.
+pub data Peak { diners: Int, days: List<Day> }
+
+pub fn peak(plan: Plan, dates: Span) -> Peak {
+  var best = Peak { diners: 0, days: [] }
+  for day in dates.first..dates.last + 1 {
+    diners = largest_meal(plan, day)
+    if diners > best.diners { best = Peak { diners, days: [] } }
+    if diners == best.diners { best.days.push(day) }
+  }
+
+  best
+}
+
+fn largest_meal(plan: Plan, day: Day) -> Int {
+  var largest = 0
+  for meal in Meal.all { largest = max(largest, plan.diners(day, meal)) }
+  largest
 }

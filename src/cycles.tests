@@ -1,6 +1,6 @@
 import ./calendar { Days }
 import ./crews { Shifts }
-import ./helpers { drillers }
+import ./helpers { day, drillers }
 
 fn crew(days_on: Days, days_off: Days, shifts: Shifts = [:day]) -> Crew {
   Crew { ..drillers(), days_on, days_off, shifts }
@@ -20,4 +20,15 @@ test "a cycle that's too long for an Int is still exact" {
   primes = [2, 3, 5, 7, 11, 13, 17, 19, 23, 29, 31, 37, 41, 43, 47, 53, 59]
   expect combined_days(primes.map(prime => crew(1, prime - 1))).decimal()
     == "1922760350154212639070"
+}
+
+test "a whole cycle is counted from the day that the last crew starts" {
+  late = Crew { ..crew(1, 4), first_day: day("2027-03-01") }
+  expect whole_cycle([crew(1, 1), late], day("2027-01-01"))?.last == day("2027-03-10")
+  expect whole_cycle([crew(1, 1), late], day("2027-04-01"))?.last == day("2027-04-10")
+}
+
+test "a whole cycle may end with the calendar, but no later" {
+  expect whole_cycle([crew(1, 1)], day("9999-12-30"))?.last == last_day
+  expect whole_cycle([crew(1, 1)], day("9999-12-31")) is none
 }

@@ -65,6 +65,7 @@ fn run(options: Options) {
     report.meal_counts(plan, counted),
     report.combined_cycle(plan),
     report.second_sittings(plan, ahead),
+    report.cycle_peak(plan, first),
   ]
   io.with_stdout(add => add(sections.join("\n"))) catch e {
     fail Failure { exit_code: 3, message: "the report is incomplete: {e}" }

@@ -35,6 +35,20 @@ test "the whole report" with scenarios {
       Fri 2027-01-08  breakfast 25, dinner 25
       Sat 2027-01-09  breakfast 25
 
+    Peak of the cycles, Mon 2027-01-04 to Mon 2027-02-15
+      25 diners in 2 sittings, with no visitors or delays, on 22 dates:
+      Tue 2027-01-05  lunch, dinner
+      Wed 2027-01-06  breakfast
+      Thu 2027-01-07  dinner
+      Fri 2027-01-08  breakfast, dinner
+      Sat 2027-01-09  breakfast
+      Sun 2027-01-10  lunch, dinner
+      Mon 2027-01-11  breakfast, lunch, dinner
+      Tue 2027-01-12  breakfast
+      Tue 2027-01-19  dinner
+      Wed 2027-01-20  breakfast, dinner
+      and 12 more, from Thu 2027-01-21
+
     """
   with_tool(() => {
     expect run_command("plan --from 2027-01-04 --days 4 --ahead 6") == CommandResult { stdout }

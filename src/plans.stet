@@ -11,6 +11,9 @@ pub data Plan {
   delays: Delays = Delays(),
 }
 
+// The same plan with no visitors, and every flight on time.
+pub fn Plan.rotations_only(self) -> Plan { Plan { galley: @galley, crews: @crews } }
+
 // The number of people who are aboard and awake when a meal is served.
 pub fn Plan.diners(self, day: Day, meal: Meal) -> Int {
   at = minute_of(day, @galley.time_of(meal))

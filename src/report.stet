@@ -1,8 +1,10 @@
 // The sections of the report, as the galley manager reads them.
 import unicode
-import ./calendar { Day, Span, clock_text, day_text }
+import ./calendar { Day, Span, clock_text, day_text, last_day }
 import ./cycles
 import ./plans { Plan }
+
+const peak_lines_shown = 10
 
 pub fn meal_counts(plan: Plan, dates: Span) -> Text {
   galley = plan.galley
@@ -48,6 +50,39 @@ fn crowded_meals(plan: Plan, day: Day) -> Text {
   }
 
   notes.join(", ")
+}
+
+pub fn cycle_peak(plan: Plan, first: Day) -> Text {
+  rotations = plan.rotations_only()
+  cycle = cycles.whole_cycle(plan.crews, first)
+  dates = cycle else Span { first, last: last_day }
+  peak = cycles.peak(rotations, dates)
+  var text = "Peak of the cycles, {dates.describe()}\n"
+  if cycle is none {
+    text += "  The calendar ends before the combined cycle does.\n"
+  }
+
+  if peak.diners == 0 { return text + "  None\n" }
+
+  sittings = plan.galley.sittings(peak.diners)
+  text += "  {peak.diners.with_noun("diner")} in {sittings.with_noun("sitting")}, "
+  text += "with no visitors or delays, on {peak.days.size.with_noun("date")}:\n"
+  text + list_peak_days(rotations, peak)
+}
+
+fn list_peak_days(rotations: Plan, peak: cycles.Peak) -> Text {
+  var runs = List<Run>()
+  for listed, day in peak.days {
+    meals =
+      rotations.galley.meals_in_order().filter(meal => rotations.diners(day, meal) == peak.diners)
+    add_day(edit runs, day, meals.map(meal => meal.name).join(", "))
+    if runs.size > peak_lines_shown {
+      return list_runs(runs[..peak_lines_shown])
+        + "  and {(peak.days.size - listed).with_commas()} more, from {day_text(day)}\n"
+    }
+  }
+
+  list_runs(runs)
 }
 
 // Consecutive dates that have the same note share a line.
