@@ -118,3 +118,15 @@ test "a mistake in a delay is named" {
 }
 
 expect refusal("flight other: 9:30") == "3: another flight is due at the same minute"
+
+// Changes one byte of a plan that has every kind of line, or cuts the plan short there.
+test "a damaged plan is read or refused, without a panic" (position: u16, new_byte: u8?) {
+  var bytes = concat([
+    "seats: 40\nmeal lunch: 11:30\nawake day: 05:00 to 22:00\nflight early: 09:30\n",
+    "{divers}, leave early, shifts day night\n{auditors}, shift night\n",
+    "delay 2027-01-14 early: until 2027-01-15 14:00\n",
+  ])
+  index = Int(position) % bytes.size
+  if new_byte is some(byte) { bytes[index] = byte } else { bytes.truncate(index) }
+  _ = parse(bytes.utf8_lossy()) catch mistake { expect mistake.message != "" }
+}

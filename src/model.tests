@@ -1,0 +1,171 @@
+// Compares the program with a slow model that follows the spec's words. The model keeps a diary
+// of where each group is, hour by hour, and calls nothing of the program's.
+import time
+import ./calendar { Span }
+import ./cycles
+import ./galley { Meal }
+import ./plan_file
+
+// The world is small, so that flights, meals and delays often coincide.
+type Few = Int where 1 <= it <= 4
+type Date = Int where 1 <= it <= 9  // A day of January 2027.
+type Hour = Int where 0 <= it <= 23
+type Flight = Int where 0 <= it <= 3  // These are due every six hours, from midnight.
+type HoursAwake = Int where 1 <= it <= 23
+type HoursLate = Int where 1 <= it <= 200
+
+data Group {
+  people: Few,
+  is_visiting: Bool,  // Visitors make only the first trip.
+  first: Date,
+  on: Few,
+  off: Few,
+  outward: Flight,
+  homeward: Flight,
+  nights: [Bool; 4],  // For each trip in turn, up to `trips_in_turn`.
+  trips_in_turn: Few,
+}
+
+data World {
+  seats: Few,
+  meal_hours: [Hour; 4],
+  waking: [(Hour, HoursAwake); 2],  // When each shift wakes, and for how many hours.
+  groups: [Group?; 4],
+  delays: List<(Date, Flight, HoursLate)>,
+}
+
+const days_compared = 24
+const meal_names: [Str; 4] = ["breakfast", "lunch", "dinner", "midnight"]
+const shift_names: [Str; 2] = ["day", "night"]
+
+// Hours are counted from the start of 2027.
+fn due_hour(date: Int, flight: Flight) -> Int { (date - 1) * 24 + flight * 6 }
+fn date_text(date: Int) -> Text { "2027-01-{date.zero_pad(2)}" }
+
+fn World.hours_late(self) -> Map<Int, Int> {
+  var late = Map<Int, Int>()
+  for (date, flight, hours) in @delays { late[due_hour(date, flight)] = hours }
+  late
+}
+
+fn Group.line(self, name: Int) -> Text {
+  shifts = @nights[..@trips_in_turn].map(is_night => shift_names[Int(is_night)])
+  shared = "{name}: people {@people}, arrive {date_text(@first)} f{@outward}"
+  if @is_visiting {
+    return "visitors {shared}, leave {date_text(@first + @on)} f{@homeward}, shift {shifts[0]}\n"
+  }
+
+  "crew {shared}, on {@on} days, off {@off} days, leave f{@homeward}, shifts {shifts.join(" ")}\n"
+}
+
+fn World.plan_text(self) -> Text {
+  var text = "seats: {@seats}\n"
+  for flight in 0..4 { text += "flight f{flight}: {flight * 6}:00\n" }
+  for meal, hour in @meal_hours { text += "meal {meal_names[meal]}: {hour}:00\n" }
+  for shift, (wakes, hours) in @waking {
+    text += "awake {shift_names[shift]}: {wakes}:00 to {(wakes + hours) % 24}:00\n"
+  }
+
+  for name, slot in @groups {
+    if slot is some(group) { text += group.line(name) }
+  }
+
+  for due, hours in @hours_late() {
+    until = "{date_text((due + hours) / 24 + 1)} {(due + hours) % 24}:00"
+    text += "delay {date_text(due / 24 + 1)} f{due % 24 / 6}: until {until}\n"
+  }
+
+  text
+}
+
+// The group's shift in each hour, or none while it's ashore.
+fn Group.diary(self, late: Map<Int, Int>, days: Int) -> List<Int?> {
+  var diary = List<Int?>(), date = Int(@first), trip = 0
+  diary.grow_to(days * 24, none)
+  while date <= days {
+    outward = due_hour(date, @outward)
+    homeward = due_hour(date + @on, @homeward)
+    for hour in outward + (late.get(outward) else 0)..homeward + (late.get(homeward) else 0) {
+      if hour < diary.size { diary[hour] = Int(@nights[trip % @trips_in_turn]) }
+    }
+
+    if @is_visiting { break }
+    date += @on + @off
+    trip += 1
+  }
+
+  diary
+}
+
+// The four counts of each day.
+fn World.counts(self, days: Int) -> List<List<Int>> {
+  var counts = List.filled(days, List.filled(4, 0))
+  for group in @groups.filter_map(slot => slot) {
+    for hour, entry in group.diary(@hours_late(), days) {
+      shift = entry else continue
+      (wakes, hours) = @waking[shift]
+      if (hour + 24 - wakes) % 24 >= hours { continue }
+      for meal, served in @meal_hours {
+        if served == hour % 24 { counts[hour / 24][meal] += group.people }
+      }
+    }
+  }
+
+  counts
+}
+
+const new_year = time.Date { year: 2027, month: 1, day: 1 }.day_number()
+
+test "the counts and the second sittings match the model's" (world: World) {
+  plan = plan_file.parse(world.plan_text())
+  var crowded = List<Int>()
+  for offset, counts in world.counts(days_compared) {
+    expect Meal.all.map(meal => plan.diners(new_year + offset, meal)) == counts
+    if counts.any(count => count > world.seats) { crowded.push(new_year + offset) }
+  }
+
+  dates = Span { first: new_year, last: new_year + days_compared - 1 }
+  expect plan.second_sitting_days(dates).map(day => Int(day)) == crowded
+}
+
+// Whether a crew is as it was `days` earlier in every hour, once it has started.
+fn Group.repeats_after(self, days: Int) -> Bool {
+  longest_cycle = 8 * 4
+  diary = @diary(Map(), 10 + longest_cycle + days)
+  every hour in 10 * 24..(10 + longest_cycle) * 24 { diary[hour] == diary[hour + days * 24] }
+}
+
+test "the combined cycle is the first time that every crew repeats itself" (world: World) {
+  groups = world.groups.filter_map(slot => slot).filter(group => not group.is_visiting)
+  own_cycles = groups.map(group => {
+    var days = 1
+    while not group.repeats_after(days) { days += 1 }
+    days
+  })
+
+  var combined = 1
+  while own_cycles.any(days => combined % days != 0) { combined += 1 }
+  expect cycles.combined_days(plan_file.parse(world.plan_text()).crews).decimal() == "{combined}"
+}
+
+test "the peak is the model's, and no later cycle beats it" (world: World) {
+  plan = plan_file.parse(world.plan_text())
+  dates = cycles.whole_cycle(plan.crews, new_year) else panic("a small world's cycle is short")
+  peak = cycles.peak(plan.rotations_only(), dates)
+
+  var rotations = World { ..world, delays: [] }
+  for edit slot in rotations.groups {
+    if slot?.is_visiting == true { slot = none }
+  }
+
+  searched = dates.last - dates.first + 1
+  largest = rotations.counts(2 * searched + 40).map(counts => counts.max() else panic("four meals"))
+  expect peak.diners == largest.max()
+
+  var days = List<Int>()
+  for offset in 0..searched {
+    if largest[offset] == peak.diners { days.push(new_year + offset) }
+  }
+
+  expect peak.days.map(day => Int(day)) == days
+}
