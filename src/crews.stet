@@ -1,4 +1,6 @@
 // Crews and visitors, and which trip they're on at a given time.
+part crew_rules
+
 import ./calendar { ClockTime, Day, Days, Minute, minute_of, minutes_per_day }
 import ./delays { Delays }
 
@@ -29,6 +31,13 @@ fn Trip.is_aboard(self, delays: Delays, at: Minute) -> Bool {
 pub fn Trip.is_booked_on(self, due: Minute) -> Bool { due == @arrival or due == @departure }
 
 pub fn Visitors.shift_at(self, delays: Delays, at: Minute) -> Shift? {
+  claim result
+    == if delays.real_time(@trip.arrival) <= at < delays.real_time(@trip.departure) {
+      some(@trip.shift)
+    } else {
+      none
+    }
+
   if @trip.is_aboard(delays, at) { @trip.shift } else { none }
 }
 
@@ -52,6 +61,8 @@ fn shortest_repeat(shifts: Shifts) -> Int {
 // The first trip is number 0.
 pub fn Crew.trip(self, number: Int) -> Trip {
   require number >= 0
+  claim result.arrival == @due_out(number) and result.departure == @due_home(number)
+  claim result.shift == @shift_on(number)
 
   day = @first_day + number * @rotation_days()
   Trip {
@@ -63,6 +74,8 @@ pub fn Crew.trip(self, number: Int) -> Trip {
 
 // The number of the last trip that's due to have begun, which is negative before the first.
 fn Crew.last_trip_due(self, at: Minute) -> Int {
+  claim @due_out(result) <= at < @due_out(result + 1)
+
   (at - minute_of(@first_day, @arrives)).floor_div(@rotation_days() * minutes_per_day)
 }
 
@@ -74,13 +87,25 @@ pub fn Crew.is_booked_on(self, due: Minute) -> Bool {
 // The shift that the crew is working, or none if it's ashore. A long delay can keep it aboard into
 // its next trip, and it changes shifts when that trip's flight lands.
 pub fn Crew.shift_at(self, delays: Delays, at: Minute) -> Shift? {
+  claim @is_working(delays, at, result)
+
   @trip_at(delays, at).map(number => @trip(number).shift)
 }
 
 // The number of the latest trip that has the crew aboard.
 fn Crew.trip_at(self, delays: Delays, at: Minute) -> Int? {
+  claim if result is some(found) {
+    @is_latest_trip(delays, found, at)
+  } else {
+    @is_ashore(delays, at)
+  }
+
   var number = @last_trip_due(at)
   while number >= 0 {
+    invariant every later: Int {
+      if later > number { not @is_on_trip(delays, later, at) }
+    }
+
     trip = @trip(number)
     if trip.is_aboard(delays, at) { return number }
     if trip.departure + delays.longest <= at { break }  // No earlier trip can last until now.

@@ -28,7 +28,18 @@ pub fn Delays.add(edit self, due: Minute, flies: Minute) {
 }
 
 pub fn Delays.flies(self, due: Minute) -> Minute {
-  claim due <= result <= due + @longest
+  claim result == @real_time(due)
 
   @flown.get(due) else due
+}
+
+// What `flies` means, for claims.
+pub spec fn Delays.real_time(self, due: Int) -> Int {
+  claim due <= result <= due + @longest
+
+  if Int.min_value() <= due <= Int.max_value() and @flown.get(due) is some(late) {
+    late
+  } else {
+    due
+  }
 }

@@ -1,0 +1,57 @@
+// What it means for a crew to be aboard, in the spec's terms, and what follows for delays.
+part of crews
+
+spec fn Crew.due_out(self, trip: Int) -> Int {
+  (@first_day + trip * (@days_on + @days_off)) * 24 * 60 + @arrives
+}
+
+spec fn Crew.due_home(self, trip: Int) -> Int {
+  (@first_day + trip * (@days_on + @days_off) + @days_on) * 24 * 60 + @leaves
+}
+
+spec fn Crew.shift_on(self, trip: Int) -> Shift { @shifts[trip.floor_mod(@shifts.size)] }
+
+spec fn Crew.is_on_trip(self, delays: Delays, trip: Int, at: Int) -> Bool {
+  trip >= 0 and delays.real_time(@due_out(trip)) <= at < delays.real_time(@due_home(trip))
+}
+
+spec fn Crew.is_ashore(self, delays: Delays, at: Int) -> Bool {
+  every trip: Int { not @is_on_trip(delays, trip, at) }
+}
+
+spec fn Crew.is_latest_trip(self, delays: Delays, trip: Int, at: Int) -> Bool {
+  @is_on_trip(delays, trip, at) and every later: Int {
+    if later > trip { not @is_on_trip(delays, later, at) }
+  }
+}
+
+// Whether `shift` is that of the latest trip that has the crew aboard, or none if no trip does.
+spec fn Crew.is_working(self, delays: Delays, at: Int, shift: Shift?) -> Bool {
+  worked = shift else return @is_ashore(delays, at)
+  any trip: Int {
+    @is_latest_trip(delays, trip, at) and worked == @shift_on(trip)
+  }
+}
+
+// A crew that has landed stays aboard until its flight home really flies.
+pub proof fn late_flight_keeps_crew_aboard(crew: Crew, delays: Delays, trip: Int, at: Minute) {
+  require trip >= 0
+  require delays.real_time(crew.due_out(trip)) <= at < delays.real_time(crew.due_home(trip))
+  claim crew.shift_at(delays, at) is not none
+
+  prove crew.is_on_trip(delays, trip, at)
+}
+
+// A crew that has gone home from its earlier trips stays ashore until its flight out really flies.
+pub proof fn late_flight_keeps_crew_ashore(crew: Crew, delays: Delays, trip: Int, at: Minute) {
+  require at < crew.due_out(trip + 1) and at < delays.real_time(crew.due_out(trip))
+  require every earlier in 0..trip { delays.real_time(crew.due_home(earlier)) <= at }
+  claim crew.shift_at(delays, at) is none
+}
+
+// Except while a flight is overdue, a crew is where it would have been with no delays at all, and
+// on the same shift.
+pub proof fn delays_shift_no_rotation(crew: Crew, delays: Delays, at: Minute) {
+  require every due, flies in delays.flown { at < due or flies <= at }
+  claim crew.shift_at(delays, at) == crew.shift_at(Delays(), at)
+}
