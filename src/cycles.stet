@@ -35,6 +35,21 @@ pub fn whole_cycle(crews: [Crew], first: Day) -> Span? {
 pub data Peak { diners: Int, days: List<Day> }
 
 pub fn peak(plan: Plan, dates: Span) -> Peak {
+  // No meal is larger, and a day is listed exactly when one of its meals is as large.
+  claim every day: Day {
+    if dates.first <= day <= dates.last {
+      every meal in Meal.all { plan.diners(day, meal) <= result.diners }
+    }
+  }
+
+  claim every day: Day {
+    result.days.has(day)
+      == (dates.first <= day <= dates.last
+        and any meal in Meal.all { plan.diners(day, meal) == result.diners })
+  }
+
+  claim result.days.size > 0
+
   var best = Peak { diners: 0, days: [] }
   for day in dates.first..dates.last + 1 {
     diners = largest_meal(plan, day)
@@ -46,6 +61,9 @@ pub fn peak(plan: Plan, dates: Span) -> Peak {
 }
 
 fn largest_meal(plan: Plan, day: Day) -> Int {
+  claim every meal in Meal.all { plan.diners(day, meal) <= result }
+  claim any meal in Meal.all { plan.diners(day, meal) == result }
+
   var largest = 0
   for meal in Meal.all { largest = max(largest, plan.diners(day, meal)) }
   largest

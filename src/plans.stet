@@ -16,9 +16,29 @@ pub fn Plan.rotations_only(self) -> Plan { Plan { galley: @galley, crews: @crews
 
 // The number of people who are aboard and awake when a meal is served.
 pub fn Plan.diners(self, day: Day, meal: Meal) -> Int {
+  spec served = minute_of(day, @galley.meal_times[Int(meal)])
+  claim result
+    == @crews.sum(crew => if @is_fed(crew.shift_at(@delays, served), meal) {
+      crew.people
+    } else {
+      0
+    })
+      + @visitors.sum(party => if @is_fed(party.shift_at(@delays, served), meal) {
+        party.people
+      } else {
+        0
+      })
+
+  // Nobody is counted twice, however the delays make trips overlap.
+  claim 0 <= result <= @crews.sum(crew => crew.people) + @visitors.sum(party => party.people)
+
   at = minute_of(day, @galley.time_of(meal))
   @crews.sum(crew => @eating(crew.people, crew.shift_at(@delays, at), meal))
     + @visitors.sum(party => @eating(party.people, party.shift_at(@delays, at), meal))
+}
+
+spec fn Plan.is_fed(self, shift: Shift?, meal: Meal) -> Bool {
+  shift is some(worked) and @galley.waking_hours[Int(worked)].has(@galley.meal_times[Int(meal)])
 }
 
 // People who are ashore have no shift.
