@@ -55,3 +55,48 @@ pub proof fn delays_shift_no_rotation(crew: Crew, delays: Delays, at: Minute) {
   require every due, flies in delays.flown { at < due or flies <= at }
   claim crew.shift_at(delays, at) == crew.shift_at(Delays(), at)
 }
+
+// From its first day on, a crew whose flights are on time repeats itself after any whole number of
+// its cycles.
+pub proof fn cycle_repeats(crew: Crew, at: Minute, days: Int, later: Minute) {
+  require days >= 0 and days % crew.cycle_days() == 0
+  require at >= crew.first_day * 24 * 60 and later == at + days * 24 * 60
+  claim crew.shift_at(Delays(), later) == crew.shift_at(Delays(), at)
+
+  repeat = shortest_repeat(crew.shifts)
+  cycles = days / crew.cycle_days()
+  trips = cycles * repeat
+  trip = (at - crew.due_out(0)).floor_div(crew.rotation_days() * 24 * 60)
+  prove days == trips * crew.rotation_days()
+  prove crew.due_out(trip + trips) == crew.due_out(trip) + days * 24 * 60
+  prove crew.due_home(trip + trips) == crew.due_home(trip) + days * 24 * 60
+  on_time_shift(crew, trip, at)
+  on_time_shift(crew, trip + trips, later)
+  prove if trip < 0 { at >= crew.due_home(trip) }
+  if trip >= 0 {
+    shift_by_repeat(crew, trip)
+    shift_by_repeat(crew, trip + trips)
+    prove (trip + trips) % repeat == trip % repeat
+  }
+}
+
+// With no delays, only the trip that was last due can have a crew aboard.
+proof fn on_time_shift(crew: Crew, trip: Int, at: Minute) {
+  require crew.due_out(trip) <= at < crew.due_out(trip + 1)
+  claim crew.shift_at(Delays(), at)
+    == if trip >= 0 and at < crew.due_home(trip) { some(crew.shift_on(trip)) } else { none }
+
+  prove every other: Int {
+    if crew.is_on_trip(Delays(), other, at) { other == trip }
+  }
+
+  prove crew.is_on_trip(Delays(), trip, at) == (trip >= 0 and at < crew.due_home(trip))
+}
+
+proof fn shift_by_repeat(crew: Crew, trip: Int) {
+  require trip >= 0
+  claim crew.shift_on(trip) == crew.shifts[trip % shortest_repeat(crew.shifts)]
+
+  repeat = shortest_repeat(crew.shifts)
+  prove trip % crew.shifts.size % repeat == trip % repeat
+}

@@ -49,6 +49,9 @@ pub fn Crew.cycle_days(self) -> Int { @rotation_days() * shortest_repeat(@shifts
 
 // The number of trips after which the shifts repeat, which is 2 for `day night day night`.
 fn shortest_repeat(shifts: Shifts) -> Int {
+  claim result >= 1 and shifts.size % result == 0
+  claim every i in 0..shifts.size { shifts[i] == shifts[i % result] }
+
   for trips in 1..shifts.size {
     if shifts.size % trips == 0 and every i in 0..shifts.size { shifts[i] == shifts[i % trips] } {
       return trips

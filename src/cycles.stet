@@ -8,6 +8,9 @@ import ./plans { Plan }
 // The days after which every crew is back on the same day of its rotation, and the same shift.
 // A dozen unequal cycles can make this too large for an Int.
 pub fn combined_days(crews: [Crew]) -> Nat {
+  claim result.value() > 0
+  claim every crew in crews { result.value() % crew.cycle_days() == 0 }
+
   var days = Nat.from_u64(1)
   for crew in crews { days = least_common_multiple(days, crew.cycle_days()) }
   days
@@ -15,6 +18,8 @@ pub fn combined_days(crews: [Crew]) -> Nat {
 
 fn least_common_multiple(large: Nat, small: Int) -> Nat {
   require small > 0
+  claim if large.value() > 0 { result.value() > 0 and result.value() % large.value() == 0 }
+  claim result.value() % small == 0
 
   division = large.div_rem(Nat.from_u64(u64(small))) else panic("the divisor is positive")
   remainder = division.remainder.to_u64() else panic("a remainder is less than its divisor")
