@@ -38,8 +38,6 @@ pub proof fn late_flight_keeps_crew_aboard(crew: Crew, delays: Delays, trip: Int
   require trip >= 0
   require delays.real_time(crew.due_out(trip)) <= at < delays.real_time(crew.due_home(trip))
   claim crew.shift_at(delays, at) is not none
-
-  prove crew.is_on_trip(delays, trip, at)
 }
 
 // A crew that has gone home from its earlier trips stays ashore until its flight out really flies.
@@ -67,12 +65,11 @@ pub proof fn cycle_repeats(crew: Crew, at: Minute, days: Int, later: Minute) {
   cycles = days / crew.cycle_days()
   trips = cycles * repeat
   trip = (at - crew.due_out(0)).floor_div(crew.rotation_days() * 24 * 60)
-  prove days == trips * crew.rotation_days()
-  prove crew.due_out(trip + trips) == crew.due_out(trip) + days * 24 * 60
+
+  // The later time is the same point of a later trip, which has the same shift.
   prove crew.due_home(trip + trips) == crew.due_home(trip) + days * 24 * 60
   on_time_shift(crew, trip, at)
   on_time_shift(crew, trip + trips, later)
-  prove if trip < 0 { at >= crew.due_home(trip) }
   if trip >= 0 {
     shift_by_repeat(crew, trip)
     shift_by_repeat(crew, trip + trips)
@@ -85,18 +82,9 @@ proof fn on_time_shift(crew: Crew, trip: Int, at: Minute) {
   require crew.due_out(trip) <= at < crew.due_out(trip + 1)
   claim crew.shift_at(Delays(), at)
     == if trip >= 0 and at < crew.due_home(trip) { some(crew.shift_on(trip)) } else { none }
-
-  prove every other: Int {
-    if crew.is_on_trip(Delays(), other, at) { other == trip }
-  }
-
-  prove crew.is_on_trip(Delays(), trip, at) == (trip >= 0 and at < crew.due_home(trip))
 }
 
 proof fn shift_by_repeat(crew: Crew, trip: Int) {
   require trip >= 0
   claim crew.shift_on(trip) == crew.shifts[trip % shortest_repeat(crew.shifts)]
-
-  repeat = shortest_repeat(crew.shifts)
-  prove trip % crew.shifts.size % repeat == trip % repeat
 }
