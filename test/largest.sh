@@ -1,0 +1,27 @@
+#!/bin/sh
+# Runs the built program on the longest report, the largest numbers and a cycle that outlasts the
+# calendar.
+set -eu
+
+cat > plan <<PLAN
+seats: 9223372036854775807
+flight early: 09:30
+crew A: people 1000000000, on 3652425 days, off 3652425 days, arrive 0000-01-01 early
+crew B: people 1000000000, on 2 weeks, off 3 weeks, arrive 0000-01-01 early, shifts day night
+visitors C: people 1, arrive 0000-01-01 early, leave 0000-01-02 early
+delay 0000-01-02 early: until 0000-01-20 09:30
+PLAN
+"$PROGRAM" plan --from 0000-01-01 --days 3652425 > out
+test "$(grep -c '^[A-Z][a-z][a-z] [0-9]' out)" = 3652425
+grep -q '^Wed 0000-01-05  2000000001  2000000001  2000000001  *0$' out
+grep -q '2,000,000,000 diners in 1 sitting' out
+
+# Each crew is aboard for one day in a prime number of days, so they all meet only on the first.
+printf 'seats: 16\nflight early: 00:00\n' > plan
+for prime in 2 3 5 7 11 13 17 19 23 29 31 37 41 43 47 53 59; do
+  echo "crew $prime: people 1, on 1 day, off $((prime - 1)) days, arrive 2027-01-01 early" >> plan
+done
+"$PROGRAM" plan --from 2027-01-01 > out
+grep -q '^Combined cycle: 1,922,760,350,154,212,639,070 days$' out
+grep -q 'The calendar ends before the combined cycle does' out
+grep -q '17 diners in 2 sittings, with no visitors or delays, on 1 date:' out
