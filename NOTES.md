@@ -19,3 +19,22 @@
    is left off the list.
 6. After one combined cycle, every crew is back on the same day of its rotation and the same shift.
 7. A line of the plan that can't be understood is refused, and never skipped.
+
+## Other rules
+- People count for a meal that's served in the minute that they land or wake, and not for one in the
+  minute that they leave or go to sleep.
+- A crew that's on for 14 days flies home 14 days after the date that it was due to arrive.
+- A meal belongs to the date on which it's served, so a midnight meal at 00:30 is its date's first.
+- Times are the platform's own, with no clock changes. Only today's date comes from the time zone.
+- People whose flight out is delayed until their flight home has gone miss that trip.
+- A crew that's held aboard keeps its shift until its next trip's flight lands. It stays until the
+  delayed flight flies, even if another leaves sooner.
+- A delay on a flight that nobody is booked on gets a warning, since its date may be mistyped.
+- Two lines can't have the same words before the colon, whatever their capitals. So a second visit
+  needs a name of its own, and a delay that grows is changed on its line.
+- Two flights can't be due at the same minute.
+- A crew is on and off for at least a day each, and a group has from 1 to a billion people.
+- The combined cycle is that of the crews. The counts may repeat sooner, as they do when two crews
+  of one size relieve each other.
+- The peak is looked for until one combined cycle after the last crew starts, or until 9999-12-31 if
+  that's sooner. Ten lines of its dates are printed, and then how many more there are.
