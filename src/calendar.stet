@@ -17,7 +17,11 @@ pub type ClockTime = Int where 0 <= it < minutes_per_day
 // A date and a time, as the number of minutes since 1970-01-01 began.
 pub type Minute = Int
 
-pub fn minute_of(day: Int, clock: ClockTime) -> Minute { day * minutes_per_day + clock }
+pub fn minute_of(day: Int, clock: ClockTime) -> Minute {
+  claim result == day * 24 * 60 + clock
+
+  day * minutes_per_day + clock
+}
 
 pub fn parse_day(text: Str) -> Day? { time.Date.parse(text).map(date => date.day_number()) }
 

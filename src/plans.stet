@@ -17,17 +17,9 @@ pub fn Plan.rotations_only(self) -> Plan { Plan { galley: @galley, crews: @crews
 // The number of people who are aboard and awake when a meal is served.
 pub fn Plan.diners(self, day: Day, meal: Meal) -> Int {
   spec served = minute_of(day, @galley.meal_times[Int(meal)])
-  claim result
-    == @crews.sum(crew => if @is_fed(crew.shift_at(@delays, served), meal) {
-      crew.people
-    } else {
-      0
-    })
-      + @visitors.sum(party => if @is_fed(party.shift_at(@delays, served), meal) {
-        party.people
-      } else {
-        0
-      })
+  spec crews_fed = @crews.filter(crew => @is_fed(crew.shift_at(@delays, served), meal))
+  spec visitors_fed = @visitors.filter(party => @is_fed(party.shift_at(@delays, served), meal))
+  claim result == crews_fed.sum(crew => crew.people) + visitors_fed.sum(party => party.people)
 
   // Nobody is counted twice, however the delays make trips overlap.
   claim 0 <= result <= @crews.sum(crew => crew.people) + @visitors.sum(party => party.people)
