@@ -40,6 +40,13 @@ pub fn Span.starting(first: Day, length: Days) -> Span? {
   Span { first, last: try Day.of(first + length - 1) }
 }
 
+// Whether these are in order, with none of them twice.
+pub spec fn is_rising(days: [Day]) -> Bool {
+  every later in 0..days.size {
+    every earlier in 0..later { days[earlier] < days[later] }
+  }
+}
+
 const weekdays: [Str; 7] = ["Mon", "Tue", "Wed", "Thu", "Fri", "Sat", "Sun"]
 
 pub fn day_text(day: Day) -> Text {

@@ -1,6 +1,6 @@
 // How the crews' cycles combine, and when they peak together.
 import big { Nat }
-import ./calendar { Day, Span, last_day }
+import ./calendar { Day, Span, is_rising, last_day }
 import ./crews { Crew }
 import ./galley { Meal }
 import ./plans { Plan }
@@ -53,7 +53,7 @@ pub fn peak(plan: Plan, dates: Span) -> Peak {
         and any meal in Meal.all { plan.diners(day, meal) == result.diners })
   }
 
-  claim result.days.size > 0
+  claim result.days.size > 0 and is_rising(result.days)
 
   var best = Peak { diners: 0, days: [] }
   for day in dates.first..dates.last + 1 {

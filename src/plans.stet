@@ -1,5 +1,5 @@
 // All that the galley manager has entered, and the headcounts that follow from it.
-import ./calendar { Day, Minute, Span, minute_of }
+import ./calendar { Day, Minute, Span, is_rising, minute_of }
 import ./crews { Crew, People, Shift, Visitors }
 import ./delays { Delays }
 import ./galley { Galley, Meal }
@@ -45,6 +45,8 @@ pub fn Plan.second_sitting_days(self, dates: Span) -> List<Day> {
       == (dates.first <= day <= dates.last
         and any meal in Meal.all { @diners(day, meal) > @galley.seats })
   }
+
+  claim is_rising(result)
 
   var found = List<Day>()
   for day in dates.first..dates.last + 1 {
