@@ -33,6 +33,26 @@ spec fn Crew.is_working(self, delays: Delays, at: Int, shift: Shift?) -> Bool {
   }
 }
 
+// The number of the last trip that's due to have begun.
+spec fn Crew.trip_due(self, at: Int) -> Int {
+  claim @due_out(result) <= at < @due_out(result + 1)
+
+  (at - @due_out(0)).floor_div((@days_on + @days_off) * 24 * 60)
+}
+
+// The crew's shift if every flight is on time, or none if it's ashore.
+pub spec fn Crew.scheduled_shift(self, at: Int) -> Shift? {
+  trip = @trip_due(at)
+  if trip >= 0 and at < @due_home(trip) { some(@shift_on(trip)) } else { none }
+}
+
+// With no delays, a crew keeps to its schedule.
+pub proof fn keeps_to_schedule(crew: Crew, at: Minute) {
+  claim crew.shift_at(Delays(), at) == crew.scheduled_shift(at)
+
+  on_time_shift(crew, crew.trip_due(at), at)
+}
+
 // A crew that has landed stays aboard until its flight home really flies.
 pub proof fn late_flight_keeps_crew_aboard(crew: Crew, delays: Delays, trip: Int, at: Minute) {
   require trip >= 0

@@ -1,8 +1,9 @@
 // Crews and visitors, and which trip they're on at a given time.
-part crew_rules
+part crew_rules, shortest_cycle
 
 import ./calendar { ClockTime, Day, Days, Minute, minute_of, minutes_per_day }
 import ./delays { Delays }
+import ./multiples { Exactly }
 
 pub type Shift = day | night
 pub type Shifts = List<Shift> where it.size > 0
@@ -51,6 +52,9 @@ pub fn Crew.cycle_days(self) -> Int { @rotation_days() * shortest_repeat(@shifts
 fn shortest_repeat(shifts: Shifts) -> Int {
   claim result >= 1 and shifts.size % result == 0
   claim every i in 0..shifts.size { shifts[i] == shifts[i % result] }
+  claim every fewer in 1..result {
+    shifts.size % fewer != 0 or any i in 0..shifts.size { shifts[i] != shifts[i % fewer] }
+  }
 
   for trips in 1..shifts.size {
     if shifts.size % trips == 0 and every i in 0..shifts.size { shifts[i] == shifts[i % trips] } {

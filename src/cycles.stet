@@ -1,8 +1,9 @@
 // How the crews' cycles combine, and when they peak together.
 import big { Nat }
 import ./calendar { Day, Span, is_rising, last_day }
-import ./crews { Crew }
+import ./crews { Crew, only_cycles_repeat }
 import ./galley { Meal }
+import ./multiples { Exactly, least_common_multiple }
 import ./plans { Plan }
 
 // The days after which every crew is back on the same day of its rotation, and the same shift.
@@ -11,19 +12,38 @@ pub fn combined_days(crews: [Crew]) -> Nat {
   claim result.value() > 0
   claim every crew in crews { result.value() % crew.cycle_days() == 0 }
 
+  // It divides any other time that's a whole number of each crew's cycles.
+  claim every other: Exactly {
+    if other.value >= 0 and every crew in crews { other.value % crew.cycle_days() == 0 } {
+      other.value % result.value() == 0
+    }
+  }
+
   var days = Nat.from_u64(1)
-  for crew in crews { days = least_common_multiple(days, crew.cycle_days()) }
+  for done, crew in crews {
+    invariant days.value() > 0
+    invariant every other: Exactly {
+      if other.value >= 0 and every i in 0..done { other.value % crews[i].cycle_days() == 0 } {
+        other.value % days.value() == 0
+      }
+    }
+
+    days = least_common_multiple(days, crew.cycle_days())
+  }
+
   days
 }
 
-fn least_common_multiple(large: Nat, small: Int) -> Nat {
-  require small > 0
-  claim if large.value() > 0 { result.value() > 0 and result.value() % large.value() == 0 }
-  claim result.value() % small == 0
+// The crews never settle into repeating themselves in less than the combined cycle.
+pub proof fn no_shorter_cycle(crews: [Crew], since: Int, days: Exactly) {
+  require days.value > 0 and every crew in crews { crew.repeats_after(days.value, since) }
+  claim combined_days(crews).value() <= days.value
 
-  division = large.div_rem(Nat.from_u64(u64(small))) else panic("the divisor is positive")
-  remainder = division.remainder.to_u64() else panic("a remainder is less than its divisor")
-  large.mul(Nat.from_u64(u64(small / small.gcd(Int(remainder)))))
+  prove every crew in crews { days.value % crew.cycle_days() == 0 } by {
+    only_cycles_repeat(crew, since, days.value)
+  }
+
+  prove days.value % combined_days(crews).value() == 0
 }
 
 // The dates from `first` until all the crews have been through one combined cycle together, after

@@ -1,0 +1,123 @@
+// Why no crew repeats itself sooner than its cycle says.
+part of crews
+
+// Whether, from the minute `since` on, the crew's schedule is always the same `days` later.
+pub spec fn Crew.repeats_after(self, days: Int, since: Int) -> Bool {
+  every at: Exactly {
+    if at.value >= since {
+      @scheduled_shift(at.value + days * 24 * 60) == @scheduled_shift(at.value)
+    }
+  }
+}
+
+// A crew only repeats itself after a whole number of its cycles.
+pub proof fn only_cycles_repeat(crew: Crew, since: Int, days: Int) {
+  require days > 0 and crew.repeats_after(days, since)
+  claim days % crew.cycle_days() == 0
+
+  trips = days / crew.rotation_days()
+  repeat = shortest_repeat(crew.shifts)
+  rounds = max(crew.trip_due(since), 0) + 1
+  first_trip = rounds * crew.shifts.size
+  prove first_trip >= rounds
+  prove crew.due_out(first_trip) > since
+  landing_repeats(crew, since, days, first_trip)
+  prove every i in 0..crew.shifts.size { crew.shift_on(i + trips) == crew.shift_on(i) } by {
+    prove crew.due_out(first_trip + i) > since
+    landing_repeats(crew, since, days, first_trip + i)
+    prove (first_trip + i).floor_mod(crew.shifts.size) == i
+    prove (first_trip + i + trips).floor_mod(crew.shifts.size)
+      == (i + trips).floor_mod(crew.shifts.size)
+  }
+
+  shortest_repeat_holds(crew)
+  remainder_repeats(crew, trips, repeat)
+  if trips % repeat > 0 { no_sooner_repeat(crew, trips % repeat) }
+  prove days == trips / repeat * crew.cycle_days()
+}
+
+// A crew is ashore in the minute before it lands, and aboard in the next. That only happens again
+// when a later trip begins.
+proof fn landing_repeats(crew: Crew, since: Int, days: Int, trip: Int) {
+  require days > 0 and crew.repeats_after(days, since)
+  require trip >= 0 and crew.due_out(trip) > since
+  claim days % crew.rotation_days() == 0
+  claim crew.shift_on(trip + days / crew.rotation_days()) == crew.shift_on(trip)
+
+  landing = Exactly { value: crew.due_out(trip) }
+  before = Exactly { value: landing.value - 1 }
+  later = landing.value + days * 24 * 60
+  prove crew.trip_due(landing.value) == trip
+  prove crew.trip_due(before.value) == trip - 1
+  prove crew.scheduled_shift(before.value) is none
+  prove crew.scheduled_shift(landing.value) == some(crew.shift_on(trip))
+  prove crew.scheduled_shift(before.value + days * 24 * 60) is none
+  prove crew.scheduled_shift(later) == some(crew.shift_on(trip))
+  prove crew.trip_due(later - 1) != crew.trip_due(later)
+  prove crew.due_out(crew.trip_due(later)) == later
+  prove days == (crew.trip_due(later) - trip) * crew.rotation_days()
+}
+
+proof fn shortest_repeat_holds(crew: Crew) {
+  claim crew.shifts_repeat_after(shortest_repeat(crew.shifts))
+
+  repeat = shortest_repeat(crew.shifts)
+  prove every i in 0..crew.shifts.size { crew.shift_on(i + repeat) == crew.shift_on(i) } by {
+    shift_by_repeat(crew, i)
+    shift_by_repeat(crew, i + repeat)
+  }
+}
+
+spec fn Crew.shifts_repeat_after(self, trips: Int) -> Bool {
+  every i in 0..@shifts.size { @shift_on(i + trips) == @shift_on(i) }
+}
+
+proof fn repeat_holds_for_any_trip(crew: Crew, trips: Int, trip: Int) {
+  require crew.shifts_repeat_after(trips)
+  claim crew.shift_on(trip + trips) == crew.shift_on(trip)
+
+  i = trip.floor_mod(crew.shifts.size)
+  prove crew.shift_on(i + trips) == crew.shift_on(i)
+  prove (i + trips).floor_mod(crew.shifts.size) == (trip + trips).floor_mod(crew.shifts.size)
+}
+
+proof fn repeats_are_dropped(crew: Crew, trips: Int, trip: Int, many: Int) {
+  require trips > 0 and many >= 0 and crew.shifts_repeat_after(trips)
+  claim crew.shift_on(trip + many) == crew.shift_on(trip + many % trips)
+  decreases many
+
+  if many >= trips {
+    repeats_are_dropped(crew, trips, trip, many - trips)
+    repeat_holds_for_any_trip(crew, trips, trip + many - trips)
+    prove (many - trips) % trips == many % trips
+  }
+}
+
+proof fn remainder_repeats(crew: Crew, many: Int, trips: Int) {
+  require many >= 0
+    and trips > 0
+    and crew.shifts_repeat_after(many)
+    and crew.shifts_repeat_after(trips)
+  claim crew.shifts_repeat_after(many % trips)
+
+  prove every i in 0..crew.shifts.size { crew.shift_on(i + many % trips) == crew.shift_on(i) } by {
+    repeats_are_dropped(crew, trips, i, many)
+  }
+}
+
+proof fn no_sooner_repeat(crew: Crew, trips: Int) {
+  require trips > 0 and crew.shifts_repeat_after(trips)
+  claim trips >= shortest_repeat(crew.shifts)
+  decreases trips
+
+  size = crew.shifts.size
+  if size % trips == 0 {
+    prove every i in 0..size { crew.shifts[i] == crew.shifts[i % trips] } by {
+      repeats_are_dropped(crew, trips, 0, i)
+    }
+  } else {
+    prove crew.shifts_repeat_after(size)
+    remainder_repeats(crew, size, trips)
+    no_sooner_repeat(crew, size % trips)
+  }
+}
