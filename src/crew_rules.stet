@@ -11,6 +11,13 @@ spec fn Crew.due_home(self, trip: Int) -> Int {
 
 spec fn Crew.shift_on(self, trip: Int) -> Shift { @shifts[trip.floor_mod(@shifts.size)] }
 
+// What `cycle_days` means, for claims.
+pub spec fn Crew.cycle_length(self) -> Int {
+  claim result > 0
+
+  (@days_on + @days_off) * shortest_repeat(@shifts)
+}
+
 spec fn Crew.is_on_trip(self, delays: Delays, trip: Int, at: Int) -> Bool {
   trip >= 0 and delays.real_time(@due_out(trip)) <= at < delays.real_time(@due_home(trip))
 }
@@ -77,19 +84,27 @@ pub proof fn delays_shift_no_rotation(crew: Crew, delays: Delays, at: Minute) {
 // From its first day on, a crew whose flights are on time repeats itself after any whole number of
 // its cycles.
 pub proof fn cycle_repeats(crew: Crew, at: Minute, days: Int, later: Minute) {
-  require days >= 0 and days % crew.cycle_days() == 0
+  require days >= 0 and days % crew.cycle_length() == 0
   require at >= crew.first_day * 24 * 60 and later == at + days * 24 * 60
   claim crew.shift_at(Delays(), later) == crew.shift_at(Delays(), at)
 
+  keeps_to_schedule(crew, at)
+  keeps_to_schedule(crew, later)
+  schedule_repeats(crew, at, days)
+}
+
+pub proof fn schedule_repeats(crew: Crew, at: Int, days: Int) {
+  require days >= 0 and days % crew.cycle_length() == 0 and at >= crew.first_day * 24 * 60
+  claim crew.scheduled_shift(at + days * 24 * 60) == crew.scheduled_shift(at)
+
   repeat = shortest_repeat(crew.shifts)
-  cycles = days / crew.cycle_days()
+  cycles = days / crew.cycle_length()
   trips = cycles * repeat
-  trip = (at - crew.due_out(0)).floor_div(crew.rotation_days() * 24 * 60)
+  trip = crew.trip_due(at)
 
   // The later time is the same point of a later trip, which has the same shift.
   prove crew.due_home(trip + trips) == crew.due_home(trip) + days * 24 * 60
-  on_time_shift(crew, trip, at)
-  on_time_shift(crew, trip + trips, later)
+  prove crew.trip_due(at + days * 24 * 60) == trip + trips
   if trip >= 0 {
     shift_by_repeat(crew, trip)
     shift_by_repeat(crew, trip + trips)

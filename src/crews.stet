@@ -46,7 +46,11 @@ pub fn Visitors.shift_at(self, delays: Delays, at: Minute) -> Shift? {
 pub fn Crew.rotation_days(self) -> Int { @days_on + @days_off }
 
 // The days after which the rotation and the shifts both repeat.
-pub fn Crew.cycle_days(self) -> Int { @rotation_days() * shortest_repeat(@shifts) }
+pub fn Crew.cycle_days(self) -> Int {
+  claim result == @cycle_length()
+
+  @rotation_days() * shortest_repeat(@shifts)
+}
 
 // The number of trips after which the shifts repeat, which is 2 for `day night day night`.
 fn shortest_repeat(shifts: Shifts) -> Int {

@@ -1,7 +1,9 @@
 // How the crews' cycles combine, and when they peak together.
+part cycle_rules
+
 import big { Nat }
 import ./calendar { Day, Span, is_rising, last_day }
-import ./crews { Crew, only_cycles_repeat }
+import ./crews { Crew, only_cycles_repeat, schedule_repeats }
 import ./galley { Meal }
 import ./multiples { Exactly, least_common_multiple }
 import ./plans { Plan }
@@ -10,11 +12,11 @@ import ./plans { Plan }
 // A dozen unequal cycles can make this too large for an Int.
 pub fn combined_days(crews: [Crew]) -> Nat {
   claim result.value() > 0
-  claim every crew in crews { result.value() % crew.cycle_days() == 0 }
+  claim every crew in crews { result.value() % crew.cycle_length() == 0 }
 
   // It divides any other time that's a whole number of each crew's cycles.
   claim every other: Exactly {
-    if other.value >= 0 and every crew in crews { other.value % crew.cycle_days() == 0 } {
+    if other.value >= 0 and every crew in crews { other.value % crew.cycle_length() == 0 } {
       other.value % result.value() == 0
     }
   }
@@ -23,7 +25,7 @@ pub fn combined_days(crews: [Crew]) -> Nat {
   for done, crew in crews {
     invariant days.value() > 0
     invariant every other: Exactly {
-      if other.value >= 0 and every i in 0..done { other.value % crews[i].cycle_days() == 0 } {
+      if other.value >= 0 and every i in 0..done { other.value % crews[i].cycle_length() == 0 } {
         other.value % days.value() == 0
       }
     }
@@ -34,21 +36,16 @@ pub fn combined_days(crews: [Crew]) -> Nat {
   days
 }
 
-// The crews never settle into repeating themselves in less than the combined cycle.
-pub proof fn no_shorter_cycle(crews: [Crew], since: Int, days: Exactly) {
-  require days.value > 0 and every crew in crews { crew.repeats_after(days.value, since) }
-  claim combined_days(crews).value() <= days.value
-
-  prove every crew in crews { days.value % crew.cycle_days() == 0 } by {
-    only_cycles_repeat(crew, since, days.value)
-  }
-
-  prove days.value % combined_days(crews).value() == 0
-}
-
 // The dates from `first` until all the crews have been through one combined cycle together, after
 // which they only repeat themselves. It's none if the calendar ends sooner.
-pub fn whole_cycle(crews: [Crew], first: Day) -> Span? {
+fn whole_cycle(crews: [Crew], first: Day) -> Span? {
+  spec length = combined_days(crews).value()
+  claim if result is some(dates) {
+    dates.first == first and is_latest_start(crews, first, dates.last + 1 - length)
+  } else {
+    first + length - 1 > last_day or any crew in crews { crew.first_day + length - 1 > last_day }
+  }
+
   var all_started = first
   for crew in crews { all_started = max(all_started, crew.first_day) }
   days = try combined_days(crews).to_u64()
@@ -56,40 +53,74 @@ pub fn whole_cycle(crews: [Crew], first: Day) -> Span? {
   Span { first, last: all_started + Int(days) - 1 }
 }
 
-// The largest meal in some dates, and the days that have one so large.
-pub data Peak { diners: Int, days: List<Day> }
+// Whether `day` is the first on which every crew has started, from `first` on.
+spec fn is_latest_start(crews: [Crew], first: Int, day: Int) -> Bool {
+  first <= day
+    and every crew in crews { crew.first_day <= day }
+    and (day == first or any crew in crews { crew.first_day == day })
+}
 
-pub fn peak(plan: Plan, dates: Span) -> Peak {
-  // No meal is larger, and a day is listed exactly when one of its meals is as large.
+pub data Peak {
+  searched: Span,
+  is_cut_short: Bool,  // The calendar ends before the combined cycle does.
+  diners: Int,
+  days: List<Day>,
+}
+
+// The largest meal that the crews alone make from `first` on, and the days that have one so large.
+pub fn peak(plan: Plan, first: Day) -> Peak {
+  // The search covers a whole cycle, or else the rest of the calendar.
+  claim result.is_cut_short == (whole_cycle(plan.crews, first) is none)
+  claim result.searched == (whole_cycle(plan.crews, first) else Span { first, last: last_day })
+
+  // No meal in it is larger, and a day is listed exactly when one of its meals is as large.
   claim every day: Day {
-    if dates.first <= day <= dates.last {
-      every meal in Meal.all { plan.diners(day, meal) <= result.diners }
+    if first <= day <= result.searched.last {
+      every meal in Meal.all { plan.scheduled_diners(day, meal) <= result.diners }
     }
   }
 
   claim every day: Day {
     result.days.has(day)
-      == (dates.first <= day <= dates.last
-        and any meal in Meal.all { plan.diners(day, meal) == result.diners })
+      == (first <= day <= result.searched.last
+        and any meal in Meal.all { plan.scheduled_diners(day, meal) == result.diners })
   }
 
   claim result.days.size > 0 and is_rising(result.days)
 
-  var best = Peak { diners: 0, days: [] }
-  for day in dates.first..dates.last + 1 {
-    diners = largest_meal(plan, day)
-    if diners > best.diners { best = Peak { diners, days: [] } }
-    if diners == best.diners { best.days.push(day) }
+  cycle = whole_cycle(plan.crews, first)
+  searched = cycle else Span { first, last: last_day }
+  var diners = 0, days = List<Day>()
+  for day in first..searched.last + 1 {
+    invariant every earlier: Day {
+      if first <= earlier < day {
+        every meal in Meal.all { plan.scheduled_diners(earlier, meal) <= diners }
+      }
+    }
+
+    invariant every earlier: Day {
+      days.has(earlier)
+        == (first <= earlier < day
+          and any meal in Meal.all { plan.scheduled_diners(earlier, meal) == diners })
+    }
+
+    largest = largest_meal(plan, day)
+    if largest > diners {
+      diners = largest
+      days.clear()
+    }
+
+    if largest == diners { days.push(day) }
   }
 
-  best
+  Peak { searched, is_cut_short: cycle is none, diners, days }
 }
 
 fn largest_meal(plan: Plan, day: Day) -> Int {
-  claim every meal in Meal.all { plan.diners(day, meal) <= result }
-  claim any meal in Meal.all { plan.diners(day, meal) == result }
+  claim every meal in Meal.all { plan.scheduled_diners(day, meal) <= result }
+  claim any meal in Meal.all { plan.scheduled_diners(day, meal) == result }
 
   var largest = 0
-  for meal in Meal.all { largest = max(largest, plan.diners(day, meal)) }
+  for meal in Meal.all { largest = max(largest, plan.rotation_diners(day, meal)) }
   largest
 }

@@ -150,15 +150,15 @@ test "the combined cycle is the first time that every crew repeats itself" (worl
 
 test "the peak is the model's, and no later cycle beats it" (world: World) {
   plan = plan_file.parse(world.plan_text())
-  dates = cycles.whole_cycle(plan.crews, new_year) else panic("a small world's cycle is short")
-  peak = cycles.peak(plan.rotations_only(), dates)
+  peak = cycles.peak(plan, new_year)
+  expect not peak.is_cut_short
 
   var rotations = World { ..world, delays: [] }
   for edit slot in rotations.groups {
     if slot?.is_visiting == true { slot = none }
   }
 
-  searched = dates.last - dates.first + 1
+  searched = peak.searched.last - new_year + 1
   largest = rotations.counts(2 * searched + 40).map(counts => counts.max() else panic("four meals"))
   expect peak.diners == largest.max()
 

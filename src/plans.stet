@@ -11,9 +11,6 @@ pub data Plan {
   delays: Delays = Delays(),
 }
 
-// The same plan with no visitors, and every flight on time.
-pub fn Plan.rotations_only(self) -> Plan { Plan { galley: @galley, crews: @crews } }
-
 // The number of people who are aboard and awake when a meal is served.
 pub fn Plan.diners(self, day: Day, meal: Meal) -> Int {
   spec served = minute_of(day, @galley.meal_times[Int(meal)])
@@ -27,6 +24,23 @@ pub fn Plan.diners(self, day: Day, meal: Meal) -> Int {
   at = minute_of(day, @galley.time_of(meal))
   @crews.sum(crew => @eating(crew.people, crew.shift_at(@delays, at), meal))
     + @visitors.sum(party => @eating(party.people, party.shift_at(@delays, at), meal))
+}
+
+// The same, with no visitors, and every flight on time.
+pub fn Plan.rotation_diners(self, day: Day, meal: Meal) -> Int {
+  claim result == @scheduled_diners(day, meal)
+
+  at = minute_of(day, @galley.time_of(meal))
+  on_time = Delays()
+  @crews.sum(crew => @eating(crew.people, crew.shift_at(on_time, at), meal))
+}
+
+// What the crews' schedules alone make a meal. The plan's visitors and delays play no part.
+pub spec fn Plan.scheduled_diners(self, day: Int, meal: Meal) -> Int {
+  claim result >= 0
+
+  served = day * 24 * 60 + @galley.meal_times[Int(meal)]
+  @crews.sum(crew => if @is_fed(crew.scheduled_shift(served), meal) { crew.people } else { 0 })
 }
 
 spec fn Plan.is_fed(self, shift: Shift?, meal: Meal) -> Bool {

@@ -1,6 +1,6 @@
 // The sections of the report, as the galley manager reads them.
 import unicode
-import ./calendar { Day, Span, clock_text, day_text, last_day }
+import ./calendar { Day, Span, clock_text, day_text }
 import ./cycles
 import ./plans { Plan }
 
@@ -53,12 +53,9 @@ fn crowded_meals(plan: Plan, day: Day) -> Text {
 }
 
 pub fn cycle_peak(plan: Plan, first: Day) -> Text {
-  rotations = plan.rotations_only()
-  cycle = cycles.whole_cycle(plan.crews, first)
-  dates = cycle else Span { first, last: last_day }
-  peak = cycles.peak(rotations, dates)
-  var text = "Peak of the cycles, {dates.describe()}\n"
-  if cycle is none {
+  peak = cycles.peak(plan, first)
+  var text = "Peak of the cycles, {peak.searched.describe()}\n"
+  if peak.is_cut_short {
     text += "  The calendar ends before the combined cycle does.\n"
   }
 
@@ -67,14 +64,14 @@ pub fn cycle_peak(plan: Plan, first: Day) -> Text {
   sittings = plan.galley.sittings(peak.diners)
   text += "  {peak.diners.with_noun("diner")} in {sittings.with_noun("sitting")}, "
   text += "with no visitors or delays, on {peak.days.size.with_noun("date")}:\n"
-  text + list_peak_days(rotations, peak)
+  text + list_peak_days(plan, peak)
 }
 
-fn list_peak_days(rotations: Plan, peak: cycles.Peak) -> Text {
+fn list_peak_days(plan: Plan, peak: cycles.Peak) -> Text {
   var runs = List<Run>()
   for listed, day in peak.days {
     meals =
-      rotations.galley.meals_in_order().filter(meal => rotations.diners(day, meal) == peak.diners)
+      plan.galley.meals_in_order().filter(meal => plan.rotation_diners(day, meal) == peak.diners)
     add_day(edit runs, day, meals.map(meal => meal.name).join(", "))
     if runs.size > peak_lines_shown {
       return list_runs(runs[..peak_lines_shown])

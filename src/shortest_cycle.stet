@@ -13,7 +13,7 @@ pub spec fn Crew.repeats_after(self, days: Int, since: Int) -> Bool {
 // A crew only repeats itself after a whole number of its cycles.
 pub proof fn only_cycles_repeat(crew: Crew, since: Int, days: Int) {
   require days > 0 and crew.repeats_after(days, since)
-  claim days % crew.cycle_days() == 0
+  claim days % crew.cycle_length() == 0
 
   trips = days / crew.rotation_days()
   repeat = shortest_repeat(crew.shifts)
@@ -33,7 +33,7 @@ pub proof fn only_cycles_repeat(crew: Crew, since: Int, days: Int) {
   shortest_repeat_holds(crew)
   remainder_repeats(crew, trips, repeat)
   if trips % repeat > 0 { no_sooner_repeat(crew, trips % repeat) }
-  prove days == trips / repeat * crew.cycle_days()
+  prove days == trips / repeat * crew.cycle_length()
 }
 
 // A crew is ashore in the minute before it lands, and aboard in the next. That only happens again

@@ -1,0 +1,51 @@
+// What follows from the combined cycle, for the galley.
+part of cycles
+
+// The crews never settle into repeating themselves in less than the combined cycle.
+pub proof fn no_shorter_cycle(crews: [Crew], since: Int, days: Exactly) {
+  require days.value > 0 and every crew in crews { crew.repeats_after(days.value, since) }
+  claim combined_days(crews).value() <= days.value
+
+  prove every crew in crews { days.value % crew.cycle_length() == 0 } by {
+    only_cycles_repeat(crew, since, days.value)
+  }
+
+  prove days.value % combined_days(crews).value() == 0
+}
+
+// Once every crew has started, each meal is the same after any number of combined cycles.
+pub proof fn diners_repeat(plan: Plan, day: Int, days: Int, meal: Meal) {
+  require days >= 0 and days % combined_days(plan.crews).value() == 0
+  require every crew in plan.crews { crew.first_day <= day }
+  claim plan.scheduled_diners(day + days, meal) == plan.scheduled_diners(day, meal)
+
+  clock = plan.galley.meal_times[Int(meal)]
+  prove every crew in plan.crews {
+    crew.scheduled_shift((day + days) * 24 * 60 + clock)
+      == crew.scheduled_shift(day * 24 * 60 + clock)
+  } by {
+    prove days % crew.cycle_length() == 0
+    schedule_repeats(crew, day * 24 * 60 + clock, days)
+  }
+}
+
+// However far ahead one looks, the crews alone never make a meal that's larger than the peak.
+pub proof fn peak_is_never_beaten(plan: Plan, first: Day, day: Day, meal: Meal) {
+  require day >= first
+  require combined_days(plan.crews) returns _  // It does if `peak` does, which calls it.
+  claim plan.scheduled_diners(day, meal) <= peak(plan, first).diners
+
+  found = peak(plan, first)
+  prove Meal.all.has(meal)
+  if day > found.searched.last {
+    // The same day of the cycle was searched.
+    length = combined_days(plan.crews).value()
+    start = found.searched.last + 1 - length
+    prove is_latest_start(plan.crews, first, start)
+    earlier = start + (day - start) % length
+    prove (day - earlier) % length == 0
+    diners_repeat(plan, earlier, day - earlier, meal)
+    prove first <= earlier <= found.searched.last
+    prove plan.scheduled_diners(earlier, meal) <= found.diners
+  }
+}
