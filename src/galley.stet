@@ -34,7 +34,15 @@ pub fn Galley.is_awake(self, shift: Shift, meal: Meal) -> Bool {
   @waking_hours[Int(shift)].has(@time_of(meal))
 }
 
-pub fn Galley.meals_in_order(self) -> List<Meal> { Meal.all.sorted_by(meal => @time_of(meal)) }
+pub fn Galley.meals_in_order(self) -> List<Meal> {
+  // Each meal is there once, and none comes before one that's served earlier.
+  claim result.size == 4 and is_permutation(result, Meal.all)
+  claim every i in 1..4 {
+    @meal_times[Int(result[i - 1])] <= @meal_times[Int(result[i])]
+  }
+
+  Meal.all.sorted_by(meal => @time_of(meal))
+}
 
 pub fn Galley.sittings(self, diners: Int) -> Int {
   // Everyone gets a seat, and one sitting fewer wouldn't do.

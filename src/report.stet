@@ -2,31 +2,58 @@
 import unicode
 import ./calendar { Day, Span, clock_text, day_text }
 import ./cycles
+import ./galley { Meal }
 import ./plans { Plan }
 
 const peak_lines_shown = 10
 
 pub fn meal_counts(plan: Plan, dates: Span) -> Text {
-  galley = plan.galley
-  meals = galley.meals_in_order()
+  "Meal counts (* is more than the {plan.galley.seats.with_noun("seat")})\n"
+    + unicode.format_table(count_rows(plan, dates), [:left, :right, :right, :right, :right])
+}
+
+fn count_rows(plan: Plan, dates: Span) -> List<List<Text>> {
+  // Two rows of headings give each column's meal and its time, and then each date has one row.
+  spec columns = plan.galley.meals_in_order()
+  claim result.size == 2 + (dates.last - dates.first + 1)
+  claim result[0].size == 5 and result[1].size == 5
+  claim every column, meal in columns {
+    result[0][column + 1] == meal.name
+      and result[1][column + 1] == clock_text(plan.galley.time_of(meal))
+  }
+
+  claim every day: Day {
+    if dates.first <= day <= dates.last {
+      result[2 + day - dates.first] == count_row(plan, columns, day)
+    }
+  }
+
+  meals = plan.galley.meals_in_order()
   var rows: List<List<Text>> = [["Date"], [""]]
   for meal in meals {
     rows[0].push(meal.name)
-    rows[1].push(clock_text(galley.time_of(meal)))
+    rows[1].push(clock_text(plan.galley.time_of(meal)))
   }
 
-  for day in dates.first..=dates.last {
-    var row: List<Text> = [day_text(day)]
-    for meal in meals {
-      diners = plan.diners(day, meal)
-      row.push(if galley.sittings(diners) > 1 { "*{diners}" } else { "{diners}" })
-    }
+  for day in dates.first..dates.last + 1 { rows.push(count_row(plan, meals, day)) }
+  rows
+}
 
-    rows.push(row)
+fn count_row(plan: Plan, meals: [Meal], day: Day) -> List<Text> {
+  // Each cell is its meal's count, with a star exactly when that exceeds the seats.
+  claim result.size == 1 + meals.size and result[0] == day_text(day)
+  claim every column, meal in meals {
+    diners = plan.diners(day, meal)
+    result[column + 1] == if diners > plan.galley.seats { "*{diners}" } else { "{diners}" }
   }
 
-  "Meal counts (* is more than the {galley.seats.with_noun("seat")})\n"
-    + unicode.format_table(rows, [:left, :right, :right, :right, :right])
+  var row: List<Text> = [day_text(day)]
+  for meal in meals {
+    diners = plan.diners(day, meal)
+    row.push(if plan.galley.sittings(diners) > 1 { "*{diners}" } else { "{diners}" })
+  }
+
+  row
 }
 
 pub fn combined_cycle(plan: Plan) -> Text {
