@@ -2,8 +2,9 @@
 import unicode
 import ./calendar { Day, Span, clock_text, day_text }
 import ./cycles
-import ./galley { Meal }
+import ./galley { Galley, Meal }
 import ./plans { Plan }
+import ./date_runs { Run, add_day, days_in, list_runs }
 
 const peak_lines_shown = 10
 
@@ -62,21 +63,65 @@ pub fn combined_cycle(plan: Plan) -> Text {
 }
 
 pub fn second_sittings(plan: Plan, dates: Span) -> Text {
-  var runs = List<Run>()
-  for day in plan.second_sitting_days(dates) { add_day(edit runs, day, crowded_meals(plan, day)) }
-  "Second sittings, {dates.describe()}\n" + list_runs(runs)
+  "Second sittings, {dates.describe()}\n" + list_runs(crowded_runs(plan, dates))
 }
 
-fn crowded_meals(plan: Plan, day: Day) -> Text {
+fn crowded_runs(plan: Plan, dates: Span) -> List<Run> {
+  // The lines stand for just the dates that need a second sitting, each with its own meals.
+  claim days_in(result) == plan.second_sitting_days(dates)
+  claim every run in result {
+    every day: Day {
+      if run.has(day) { run.note == crowded_meals(plan, day) }
+    }
+  }
+
+  var runs = List<Run>()
+  days = plan.second_sitting_days(dates)
+  for listed, day in days {
+    invariant days_in(runs) == days[..listed]
+    invariant every run in runs {
+      every earlier: Day {
+        if run.has(earlier) { run.note == crowded_meals(plan, earlier) }
+      }
+    }
+
+    add_day(edit runs, day, crowded_meals(plan, day))
+  }
+
+  runs
+}
+
+fn crowded_meals(plan: Plan, day: Day) -> Text { crowded_notes(plan, day).join(", ") }
+
+fn crowded_notes(plan: Plan, day: Day) -> List<Text> {
+  // Just the meals that exceed the seats are named, each with its own count.
+  spec crowded =
+    plan.galley.meals_in_order().filter(meal => plan.diners(day, meal) > plan.galley.seats)
+  claim result.size == crowded.size
+  claim every i, meal in crowded {
+    result[i] == crowded_note(plan.galley, meal, plan.diners(day, meal))
+  }
+
   var notes = List<Text>()
   for meal in plan.galley.meals_in_order() {
     diners = plan.diners(day, meal)
-    sittings = plan.galley.sittings(diners)
-    if sittings == 2 { notes.push("{meal.name} {diners}") }
-    if sittings > 2 { notes.push("{meal.name} {diners} ({sittings} sittings)") }
+    if plan.galley.sittings(diners) > 1 { notes.push(crowded_note(plan.galley, meal, diners)) }
   }
 
-  notes.join(", ")
+  notes
+}
+
+fn crowded_note(galley: Galley, meal: Meal, diners: Int) -> Text {
+  // The sittings are given whenever two wouldn't seat everyone.
+  claim result
+    == if diners > 2 * galley.seats {
+      "{meal.name} {diners} ({galley.sittings(diners)} sittings)"
+    } else {
+      "{meal.name} {diners}"
+    }
+
+  sittings = galley.sittings(diners)
+  if sittings > 2 { "{meal.name} {diners} ({sittings} sittings)" } else { "{meal.name} {diners}" }
 }
 
 pub fn cycle_peak(plan: Plan, first: Day) -> Text {
@@ -107,21 +152,4 @@ fn list_peak_days(plan: Plan, peak: cycles.Peak) -> Text {
   }
 
   list_runs(runs)
-}
-
-// Consecutive dates that have the same note share a line.
-data Run { dates: Span, note: Text }
-
-fn add_day(edit runs: List<Run>, day: Day, note: Str) {
-  if edit runs.last() is some(run) and run.dates.last + 1 == day and run.note == note {
-    run.dates.last = day
-  } else {
-    runs.push(Run { dates: Span { first: day, last: day }, note })
-  }
-}
-
-fn list_runs(runs: [Run]) -> Text {
-  if runs.is_empty() { return "  None\n" }
-  rows: List<List<Text>> = runs.map(run => ["  {run.dates.describe()}", run.note])
-  unicode.format_table(rows, [])
 }
