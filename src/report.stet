@@ -140,16 +140,57 @@ pub fn cycle_peak(plan: Plan, first: Day) -> Text {
 }
 
 fn list_peak_days(plan: Plan, peak: cycles.Peak) -> Text {
-  var runs = List<Run>()
-  for listed, day in peak.days {
-    meals =
-      plan.galley.meals_in_order().filter(meal => plan.rotation_diners(day, meal) == peak.diners)
-    add_day(edit runs, day, meals.map(meal => meal.name).join(", "))
-    if runs.size > peak_lines_shown {
-      return list_runs(runs[..peak_lines_shown])
-        + "  and {(peak.days.size - listed).with_commas()} more, from {day_text(day)}\n"
+  lines = peak_lines(plan, peak)
+  left_out = peak.days[lines.days_shown..]
+  text = list_runs(lines.runs)
+  next = left_out.first() else return text
+  text + "  and {left_out.size.with_commas()} more, from {day_text(next)}\n"
+}
+
+data PeakLines { runs: List<Run>, days_shown: Int }
+
+fn peak_lines(plan: Plan, peak: cycles.Peak) -> PeakLines {
+  // The lines stand for the peak's first days, each with its own meals.
+  claim 0 <= result.days_shown <= peak.days.size
+  claim days_in(result.runs) == peak.days[..result.days_shown]
+  claim every run in result.runs {
+    every day: Day {
+      if run.has(day) { run.note == peak_note(plan, day, peak.diners) }
     }
   }
 
-  list_runs(runs)
+  // Days are only left out once there are ten lines.
+  claim result.runs.size <= 10
+  claim result.days_shown == peak.days.size or result.runs.size == 10
+
+  var runs = List<Run>()
+  for listed, day in peak.days {
+    invariant runs.size <= peak_lines_shown and days_in(runs) == peak.days[..listed]
+    invariant every run in runs {
+      every earlier: Day {
+        if run.has(earlier) { run.note == peak_note(plan, earlier, peak.diners) }
+      }
+    }
+
+    add_day(edit runs, day, peak_note(plan, day, peak.diners))
+    if runs.size > peak_lines_shown {
+      runs.truncate(peak_lines_shown)
+      return PeakLines { runs, days_shown: listed }
+    }
+  }
+
+  PeakLines { runs, days_shown: peak.days.size }
+}
+
+fn peak_note(plan: Plan, day: Day, diners: Int) -> Text {
+  peak_meals(plan, day, diners).map(meal => meal.name).join(", ")
+}
+
+fn peak_meals(plan: Plan, day: Day, diners: Int) -> List<Meal> {
+  // A meal is named exactly when the crews alone make it that large.
+  claim every meal in Meal.all {
+    result.has(meal) == (plan.scheduled_diners(day, meal) == diners)
+  }
+
+  plan.galley.meals_in_order().filter(meal => plan.rotation_diners(day, meal) == diners)
 }
