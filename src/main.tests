@@ -1,5 +1,6 @@
 // These tests run the real main on a simulated machine.
 import server/scenarios { CommandResult, run_command, start_command }
+import ./model { Request, World }
 
 const small_plan = """
   seats: 20
@@ -54,6 +55,22 @@ test "the whole report" with scenarios {
     expect run_command("plan --from 2027-01-04 --days 4 --ahead 6") == CommandResult { stdout }
     expect run_command("- --from 2027-01-04 --days 4 --ahead 6", input: small_plan)
       == CommandResult { stdout }
+  })
+}
+
+test "all that's printed is what the model says, whichever way up the plan is" (
+  world: World,
+  request: Request,
+  is_upside_down: Bool,
+) with scenarios {
+  var lines = world.plan_text().lines().map(line => "{line}")
+  if is_upside_down { lines.reverse() }
+  with_tool(() => {
+    printed = run_command("- {request.options()}", input: lines.join("\n"))
+    expect printed.exit_code == 0
+    expect printed.stdout.lines().map(line => line.words().list().join(" "))
+      == world.report(request)
+    expect printed.stderr.lines().map(line => "{line}").sorted() == world.warnings().sorted()
   })
 }
 

@@ -14,7 +14,7 @@ type Flight = Int where 0 <= it <= 3  // These are due every six hours, from mid
 type HoursAwake = Int where 1 <= it <= 23
 type HoursLate = Int where 1 <= it <= 200
 
-data Group {
+pub data Group {
   people: Few,
   is_visiting: Bool,  // Visitors make only the first trip.
   first: Date,
@@ -26,7 +26,7 @@ data Group {
   trips_in_turn: Few,
 }
 
-data World {
+pub data World {
   seats: Few,
   meal_hours: [Hour; 4],
   waking: [(Hour, HoursAwake); 2],  // When each shift wakes, and for how many hours.
@@ -58,7 +58,7 @@ fn Group.line(self, name: Int) -> Text {
   "crew {shared}, on {@on} days, off {@off} days, leave f{@homeward}, shifts {shifts.join(" ")}\n"
 }
 
-fn World.plan_text(self) -> Text {
+pub fn World.plan_text(self) -> Text {
   var text = "seats: {@seats}\n"
   for flight in 0..4 { text += "flight f{flight}: {flight * 6}:00\n" }
   for meal, hour in @meal_hours { text += "meal {meal_names[meal]}: {hour}:00\n" }
@@ -135,9 +135,12 @@ fn Group.repeats_after(self, days: Int) -> Bool {
   every hour in 10 * 24..(10 + longest_cycle) * 24 { diary[hour] == diary[hour + days * 24] }
 }
 
-test "the combined cycle is the first time that every crew repeats itself" (world: World) {
-  groups = world.groups.filter_map(slot => slot).filter(group => not group.is_visiting)
-  own_cycles = groups.map(group => {
+fn World.crews(self) -> List<Group> {
+  @groups.filter_map(slot => slot).filter(group => not group.is_visiting)
+}
+
+fn World.combined_cycle(self) -> Int {
+  own_cycles = @crews().map(group => {
     var days = 1
     while not group.repeats_after(days) { days += 1 }
     days
@@ -145,7 +148,21 @@ test "the combined cycle is the first time that every crew repeats itself" (worl
 
   var combined = 1
   while own_cycles.any(days => combined % days != 0) { combined += 1 }
-  expect cycles.combined_days(plan_file.parse(world.plan_text()).crews).decimal() == "{combined}"
+  combined
+}
+
+test "the combined cycle is the first time that every crew repeats itself" (world: World) {
+  expect cycles.combined_days(plan_file.parse(world.plan_text()).crews).decimal()
+    == "{world.combined_cycle()}"
+}
+
+fn World.rotations(self) -> World {
+  var rotations = World { ..self, delays: [] }
+  for edit slot in rotations.groups {
+    if slot?.is_visiting == true { slot = none }
+  }
+
+  rotations
 }
 
 test "the peak is the model's, and no later cycle beats it" (world: World) {
@@ -153,13 +170,9 @@ test "the peak is the model's, and no later cycle beats it" (world: World) {
   peak = cycles.peak(plan, new_year)
   expect not peak.is_cut_short
 
-  var rotations = World { ..world, delays: [] }
-  for edit slot in rotations.groups {
-    if slot?.is_visiting == true { slot = none }
-  }
-
   searched = peak.searched.last - new_year + 1
-  largest = rotations.counts(2 * searched + 40).map(counts => counts.max() else panic("four meals"))
+  largest =
+    world.rotations().counts(2 * searched + 40).map(counts => counts.max() else panic("four meals"))
   expect peak.diners == largest.max()
 
   var days = List<Int>()
@@ -168,4 +181,156 @@ test "the peak is the model's, and no later cycle beats it" (world: World) {
   }
 
   expect peak.days.map(day => Int(day)) == days
+}
+
+// The rest is the model of what's printed, which main.tests compares with the real command. It has
+// one space between words, and counts days from the start of 2027.
+
+pub type Start = Int where 0 <= it <= 20
+pub type Length = Int where 1 <= it <= 30
+
+pub data Request { from: Start, days: Length, ahead: Length }
+
+pub fn Request.options(self) -> Text {
+  "--from {date_text(@from + 1)} --days {@days} --ahead {@ahead}"
+}
+
+const weekdays_from_new_year: [Str; 7] = ["Fri", "Sat", "Sun", "Mon", "Tue", "Wed", "Thu"]
+
+fn day_name(day: Int) -> Text {
+  "{weekdays_from_new_year[day % 7]} {time.Date.from_day_number(new_year + day)}"
+}
+
+fn days_name(first: Int, last: Int) -> Text {
+  if first == last { day_name(first) } else { "{day_name(first)} to {day_name(last)}" }
+}
+
+// Meals that are served at the same time keep their usual order.
+fn World.meals_by_hour(self) -> List<Int> {
+  var meals = List<Int>()
+  for hour in 0..24 {
+    for meal, served in @meal_hours {
+      if served == hour { meals.push(meal) }
+    }
+  }
+
+  meals
+}
+
+fn World.sittings(self, diners: Int) -> Int {
+  var sittings = 0
+  while sittings * @seats < diners { sittings += 1 }
+  sittings
+}
+
+// Given a note for each day, which may be empty, this is the first and last day of each line.
+fn stretches(notes: [Text]) -> List<(Int, Int)> {
+  var found = List<(Int, Int)>(), first = 0
+  for day, note in notes {
+    if notes.get(day + 1) == note { continue }
+    if note != "" { found.push((first, day)) }
+    first = day + 1
+  }
+
+  found
+}
+
+fn stretch_lines(notes: [Text], shown: [(Int, Int)]) -> List<Text> {
+  if shown.is_empty() { return ["None"] }
+  shown.map(((first, last)) => "{days_name(first, last)} {notes[first]}")
+}
+
+fn World.count_lines(self, from: Int, days: Int) -> List<Text> {
+  meals = @meals_by_hour()
+  var lines: List<Text> = [
+    "Meal counts (* is more than the {@seats.with_noun("seat")})",
+    "Date {meals.map(meal => meal_names[meal]).join(" ")}",
+    meals.map(meal => "{@meal_hours[meal].zero_pad(2)}:00").join(" "),
+  ]
+  for day, counts in @counts(from + days) {
+    cells = meals.map(meal => "{if counts[meal] > @seats { "*" } else { "" }}{counts[meal]}")
+    if day >= from { lines.push("{day_name(day)} {cells.join(" ")}") }
+  }
+
+  lines
+}
+
+fn World.cycle_line(self) -> Text {
+  if @crews().is_empty() { return "Combined cycle: none, since there are no crews" }
+  "Combined cycle: {@combined_cycle().with_commas()} days"
+}
+
+fn World.sitting_lines(self, from: Int, days: Int) -> List<Text> {
+  var notes = List<Text>()
+  for day, counts in @counts(from + days) {
+    crowded = @meals_by_hour().filter(meal => day >= from and counts[meal] > @seats)
+    notes.push(
+      crowded
+        .map(meal => {
+          sittings = @sittings(counts[meal])
+          "{meal_names[meal]} {counts[meal]}{if sittings == 2 { "" } else { " ({sittings} sittings)" }}"
+        })
+        .join(", ")
+    )
+  }
+
+  heading: List<Text> = ["Second sittings, {days_name(from, from + days - 1)}"]
+  heading + stretch_lines(notes, stretches(notes))
+}
+
+fn World.peak_lines(self, from: Int) -> List<Text> {
+  var all_started = from
+  for crew in @crews() { all_started = max(all_started, crew.first - 1) }
+  end = all_started + @combined_cycle()
+  var lines: List<Text> = ["Peak of the cycles, {days_name(from, end - 1)}"]
+
+  counts = @rotations().counts(end)
+  diners = counts[from..].flat_map(meals => meals).max() else panic("a cycle has a day")
+  if diners == 0 { return lines + ["None"] }
+
+  var notes = List<Text>()
+  meals = @meals_by_hour()
+  for day in 0..end {
+    largest = meals.filter(meal => day >= from and counts[day][meal] == diners)
+    notes.push(largest.map(meal => meal_names[meal]).join(", "))
+  }
+
+  lines.push(
+    "{diners.with_noun("diner")} in {@sittings(diners).with_noun("sitting")}, "
+      + "with no visitors or delays, on {notes.count(note => note != "").with_noun("date")}:"
+  )
+  all = stretches(notes)
+  lines.append(stretch_lines(notes, all.first_items(10)))
+  if all.get(10) is some((next, _)) {
+    more = notes[next..].count(note => note != "")
+    lines.push("and {more.with_commas()} more, from {day_name(next)}")
+  }
+
+  lines
+}
+
+pub fn World.report(self, request: Request) -> List<Text> {
+  @count_lines(request.from, request.days)
+    + ["", @cycle_line(), ""]
+    + @sitting_lines(request.from, request.ahead)
+    + [""]
+    + @peak_lines(request.from)
+}
+
+// Whether the group arrives or leaves by the flight that's due in this hour.
+fn Group.flies_at(self, due: Int) -> Bool {
+  trips = if @is_visiting { 1 } else { 9 }
+  any trip in 0..trips {
+    date = @first + trip * (@on + @off)
+    due == due_hour(date, @outward) or due == due_hour(date + @on, @homeward)
+  }
+}
+
+pub fn World.warnings(self) -> List<Text> {
+  groups = @groups.filter_map(slot => slot)
+  empty = @hours_late().keys().filter(due => not groups.any(group => group.flies_at(due)))
+  empty.map(due => {
+    flight = "{day_name(due / 24)} {(due % 24).zero_pad(2)}:00"
+    "headcount: warning: nobody is booked on the delayed flight of {flight}"
+  })
 }
