@@ -15,7 +15,7 @@ pub data Entry {
 // Leaves out blank lines, and comments, which begin with #.
 pub fn split(text: Str) -> List<Entry> {
   var found = List<Entry>()
-  for index, raw in text.trim_prefix("\u{feff}").lines() {
+  for index, raw in lines_of(text) {
     line = unicode.words(raw).list().join(" ")
     if line.is_empty() or line.starts_with("#") { continue }
     (heading, some(value)) = line.cut(':')
@@ -30,6 +30,15 @@ pub fn split(text: Str) -> List<Entry> {
   }
 
   found
+}
+
+// Editors show a lone CR as a line break, so a comment has to end there, or it would hide a line.
+fn lines_of(text: Str) -> List<Text> {
+  text.trim_prefix("\u{feff}")
+    .replace("\r\n", "\n")
+    .replace("\r", "\n")
+    .lines()
+    .map(line => "{line}")
 }
 
 pub fn Entry.mistake(self, message: Str) -> Mistake { Mistake { line: @line, message } }

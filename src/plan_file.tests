@@ -23,6 +23,13 @@ test "comments, spacing, capitals and a Windows editor's marks make no differenc
     == parse("seats: 40\nmeal lunch: 11:30")
 }
 
+test "a comment ends with its line, however that ends" {
+  ending = each("\n", "\r\n", "\r")
+  expect parse("seats: 40\n# Note{ending}meal lunch: 11:30")
+    == parse("seats: 40\nmeal lunch: 11:30")
+  expect refusal("# Note{ending}seats 40") == "2: expected a colon, as in 'seats: 40'"
+}
+
 test "a plan has to give its seats, once" {
   expect parse("") fails Mistake { line: none, .. }
   expect parse("seats: {each("0", "-1", "many", "")}") fails Mistake { line: some(1), .. }
@@ -119,14 +126,57 @@ test "a mistake in a delay is named" {
 
 expect refusal("flight other: 9:30") == "3: another flight is due at the same minute"
 
-// Changes one byte of a plan that has every kind of line, or cuts the plan short there.
-test "a damaged plan is read or refused, without a panic" (position: u16, new_byte: u8?) {
-  var bytes = concat([
-    "seats: 40\nmeal lunch: 11:30\nawake day: 05:00 to 22:00\nflight early: 09:30\n",
-    "{divers}, leave early, shifts day night\n{auditors}, shift night\n",
-    "delay 2027-01-14 early: until 2027-01-15 14:00\n",
-  ])
-  index = Int(position) % bytes.size
+const every_kind_of_line: Text =
+  "seats: 40\nmeal lunch: 11:30\nawake day: 05:00 to 22:00\nflight early: 09:30\n"
+    + "{divers}, leave early, shifts day night\n{auditors}, shift night\n"
+    + "# Fog\ndelay 2027-01-14 early: until 2027-01-15 14:00\n"
+
+// Changes one byte of that plan, or cuts it short there.
+fn damaged(index: Int, new_byte: u8?) -> Text {
+  var bytes = copy every_kind_of_line.bytes
   if new_byte is some(byte) { bytes[index] = byte } else { bytes.truncate(index) }
-  _ = parse(bytes.utf8_lossy()) catch mistake { expect mistake.message != "" }
+  bytes.utf8_lossy()
+}
+
+fn read_or_refuse(text: Str) -> Plan? {
+  parse(text) catch mistake {
+    expect mistake.message != ""
+    return none
+  }
+}
+
+// If a plan is read, then each character outside its comments has to count, so spoiling one gives
+// another plan or a refusal. Only those near the damage are tried, and the first of every line.
+// This returns a line as far as its first character that doesn't count, without its spaces.
+fn skipped_part(text: Str, damage: Int) -> Text? {
+  plan = try read_or_refuse(text)
+  var line = ""
+  for (at, char) in unicode.char_indices(text) {
+    if char is '\n' | '\r' { line = "" }
+    if char.is_space() { continue }
+    is_first = line.is_empty()
+    line.push_char(char.lower_ascii())
+    if line.starts_with("#") or not (is_first or (at - damage).abs() <= 8) { continue }
+
+    // A flight that nobody takes could have any name, except one with a comma.
+    junk = if line.starts_with("flight") { "," } else { "ø" }
+    spoiled = text[..at] + junk + text[at + char.utf8_size()..]
+    if read_or_refuse(spoiled) == some(plan) { return line }
+  }
+
+  none
+}
+
+test "a damaged plan is refused, or else none of it is skipped" (position: u16, new_byte: u8?) {
+  index = Int(position) % every_kind_of_line.size
+  expect skipped_part(damaged(index, new_byte), index) == none
+}
+
+test "the same holds for the likeliest slips, at every position" {
+  set_time_limit(120s)
+  expect read_or_refuse(every_kind_of_line) is not none
+  for index in 0..every_kind_of_line.size {
+    expect skipped_part(damaged(index, none), index) == none
+    for byte in "x1 ,:#\n\r".bytes { expect skipped_part(damaged(index, byte), index) == none }
+  }
 }
