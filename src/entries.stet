@@ -14,31 +14,47 @@ pub data Entry {
 
 // Leaves out blank lines, and comments, which begin with #.
 pub fn split(text: Str) -> List<Entry> {
+  // Every other line has its entry, or else the whole plan is refused.
+  claim if succeeds {
+    every index, line in lines_of(text) {
+      is_remark(line) or (read_entry(index + 1, line) returns entry and result.has(entry))
+    }
+  }
+
   var found = List<Entry>()
-  for index, raw in lines_of(text) {
-    line = unicode.words(raw).list().join(" ")
-    if line.is_empty() or line.starts_with("#") { continue }
-    (heading, some(value)) = line.cut(':')
-      else fail Mistake { line: index + 1, message: "expected a colon, as in 'seats: 40'" }
-    (kind, name) = heading.trim().cut(' ')
-    found.push(Entry {
-      line: index + 1,
-      kind: kind.lower_ascii(),
-      name: name else "",
-      value: value.trim().lower_ascii(),
-    })
+  for index, line in lines_of(text) {
+    if not is_remark(line) { found.push(read_entry(index + 1, line)) }
   }
 
   found
 }
 
+fn is_remark(line: Str) -> Bool {
+  claim result == (line.size == 0 or line[0] == '#')
+
+  line.is_empty() or line.starts_with("#")
+}
+
+fn read_entry(number: Int, line: Str) -> Entry {
+  (heading, some(value)) = line.cut(':')
+    else fail Mistake { line: number, message: "expected a colon, as in 'seats: 40'" }
+  (kind, name) = heading.trim().cut(' ')
+  Entry {
+    line: number,
+    kind: kind.lower_ascii(),
+    name: name else "",
+    value: value.trim().lower_ascii(),
+  }
+}
+
+// The lines, with one space between words and none around them.
 // Editors show a lone CR as a line break, so a comment has to end there, or it would hide a line.
 fn lines_of(text: Str) -> List<Text> {
   text.trim_prefix("\u{feff}")
     .replace("\r\n", "\n")
     .replace("\r", "\n")
     .lines()
-    .map(line => "{line}")
+    .map(line => unicode.words(line).list().join(" "))
 }
 
 pub fn Entry.mistake(self, message: Str) -> Mistake { Mistake { line: @line, message } }

@@ -2,7 +2,6 @@
 import unicode
 import ./calendar { ClockTime, Day, Minute, minute_of }
 import ./crews { Crew, People, Shift, Shifts, Trip, Visitors }
-import ./delays { Delays }
 import ./entries { Entry, Mistake }
 import ./galley { Galley, Meal, Seats, WakingHours }
 import ./plans { Plan }
@@ -10,24 +9,58 @@ import ./plans { Plan }
 // The time at which each helicopter is due every day, by its name in lower case.
 type Flights = Map<Text, ClockTime>
 
-pub fn parse(text: Str) -> Plan {
-  lines = entries.split(text)
+pub fn parse(text: Str) -> Plan { read_plan(entries.split(text)) }
+
+fn read_plan(lines: [Entry]) -> Plan {
+  // A plan is only accepted if each of its lines is of a known kind.
+  claim if succeeds {
+    every entry in lines {
+      entry.kind is "seats" | "flight" | "meal" | "awake" | "crew" | "visitors" | "delay"
+    }
+  }
+
+  // There's one group for each line of crews or visitors, and nobody else.
+  claim if succeeds {
+    result.crews.size == lines.count(entry => entry.kind == "crew")
+      and result.visitors.size == lines.count(entry => entry.kind == "visitors")
+  }
+
+  // None of those lines, and no delay, is left out.
+  claim if succeeds {
+    every entry in lines { is_in_plan(entry, read_flights(lines), result) }
+  }
+
   refuse_repeats(lines)
   flights = read_flights(lines)
   var plan = Plan { galley: Galley { seats: read_seats(lines) } }
-  for entry in lines {
+  for done, entry in lines {
+    invariant every earlier in lines[..done] { is_in_plan(earlier, flights, plan) }
+
     match entry.kind {
       "seats" | "flight" => {}  // These were read first.
       "meal" => set_meal_time(edit plan.galley, entry)
       "awake" => set_waking_hours(edit plan.galley, entry)
       "crew" => plan.crews.push(read_crew(entry, flights))
       "visitors" => plan.visitors.push(read_visitors(entry, flights))
-      "delay" => add_delay(edit plan.delays, entry, flights)
+      "delay" => {
+        late = read_delay(entry, flights)
+        plan.delays.add(late.due, late.flies)
+      }
       else => fail entry.expected("seats, meal, awake, flight, crew, visitors or delay", entry.kind)
     }
   }
 
   plan
+}
+
+// Whether the plan has this line's crew or visitors, or has its delayed flight as late.
+spec fn is_in_plan(entry: Entry, flights: Flights, plan: Plan) -> Bool {
+  match entry.kind {
+    "crew" => read_crew(entry, flights) returns crew and plan.crews.has(crew)
+    "visitors" => read_visitors(entry, flights) returns party and plan.visitors.has(party)
+    "delay" => read_delay(entry, flights) returns late and plan.delays.flown.has(late.due)
+    else => true
+  }
 }
 
 // A repeated line would count its people twice, or quietly replace the earlier one.
@@ -157,7 +190,9 @@ fn read_visitors(entry: Entry, flights: Flights) -> Visitors {
   Visitors { name: read_name(entry), people: read_people(entry, details.required("people")), trip }
 }
 
-fn add_delay(edit delays: Delays, entry: Entry, flights: Flights) {
+data LateFlight { due: Minute, flies: Minute } where due < flies
+
+fn read_delay(entry: Entry, flights: Flights) -> LateFlight {
   (day, clock) = read_booking(entry, entry.name, flights)
   flies = match entry.value.words().list() {
     ["until", time] => minute_of(day, entry.clock(time))
@@ -170,5 +205,5 @@ fn add_delay(edit delays: Delays, entry: Entry, flights: Flights) {
     fail entry.mistake("a delayed flight has to fly later than it's due")
   }
 
-  delays.add(due, flies)
+  LateFlight { due, flies }
 }
