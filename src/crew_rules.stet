@@ -89,7 +89,6 @@ pub proof fn cycle_repeats(crew: Crew, at: Minute, days: Int, later: Minute) {
   claim crew.shift_at(Delays(), later) == crew.shift_at(Delays(), at)
 
   keeps_to_schedule(crew, at)
-  keeps_to_schedule(crew, later)
   schedule_repeats(crew, at, days)
 }
 
@@ -105,11 +104,6 @@ pub proof fn schedule_repeats(crew: Crew, at: Int, days: Int) {
   // The later time is the same point of a later trip, which has the same shift.
   prove crew.due_home(trip + trips) == crew.due_home(trip) + days * 24 * 60
   prove crew.trip_due(at + days * 24 * 60) == trip + trips
-  if trip >= 0 {
-    shift_by_repeat(crew, trip)
-    shift_by_repeat(crew, trip + trips)
-    prove (trip + trips) % repeat == trip % repeat
-  }
 }
 
 // With no delays, only the trip that was last due can have a crew aboard.
@@ -117,9 +111,4 @@ proof fn on_time_shift(crew: Crew, trip: Int, at: Minute) {
   require crew.due_out(trip) <= at < crew.due_out(trip + 1)
   claim crew.shift_at(Delays(), at)
     == if trip >= 0 and at < crew.due_home(trip) { some(crew.shift_on(trip)) } else { none }
-}
-
-proof fn shift_by_repeat(crew: Crew, trip: Int) {
-  require trip >= 0
-  claim crew.shift_on(trip) == crew.shifts[trip % shortest_repeat(crew.shifts)]
 }

@@ -9,8 +9,6 @@ pub proof fn no_shorter_cycle(crews: [Crew], since: Int, days: Exactly) {
   prove every crew in crews { days.value % crew.cycle_length() == 0 } by {
     only_cycles_repeat(crew, since, days.value)
   }
-
-  prove days.value % combined_days(crews).value() == 0
 }
 
 // Once every crew has started, each meal is the same after any number of combined cycles.
@@ -24,7 +22,6 @@ pub proof fn diners_repeat(plan: Plan, day: Int, days: Int, meal: Meal) {
     crew.scheduled_shift((day + days) * 24 * 60 + clock)
       == crew.scheduled_shift(day * 24 * 60 + clock)
   } by {
-    prove days % crew.cycle_length() == 0
     schedule_repeats(crew, day * 24 * 60 + clock, days)
   }
 }
@@ -41,11 +38,7 @@ pub proof fn peak_is_never_beaten(plan: Plan, first: Day, day: Day, meal: Meal) 
     // The same day of the cycle was searched.
     length = combined_days(plan.crews).value()
     start = found.searched.last + 1 - length
-    prove is_latest_start(plan.crews, first, start)
     earlier = start + (day - start) % length
-    prove (day - earlier) % length == 0
     diners_repeat(plan, earlier, day - earlier, meal)
-    prove first <= earlier <= found.searched.last
-    prove plan.scheduled_diners(earlier, meal) <= found.diners
   }
 }

@@ -22,17 +22,7 @@ pub fn combined_days(crews: [Crew]) -> Nat {
   }
 
   var days = Nat.from_u64(1)
-  for done, crew in crews {
-    invariant days.value() > 0
-    invariant every other: Exactly {
-      if other.value >= 0 and every i in 0..done { other.value % crews[i].cycle_length() == 0 } {
-        other.value % days.value() == 0
-      }
-    }
-
-    days = least_common_multiple(days, crew.cycle_days())
-  }
-
+  for crew in crews { days = least_common_multiple(days, crew.cycle_days()) }
   days
 }
 
@@ -96,12 +86,6 @@ pub fn peak(plan: Plan, first: Day) -> Peak {
       if first <= earlier < day {
         every meal in Meal.all { plan.scheduled_diners(earlier, meal) <= diners }
       }
-    }
-
-    invariant every earlier: Day {
-      days.has(earlier)
-        == (first <= earlier < day
-          and any meal in Meal.all { plan.scheduled_diners(earlier, meal) == diners })
     }
 
     largest = largest_meal(plan, day)

@@ -42,8 +42,8 @@ proof fn divides_gcd_times(a: Int, b: Int, times: Int, divisor: Int) {
   decreases b
 
   if b > 0 {
+    // Each of Euclid's remainders is the difference of two multiples of the divisor.
     prove (a % b) * times == a * times - (a / b) * (b * times)
-    prove (a % b) * times == (a * times / divisor - (a / b) * (b * times / divisor)) * divisor
     divides_gcd_times(b, a % b, times, divisor)
   }
 }

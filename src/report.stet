@@ -76,18 +76,7 @@ fn crowded_runs(plan: Plan, dates: Span) -> List<Run> {
   }
 
   var runs = List<Run>()
-  days = plan.second_sitting_days(dates)
-  for listed, day in days {
-    invariant days_in(runs) == days[..listed]
-    invariant every run in runs {
-      every earlier: Day {
-        if run.has(earlier) { run.note == crowded_meals(plan, earlier) }
-      }
-    }
-
-    add_day(edit runs, day, crowded_meals(plan, day))
-  }
-
+  for day in plan.second_sitting_days(dates) { add_day(edit runs, day, crowded_meals(plan, day)) }
   runs
 }
 

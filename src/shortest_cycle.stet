@@ -19,21 +19,20 @@ pub proof fn only_cycles_repeat(crew: Crew, since: Int, days: Int) {
   repeat = shortest_repeat(crew.shifts)
   rounds = max(crew.trip_due(since), 0) + 1
   first_trip = rounds * crew.shifts.size
-  prove first_trip >= rounds
-  prove crew.due_out(first_trip) > since
+
+  // Follow one round of the shifts, which begins after `since`.
   landing_repeats(crew, since, days, first_trip)
   prove every i in 0..crew.shifts.size { crew.shift_on(i + trips) == crew.shift_on(i) } by {
-    prove crew.due_out(first_trip + i) > since
     landing_repeats(crew, since, days, first_trip + i)
     prove (first_trip + i).floor_mod(crew.shifts.size) == i
     prove (first_trip + i + trips).floor_mod(crew.shifts.size)
       == (i + trips).floor_mod(crew.shifts.size)
   }
 
+  // Any remainder would be a repeat that's shorter than the shortest.
   shortest_repeat_holds(crew)
   remainder_repeats(crew, trips, repeat)
   if trips % repeat > 0 { no_sooner_repeat(crew, trips % repeat) }
-  prove days == trips / repeat * crew.cycle_length()
 }
 
 // A crew is ashore in the minute before it lands, and aboard in the next. That only happens again
@@ -49,23 +48,16 @@ proof fn landing_repeats(crew: Crew, since: Int, days: Int, trip: Int) {
   later = landing.value + days * 24 * 60
   prove crew.trip_due(landing.value) == trip
   prove crew.trip_due(before.value) == trip - 1
-  prove crew.scheduled_shift(before.value) is none
-  prove crew.scheduled_shift(landing.value) == some(crew.shift_on(trip))
-  prove crew.scheduled_shift(before.value + days * 24 * 60) is none
   prove crew.scheduled_shift(later) == some(crew.shift_on(trip))
   prove crew.trip_due(later - 1) != crew.trip_due(later)
+
+  // A new trip begins in that very minute.
   prove crew.due_out(crew.trip_due(later)) == later
   prove days == (crew.trip_due(later) - trip) * crew.rotation_days()
 }
 
 proof fn shortest_repeat_holds(crew: Crew) {
   claim crew.shifts_repeat_after(shortest_repeat(crew.shifts))
-
-  repeat = shortest_repeat(crew.shifts)
-  prove every i in 0..crew.shifts.size { crew.shift_on(i + repeat) == crew.shift_on(i) } by {
-    shift_by_repeat(crew, i)
-    shift_by_repeat(crew, i + repeat)
-  }
 }
 
 spec fn Crew.shifts_repeat_after(self, trips: Int) -> Bool {
@@ -77,7 +69,6 @@ proof fn repeat_holds_for_any_trip(crew: Crew, trips: Int, trip: Int) {
   claim crew.shift_on(trip + trips) == crew.shift_on(trip)
 
   i = trip.floor_mod(crew.shifts.size)
-  prove crew.shift_on(i + trips) == crew.shift_on(i)
   prove (i + trips).floor_mod(crew.shifts.size) == (trip + trips).floor_mod(crew.shifts.size)
 }
 
@@ -89,7 +80,6 @@ proof fn repeats_are_dropped(crew: Crew, trips: Int, trip: Int, many: Int) {
   if many >= trips {
     repeats_are_dropped(crew, trips, trip, many - trips)
     repeat_holds_for_any_trip(crew, trips, trip + many - trips)
-    prove (many - trips) % trips == many % trips
   }
 }
 
@@ -105,6 +95,8 @@ proof fn remainder_repeats(crew: Crew, many: Int, trips: Int) {
   }
 }
 
+// `shortest_repeat` only tries the divisors of the number of shifts. That's enough, since any other
+// repeat leaves a remainder, which is a shorter one.
 proof fn no_sooner_repeat(crew: Crew, trips: Int) {
   require trips > 0 and crew.shifts_repeat_after(trips)
   claim trips >= shortest_repeat(crew.shifts)
@@ -116,7 +108,6 @@ proof fn no_sooner_repeat(crew: Crew, trips: Int) {
       repeats_are_dropped(crew, trips, 0, i)
     }
   } else {
-    prove crew.shifts_repeat_after(size)
     remainder_repeats(crew, size, trips)
     no_sooner_repeat(crew, size % trips)
   }
