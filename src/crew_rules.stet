@@ -86,6 +86,7 @@ pub proof fn delays_shift_no_rotation(crew: Crew, delays: Delays, at: Minute) {
 pub proof fn cycle_repeats(crew: Crew, at: Minute, days: Int, later: Minute) {
   require days >= 0 and days % crew.cycle_length() == 0
   require at >= crew.first_day * 24 * 60 and later == at + days * 24 * 60
+  require later <= Int.max_value()  // A lemma's numbers have no limit, but a Minute has.
   claim crew.shift_at(Delays(), later) == crew.shift_at(Delays(), at)
 
   keeps_to_schedule(crew, at)
