@@ -37,8 +37,8 @@ Peak of the cycles, Thu 2027-01-07 to Sun 2028-03-05
 | `--days N` | Days of meal counts | 14 |
 | `--ahead N` | Days to check for second sittings | 90, or `--days` if that's more |
 
-Give `-` as the plan to read standard input. The exit code is 1 for a mistake in the plan, and 2 for
-a wrong option or a file that can't be read.
+Give `-` as the plan to read standard input. The exit code is 1 for a mistake in the plan, 2 for a
+wrong option or a file that can't be read, and 3 if the report can't be written.
 
 ## The plan
 

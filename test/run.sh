@@ -30,6 +30,12 @@ expect_text out 'Mon 2027-01-04          0    *24     *24         0'
 expect_exit 0 "$PROGRAM" - < plan
 expect_text out "$(date +%Y-%m-%d)"
 
+# A report that couldn't be written mustn't pass for a whole one.
+if [ -w /dev/full ]; then
+  expect_exit 3 sh -c '"$PROGRAM" plan > /dev/full'
+  expect_text err 'the report is incomplete'
+fi
+
 echo 'meal tea: 16:00' >> plan
 expect_exit 1 "$PROGRAM" plan
 expect_text err 'line 4: '
