@@ -70,21 +70,45 @@ delay 2027-01-11 morning: until 2027-01-12 14:00
 
 ## What's proved, and what's tested
 
-Proved, of the numbers and dates that the report is made from:
+Proved, of the counts:
 - A meal's count is the people who are aboard and awake when it's served, and nobody counts twice.
 - A crew that has landed stays aboard until its flight home really flies. One that has gone home
   stays ashore until its flight out does.
 - Whenever no flight is overdue, every crew is where it would have been with no delays, and on the
   same shift.
 - A meal gets the fewest sittings that seat everyone, and a date in the range is listed for a second
-  sitting exactly when one of its meals exceeds the seats.
-- The combined cycle is a whole number of each crew's cycles, and with flights on time, a crew that
-  has started repeats itself after any whole number of its own.
-- No meal in the dates that are searched is larger than the peak, and its days are exactly those
-  that reach it.
+  sitting exactly when one of its meals exceeds the seats. The dates are in order, with none twice.
 
-Only tested: reading the plan, laying out the report, the warning about a delay that holds nobody
-up, that no shorter combined cycle would do, and that the peak's search covers a whole cycle and
-leaves out visitors and delays. The tests compare generated plans with a slow model.
+Proved, of the cycles:
+- With flights on time, every crew that has started repeats itself after the combined cycle, and
+  there's no shorter time after which they all do.
+- The peak counts only the crews, with every flight on time. Its search covers one whole combined
+  cycle after the last crew starts, unless the calendar ends sooner, and the crews make no larger
+  meal on any later date.
+- The peak's days are exactly the searched days that reach it, in order, with none twice.
+
+Proved, of the report's cells and lines:
+- The table has a row for each date, and a column for each meal in the order that they're served.
+  Each cell is its meal's count, with a star exactly when that exceeds the seats.
+- The lines of second sittings stand for exactly the dates that need one. The meals picked for each
+  date are those that exceed the seats, with their counts, and their sittings if two won't do.
+- The peak's lines stand for its first days, and leave days out only once there are ten lines. The
+  meals picked for each date are those that reach the peak.
+
+These proofs stop at the cells and lines. Only tested are how dates and times are spelled, joining
+the meals with commas, lining up the columns, the headings, the sentences that give the cycle, the
+peak and how many more dates it has, turning the options into dates, and the printing itself. So is
+the warning about a delay that holds nobody up. The tests compare every word that the command prints
+with a slow model's, for generated plans.
+
+Proved, of a plan that's accepted:
+- Every line that isn't blank or a comment is of a known kind.
+- It has one group for each `crew` or `visitors` line and no others, and the flight of each `delay`
+  line is late.
+
+Only tested are splitting the text into lines and words, the values that are read from a line, that
+`seats`, `meal`, `awake` and `flight` lines take effect, that a repeated line is refused, and that a
+good plan is accepted. The tests also damage a plan at every position. It then has to be refused, or
+else every line and each character near the damage has to count.
 
 Arithmetic is checked for overflow at run time, and the proofs are about the runs where none occurs.
