@@ -30,6 +30,11 @@ test "a comment ends with its line, however that ends" {
   expect refusal("# Note{ending}seats 40") == "2: expected a colon, as in 'seats: 40'"
 }
 
+test "a comment can't hide a line behind a break that only some editors show" {
+  ending = each("\u{b}", "\u{c}", "\u{85}", "\u{2028}", "\u{2029}")
+  expect parse("seats: 40\n# Note{ending}meal lunch: 11:30") fails Mistake { line: some(2), .. }
+}
+
 test "a plan has to give its seats, once" {
   expect parse("") fails Mistake { line: none, .. }
   expect parse("seats: {each("0", "-1", "many", "")}") fails Mistake { line: some(1), .. }
