@@ -185,3 +185,38 @@ test "the same holds for the likeliest slips, at every position" {
     for byte in "x1 ,:#\n\r".bytes { expect skipped_part(damaged(index, byte), index) == none }
   }
 }
+
+// Editors agree on the tab, LF and CR. Some show these as a line break, and others don't.
+fn is_shown_either_way(char: Char) -> Bool {
+  char is not '\t' | '\n' | '\r' and unicode.category(char).label is "Cc" | "Zl" | "Zp"
+}
+
+fn characters_below(limit: u32) -> List<Char> {
+  var chars = List<Char>()
+  for code in 0..limit {
+    if Char.of(code) is some(char) { chars.push(char) }
+  }
+
+  chars
+}
+
+test "a plan that's accepted means the same, however an editor shows its characters" {
+  set_time_limit(120s)
+  unclear = characters_below(0x110000).filter(char => is_shown_either_way(char))
+  for at in 0..every_kind_of_line.size {
+    // The character goes in before a byte, or in its place.
+    for after in [every_kind_of_line[at..], every_kind_of_line[at + 1..]] {
+      before = every_kind_of_line[..at]
+      for char in unclear {
+        plan = read_or_refuse("{before}{char}{after}") else continue
+        expect read_or_refuse("{before}\n{after}") == some(plan)
+        expect read_or_refuse("{before} {after}") == some(plan)
+      }
+    }
+  }
+}
+
+test "a comment may hold any other character" (char: Char) {
+  if is_shown_either_way(char) or char is '\n' | '\r' { return }
+  expect parse("# Note{char}meal lunch: 11:30\nseats: 40") == parse("seats: 40")
+}
