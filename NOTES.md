@@ -32,7 +32,8 @@
 - A delay on a flight that nobody is booked on gets a warning, since its date may be mistyped.
 - Two lines can't have the same words before the colon, whatever their capitals. So a second visit
   needs a name of its own, and a delay that grows is changed on its line.
-- A line of a plan ends with LF, CR LF or a lone CR.
+- A line of a plan ends with LF, CR LF or a lone CR. A control character other than a tab is refused
+  within a line, even a comment, and so are U+2028 and U+2029, since some editors show them as breaks.
 - Two flights can't be due at the same minute.
 - A crew is on and off for at least a day each, and a group has from 1 to a billion people.
 - The combined cycle is that of the crews. The counts may repeat sooner, as they do when two crews

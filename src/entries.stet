@@ -23,10 +23,26 @@ pub fn split(text: Str) -> List<Entry> {
 
   var found = List<Entry>()
   for index, line in lines_of(text) {
+    refuse_hidden_breaks(index + 1, line)
     if not is_remark(line) { found.push(read_entry(index + 1, line)) }
   }
 
   found
+}
+
+// Some editors show these as a line break, and others don't. Either guess could skip a line that
+// seems to follow a comment, or read one that seems to be part of it.
+fn refuse_hidden_breaks(number: Int, line: Str) {
+  for char in line.chars {
+    if char != '\t'
+        and unicode.category(char) is :control | :line_separator | :paragraph_separator {
+      code = "U+{Int(char).hex(4).upper_ascii()}"
+      fail Mistake {
+        line: number,
+        message: "remove the control character {code}, or start a new line",
+      }
+    }
+  }
 }
 
 fn is_remark(line: Str) -> Bool {
@@ -36,7 +52,8 @@ fn is_remark(line: Str) -> Bool {
 }
 
 fn read_entry(number: Int, line: Str) -> Entry {
-  (heading, some(value)) = line.cut(':')
+  single_spaced = unicode.words(line).join(" ")
+  (heading, some(value)) = single_spaced.cut(':')
     else fail Mistake { line: number, message: "expected a colon, as in 'seats: 40'" }
   (kind, name) = heading.trim().cut(' ')
   Entry {
@@ -47,14 +64,14 @@ fn read_entry(number: Int, line: Str) -> Entry {
   }
 }
 
-// The lines, with one space between words and none around them.
+// The lines, with no spaces around them.
 // Editors show a lone CR as a line break, so a comment has to end there, or it would hide a line.
 fn lines_of(text: Str) -> List<Text> {
   text.trim_prefix("\u{feff}")
     .replace("\r\n", "\n")
     .replace("\r", "\n")
     .lines()
-    .map(line => unicode.words(line).list().join(" "))
+    .map(line => "{unicode.trim(line)}")
 }
 
 pub fn Entry.mistake(self, message: Str) -> Mistake { Mistake { line: @line, message } }

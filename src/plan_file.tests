@@ -35,6 +35,13 @@ test "a comment can't hide a line behind a break that only some editors show" {
   expect parse("seats: 40\n# Note{ending}meal lunch: 11:30") fails Mistake { line: some(2), .. }
 }
 
+expect refusal("flight a\u{2028}flight b: 10:00")
+  == "1: remove the control character U+2028, or start a new line"
+
+test "such a break does no harm at either end of a line" {
+  expect parse("\u{c}\n\u{c}# Page 2\u{2028}\nseats: 40\u{b}") == parse("seats: 40")
+}
+
 test "a plan has to give its seats, once" {
   expect parse("") fails Mistake { line: none, .. }
   expect parse("seats: {each("0", "-1", "many", "")}") fails Mistake { line: some(1), .. }
