@@ -47,3 +47,9 @@ test "a crew that's kept aboard into its next trip changes shifts, and stays" {
   expect shift_at("2027-02-08 09:29", late) == :day
   expect shift_at(each("2027-02-08 09:30", "2027-02-10 15:00"), late) == :night
 }
+
+test "a crew that's kept aboard past the end of its next trip stays on that trip's shift" {
+  late: List<(Str, Str)> = [("2027-01-18 15:00", "2027-02-25 15:00")]
+  expect shift_at(each("2027-02-22 14:59", "2027-02-22 15:00", "2027-02-25 14:59"), late) == :night
+  expect shift_at("2027-02-25 15:00", late) is none
+}
