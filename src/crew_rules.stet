@@ -74,6 +74,19 @@ pub proof fn late_flight_keeps_crew_ashore(crew: Crew, delays: Delays, trip: Int
   claim crew.shift_at(delays, at) is none
 }
 
+// However long a crew is held aboard, its shift only changes when a flight out of its own lands.
+pub proof fn only_a_landing_changes_shift(crew: Crew, delays: Delays, at: Minute, later: Minute) {
+  require at <= later
+  require every trip: Int {
+    if trip >= 0 { not (at < delays.real_time(crew.due_out(trip)) <= later) }
+  }
+
+  claim if crew.shift_at(delays, at) is some(before)
+      and crew.shift_at(delays, later) is some(after) {
+    before == after
+  }
+}
+
 // Except while a flight is overdue, a crew is where it would have been with no delays at all, and
 // on the same shift.
 pub proof fn delays_shift_no_rotation(crew: Crew, delays: Delays, at: Minute) {
