@@ -74,6 +74,7 @@ Proved, of the counts:
 - A meal's count is the people who are aboard and awake when it's served, and nobody counts twice.
 - A crew that has landed stays aboard until its flight home really flies. One that has gone home
   stays ashore until its flight out does.
+- However long a crew is held aboard, its shift only changes when one of its flights out lands.
 - Whenever no flight is overdue, every crew is where it would have been with no delays, and on the
   same shift.
 - A meal gets the fewest sittings that seat everyone, and a date in the range is listed for a second

@@ -26,17 +26,21 @@ spec fn Crew.is_ashore(self, delays: Delays, at: Int) -> Bool {
   every trip: Int { not @is_on_trip(delays, trip, at) }
 }
 
-spec fn Crew.is_latest_trip(self, delays: Delays, trip: Int, at: Int) -> Bool {
-  @is_on_trip(delays, trip, at) and every later: Int {
-    if later > trip { not @is_on_trip(delays, later, at) }
+spec fn Crew.has_landed(self, delays: Delays, trip: Int, at: Int) -> Bool {
+  trip >= 0 and delays.real_time(@due_out(trip)) <= at
+}
+
+spec fn Crew.is_last_landed(self, delays: Delays, trip: Int, at: Int) -> Bool {
+  (trip < 0 or @has_landed(delays, trip, at)) and every later: Int {
+    if later > trip { not @has_landed(delays, later, at) }
   }
 }
 
-// Whether `shift` is that of the latest trip that has the crew aboard, or none if no trip does.
+// Whether `shift` is that of the last trip to have landed, or none if no trip has the crew aboard.
 spec fn Crew.is_working(self, delays: Delays, at: Int, shift: Shift?) -> Bool {
   worked = shift else return @is_ashore(delays, at)
-  any trip: Int {
-    @is_latest_trip(delays, trip, at) and worked == @shift_on(trip)
+  not @is_ashore(delays, at) and any trip: Int {
+    trip >= 0 and @is_last_landed(delays, trip, at) and worked == @shift_on(trip)
   }
 }
 

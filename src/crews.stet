@@ -100,16 +100,12 @@ pub fn Crew.is_booked_on(self, due: Minute) -> Bool {
 pub fn Crew.shift_at(self, delays: Delays, at: Minute) -> Shift? {
   claim @is_working(delays, at, result)
 
-  @trip_at(delays, at).map(number => @trip(number).shift)
+  if not @is_aboard(delays, at) { return none }
+  @trip(@last_trip_landed(delays, at)).shift
 }
 
-// The number of the latest trip that has the crew aboard.
-fn Crew.trip_at(self, delays: Delays, at: Minute) -> Int? {
-  claim if result is some(found) {
-    @is_latest_trip(delays, found, at)
-  } else {
-    @is_ashore(delays, at)
-  }
+fn Crew.is_aboard(self, delays: Delays, at: Minute) -> Bool {
+  claim result == not @is_ashore(delays, at)
 
   var number = @last_trip_due(at)
   while number >= 0 {
@@ -118,10 +114,26 @@ fn Crew.trip_at(self, delays: Delays, at: Minute) -> Int? {
     }
 
     trip = @trip(number)
-    if trip.is_aboard(delays, at) { return number }
+    if trip.is_aboard(delays, at) { return true }
     if trip.departure + delays.longest <= at { break }  // No earlier trip can last until now.
     number -= 1
   }
 
-  none
+  false
+}
+
+// The number of the last trip whose flight out has landed, which is negative before the first.
+fn Crew.last_trip_landed(self, delays: Delays, at: Minute) -> Int {
+  claim @is_last_landed(delays, result, at)
+
+  var number = @last_trip_due(at)
+  while number >= 0 and delays.flies(@trip(number).arrival) > at {
+    invariant every later: Int {
+      if later > number { not @has_landed(delays, later, at) }
+    }
+
+    number -= 1
+  }
+
+  number
 }

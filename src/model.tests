@@ -80,18 +80,26 @@ pub fn World.plan_text(self) -> Text {
 
 // The group's shift in each hour, or none while it's ashore.
 fn Group.diary(self, late: Map<Int, Int>, days: Int) -> List<Int?> {
-  var diary = List<Int?>(), date = Int(@first), trip = 0
-  diary.grow_to(days * 24, none)
+  var is_aboard = List.filled(days * 24, false), landings = Map<Int, Int>()
+  var date = Int(@first), trip = 0
   while date <= days {
     outward = due_hour(date, @outward)
     homeward = due_hour(date + @on, @homeward)
-    for hour in outward + (late.get(outward) else 0)..homeward + (late.get(homeward) else 0) {
-      if hour < diary.size { diary[hour] = Int(@nights[trip % @trips_in_turn]) }
+    lands = outward + (late.get(outward) else 0)
+    landings[lands] = trip
+    for hour in lands..homeward + (late.get(homeward) else 0) {
+      if hour < is_aboard.size { is_aboard[hour] = true }
     }
 
     if @is_visiting { break }
     date += @on + @off
     trip += 1
+  }
+
+  var diary = List<Int?>(), latest_trip = 0
+  for hour, is_here in is_aboard {
+    if landings.get(hour) is some(landed) { latest_trip = max(latest_trip, landed) }
+    diary.push(if is_here { Int(@nights[latest_trip % @trips_in_turn]) } else { none })
   }
 
   diary
