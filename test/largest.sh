@@ -25,3 +25,14 @@ done
 grep -q '^Combined cycle: 1,922,760,350,154,212,639,070 days$' out
 grep -q 'The calendar ends before the combined cycle does' out
 grep -q '17 diners in 2 sittings, with no visitors or delays, on 1 date:' out
+
+# A flight that's put off for good mustn't make each date slower to count than the one before.
+cat > plan <<PLAN
+seats: 20
+flight early: 09:30
+crew Held: people 24, on 1 day, off 1 day, arrive 2027-01-04 early
+crew Others: people 1, on 1 day, off 1 day, arrive 2027-01-06 early
+delay 2027-01-05 early: until 9999-12-31 23:59
+PLAN
+timeout 60 "$PROGRAM" plan --from 2027-01-04 --days 2900000 > out
+test "$(grep -c '^[A-Z][a-z][a-z] [0-9].*\*2[45]  *\*2[45]  *0$' out)" = 2900000
