@@ -1,6 +1,7 @@
 // Crews and visitors, and which trip they're on at a given time.
 part crew_rules, shortest_cycle
 
+import cost
 import ./calendar { ClockTime, Day, Days, Minute, minute_of, minutes_per_day }
 import ./delays { Delays }
 import ./multiples { Exactly }
@@ -99,6 +100,9 @@ pub fn Crew.is_booked_on(self, due: Minute) -> Bool {
 // its next trip, and it changes shifts when that trip's flight lands.
 pub fn Crew.shift_at(self, delays: Delays, at: Minute) -> Shift? {
   claim @is_working(delays, at, result)
+
+  // The work doesn't grow with the number of trips that have gone by, or with a delay's length.
+  claim cost.steps() <= 20 * (delays.flown.size + 1)
 
   if not @is_aboard(delays, at) { return none }
   @trip(@last_trip_landed(delays, at)).shift
