@@ -111,16 +111,20 @@ pub fn Crew.shift_at(self, delays: Delays, at: Minute) -> Shift? {
 fn Crew.is_aboard(self, delays: Delays, at: Minute) -> Bool {
   claim result == not @is_ashore(delays, at)
 
-  var number = @last_trip_due(at)
-  while number >= 0 {
-    invariant every later: Int {
-      if later > number { not @is_on_trip(delays, later, at) }
+  last = @last_trip_due(at)
+  if last < 0 { return false }
+  if @trip(last).is_aboard(delays, at) { return true }
+
+  // An earlier trip only lasts until now if its flight home is overdue.
+  if last == 0 or @trip(last - 1).departure + delays.longest <= at { return false }
+  for due, flies in delays.flown {
+    invariant every trip: Int {
+      if @is_on_trip(delays, trip, at) { _rest.has(@due_home(trip)) }
     }
 
-    trip = @trip(number)
-    if trip.is_aboard(delays, at) { return true }
-    if trip.departure + delays.longest <= at { break }  // No earlier trip can last until now.
-    number -= 1
+    if not (due <= at < flies) { continue }
+    number = @last_trip_due(due)
+    if number >= 0 and @trip(number).is_aboard(delays, at) { return true }
   }
 
   false
@@ -129,12 +133,17 @@ fn Crew.is_aboard(self, delays: Delays, at: Minute) -> Bool {
 // The number of the last trip whose flight out has landed, which is negative before the first.
 fn Crew.last_trip_landed(self, delays: Delays, at: Minute) -> Int {
   claim @is_last_landed(delays, result, at)
+  claim cost.steps() <= 10 * (delays.flown.size + 1)
 
   var number = @last_trip_due(at)
   while number >= 0 and delays.flies(@trip(number).arrival) > at {
     invariant every later: Int {
       if later > number { not @has_landed(delays, later, at) }
     }
+
+    // Each trip that's passed over has a delay of its own.
+    invariant @trip_due(at) - number
+      <= delays.flown.keys().count(due => due >= @due_out(number + 1))
 
     number -= 1
   }
