@@ -21,6 +21,11 @@ pub fn split(text: Str) -> List<Entry> {
     }
   }
 
+  // Nothing else is there, and no line has two entries.
+  claim if succeeds {
+    result.size == lines_of(text).count(line => not is_remark(line))
+  }
+
   var found = List<Entry>()
   for index, line in lines_of(text) {
     refuse_hidden_breaks(index + 1, line)

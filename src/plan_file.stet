@@ -9,7 +9,14 @@ import ./plans { Plan }
 // The time at which each helicopter is due every day, by its name in lower case.
 type Flights = Map<Text, ClockTime>
 
-pub fn parse(text: Str) -> Plan { read_plan(entries.split(text)) }
+pub fn parse(text: Str) -> Plan {
+  // What's claimed of `read_plan` holds for all of the text's entries.
+  claim if succeeds {
+    entries.split(text) returns lines and read_plan(lines) returns plan and result == plan
+  }
+
+  read_plan(entries.split(text))
+}
 
 fn read_plan(lines: [Entry]) -> Plan {
   // A plan is only accepted if each of its lines is of a known kind.
