@@ -104,8 +104,9 @@ with a slow model's, for generated plans.
 
 Proved, of a plan that's accepted:
 - Every line that isn't blank or a comment is of a known kind.
-- It has one group for each `crew` or `visitors` line and no others, and the flight of each `delay`
-  line is late.
+- It has one group for each `crew` or `visitors` line and no others.
+- The flight of each `delay` line flies at the time that was read from it, and no other is late.
+  That no flight is given two delays is checked on every run.
 
 Only tested are splitting the text into lines and words, the values that are read from a line, that
 `seats`, `meal`, `awake` and `flight` lines take effect, that a repeated line is refused, and that a

@@ -16,8 +16,10 @@ pub fn Delays.new() -> Delays {
 
 pub fn Delays.add(edit self, due: Minute, flies: Minute) {
   require due < flies
+  require not @flown.has(due)  // A second delay would quietly replace the first.
 
   // Only this flight moves.
+  claim @flown.size == (old @flown).size + 1
   claim @flies(due) == flies
   claim every other: Minute {
     if other != due { @flies(other) == (old self).flies(other) }

@@ -32,6 +32,11 @@ fn read_plan(lines: [Entry]) -> Plan {
       and result.visitors.size == lines.count(entry => entry.kind == "visitors")
   }
 
+  // No flight is late unless a line says so.
+  claim if succeeds {
+    result.delays.flown.size == lines.count(entry => entry.kind == "delay")
+  }
+
   // None of those lines, and no delay, is left out.
   claim if succeeds {
     every entry in lines { is_in_plan(entry, read_flights(lines), result) }
@@ -60,12 +65,13 @@ fn read_plan(lines: [Entry]) -> Plan {
   plan
 }
 
-// Whether the plan has this line's crew or visitors, or has its delayed flight as late.
+// Whether the plan has this line's crew or visitors, or has its flight as late as it says.
 spec fn is_in_plan(entry: Entry, flights: Flights, plan: Plan) -> Bool {
   match entry.kind {
     "crew" => read_crew(entry, flights) returns crew and plan.crews.has(crew)
     "visitors" => read_visitors(entry, flights) returns party and plan.visitors.has(party)
-    "delay" => read_delay(entry, flights) returns late and plan.delays.flown.has(late.due)
+    "delay" =>
+      read_delay(entry, flights) returns late and plan.delays.flown.get(late.due) == late.flies
     else => true
   }
 }

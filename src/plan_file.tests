@@ -143,6 +143,13 @@ const every_kind_of_line: Text =
     + "{divers}, leave early, shifts day night\n{auditors}, shift night\n"
     + "# Fog\ndelay 2027-01-14 early: until 2027-01-15 14:00\n"
 
+test "no kind of line can be repeated, however it's capitalized or spaced" {
+  line = each(every_kind_of_line.lines().filter(text => not text.starts_with("#")))
+  again = each("{line}", line.upper_ascii(), line.replace(" ", "\u{a0}\t"))
+  expect read_or_refuse("{every_kind_of_line}{again}") is none
+  expect refusal("{line}\n{again}").ends_with("is already on line 1")
+}
+
 // Changes one byte of that plan, or cuts it short there.
 fn damaged(index: Int, new_byte: u8?) -> Text {
   var bytes = copy every_kind_of_line.bytes
