@@ -8,7 +8,14 @@
   and they also apply on the days that people travel.
 - **What if one meal needs more than two sittings?** It gets as many as seat everyone.
 - **Which days are those when "the cycles peak together"?** Those with the largest meal that the
-  crews alone ever make, with no visitors and every flight on time.
+  crews alone ever make, with no visitors and every flight on time. With many unequal cycles, the
+  first may be centuries away. The alternative is the largest meal within `--ahead`.
+- **Do delayed people take another flight that goes sooner?** No: they wait for their own. So a crew
+  that's held aboard stays until the delayed flight flies, even if its next trip's flight home leaves
+  first. The alternative is to send it home on that one.
+- **What if a flight out is delayed until the flight home has gone?** Those people miss that trip,
+  with no warning. If they come anyway, their flight home needs a `delay` line too, or they aren't
+  counted. The alternative is to warn, or to refuse the plan.
 
 ## Rules that must always hold
 1. A meal counts everyone who is aboard and awake when it's served, and nobody else.
@@ -26,9 +33,8 @@
 - A crew that's on for 14 days flies home 14 days after the date that it was due to arrive.
 - A meal belongs to the date on which it's served, so a midnight meal at 00:30 is its date's first.
 - Times are the platform's own, with no clock changes. Only today's date comes from the time zone.
-- People whose flight out is delayed until their flight home has gone miss that trip.
-- A crew that's held aboard keeps its shift until its next trip's flight lands. It stays until the
-  delayed flight flies, even if another leaves sooner.
+- A crew that's held aboard keeps its shift until its next trip's flight lands, and never goes back
+  to an earlier trip's.
 - A delay on a flight that nobody is booked on gets a warning, since its date may be mistyped.
 - Two lines can't have the same words before the colon, whatever their capitals. So a second visit
   needs a name of its own, and a delay that grows is changed on its line.

@@ -40,6 +40,9 @@ Peak of the cycles, Thu 2027-01-07 to Sun 2028-03-05
 Give `-` as the plan to read standard input. The exit code is 1 for a mistake in the plan, 2 for a
 wrong option or a file that can't be read, and 3 if the report can't be written.
 
+The peak is searched for day by day. If the combined cycle runs to thousands of years, that takes
+about a second for every four crews.
+
 ## The plan
 
 A plan is a text file like [example.plan](example.plan). Its lines may come in any order, and one
@@ -73,10 +76,12 @@ delay 2027-01-11 morning: until 2027-01-12 14:00
 Proved, of the counts:
 - A meal's count is the people who are aboard and awake when it's served, and nobody counts twice.
 - A crew that has landed stays aboard until its flight home really flies. One that has gone home
-  stays ashore until its flight out does.
+  stays ashore until its flight out does, or until its next trip is due if that's sooner.
 - However long a crew is held aboard, its shift only changes when one of its flights out lands.
 - Whenever no flight is overdue, every crew is where it would have been with no delays, and on the
   same shift.
+- The work of finding a crew is limited by the number of delays, however long they are and however
+  many trips have gone by.
 - A meal gets the fewest sittings that seat everyone, and a date in the range is listed for a second
   sitting exactly when one of its meals exceeds the seats. The dates are in order, with none twice.
 
@@ -111,6 +116,7 @@ Proved, of a plan that's accepted:
 Only tested are splitting the text into lines and words, the values that are read from a line, that
 `seats`, `meal`, `awake` and `flight` lines take effect, that a repeated line is refused, and that a
 good plan is accepted. The tests also damage a plan at every position. It then has to be refused, or
-else every line and each character near the damage has to count.
+else every line and each character near the damage has to count. And they put each control character
+at every position, where it has to be refused, or mean the same as a line break and as a space.
 
 Arithmetic is checked for overflow at run time, and the proofs are about the runs where none occurs.
