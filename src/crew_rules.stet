@@ -60,8 +60,6 @@ pub spec fn Crew.scheduled_shift(self, at: Int) -> Shift? {
 // With no delays, a crew keeps to its schedule.
 pub proof fn keeps_to_schedule(crew: Crew, at: Minute) {
   claim crew.shift_at(Delays(), at) == crew.scheduled_shift(at)
-
-  on_time_shift(crew, crew.trip_due(at), at)
 }
 
 // A crew that has landed stays aboard until its flight home really flies.
@@ -122,11 +120,4 @@ pub proof fn schedule_repeats(crew: Crew, at: Int, days: Int) {
   // The later time is the same point of a later trip, which has the same shift.
   prove crew.due_home(trip + trips) == crew.due_home(trip) + days * 24 * 60
   prove crew.trip_due(at + days * 24 * 60) == trip + trips
-}
-
-// With no delays, only the trip that was last due can have a crew aboard.
-proof fn on_time_shift(crew: Crew, trip: Int, at: Minute) {
-  require crew.due_out(trip) <= at < crew.due_out(trip + 1)
-  claim crew.shift_at(Delays(), at)
-    == if trip >= 0 and at < crew.due_home(trip) { some(crew.shift_on(trip)) } else { none }
 }

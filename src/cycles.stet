@@ -82,6 +82,7 @@ pub fn peak(plan: Plan, first: Day) -> Peak {
   searched = cycle else Span { first, last: last_day }
   var diners = 0, days = List<Day>()
   for day in first..searched.last + 1 {
+    // No meal so far is larger.
     invariant every earlier: Day {
       if first <= earlier < day {
         every meal in Meal.all { plan.scheduled_diners(earlier, meal) <= diners }
