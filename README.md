@@ -80,8 +80,6 @@ Proved, of the counts:
 - However long a crew is held aboard, its shift only changes when one of its flights out lands.
 - Whenever no flight is overdue, every crew is where it would have been with no delays, and on the
   same shift.
-- The work of finding a crew is limited by the number of delays, however long they are and however
-  many trips have gone by.
 - A meal gets the fewest sittings that seat everyone, and a date in the range is listed for a second
   sitting exactly when one of its meals exceeds the seats. The dates are in order, with none twice.
 
@@ -118,5 +116,7 @@ Only tested are splitting the text into lines and words, the values that are rea
 good plan is accepted. The tests also damage a plan at every position. It then has to be refused, or
 else every line and each character near the damage has to count. And they put each control character
 at every position, where it has to be refused, or mean the same as a line break and as a space.
+
+It's only tested that a count stays quick, however long the delays are and however far off its date.
 
 Arithmetic is checked for overflow at run time, and the proofs are about the runs where none occurs.

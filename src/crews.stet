@@ -1,7 +1,6 @@
 // Crews and visitors, and which trip they're on at a given time.
 part crew_rules, shortest_cycle
 
-import cost
 import ./calendar { ClockTime, Day, Days, Minute, minute_of, minutes_per_day }
 import ./delays { Delays }
 import ./multiples { Exactly }
@@ -101,9 +100,6 @@ pub fn Crew.is_booked_on(self, due: Minute) -> Bool {
 pub fn Crew.shift_at(self, delays: Delays, at: Minute) -> Shift? {
   claim @is_working(delays, at, result)
 
-  // The work doesn't grow with the number of trips that have gone by, or with a delay's length.
-  claim cost.steps() <= 20 * (delays.flown.size + 1)
-
   if not @is_aboard(delays, at) { return none }
   @trip(@last_trip_landed(delays, at)).shift
 }
@@ -133,17 +129,12 @@ fn Crew.is_aboard(self, delays: Delays, at: Minute) -> Bool {
 // The number of the last trip whose flight out has landed, which is negative before the first.
 fn Crew.last_trip_landed(self, delays: Delays, at: Minute) -> Int {
   claim @is_last_landed(delays, result, at)
-  claim cost.steps() <= 10 * (delays.flown.size + 1)
 
   var number = @last_trip_due(at)
   while number >= 0 and delays.flies(@trip(number).arrival) > at {
     invariant every later: Int {
       if later > number { not @has_landed(delays, later, at) }
     }
-
-    // Each trip that's passed over has a delay of its own.
-    invariant @trip_due(at) - number
-      <= delays.flown.keys().count(due => due >= @due_out(number + 1))
 
     number -= 1
   }

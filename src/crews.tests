@@ -53,3 +53,29 @@ test "a crew that's kept aboard past the end of its next trip stays on that trip
   expect shift_at(each("2027-02-22 14:59", "2027-02-22 15:00", "2027-02-25 14:59"), late) == :night
   expect shift_at("2027-02-25 15:00", late) is none
 }
+
+type Few = Int where 1 <= it <= 4
+
+// Each late flight is given by its trip, whether it's the one home, and how many days late it is.
+// These run far beyond the calendar, so that looking back over past trips would never finish.
+test "a crew is found quickly, however long its delays and however far off the date" (
+  days_on: Few,
+  days_off: Few,
+  late: [(u8, Bool, u32); 3],
+) {
+  crew = Crew { ..drillers(), days_on, days_off }
+  var delays = Delays()
+  for (number, is_homeward, days) in late {
+    trip = crew.trip(number)
+    due = if is_homeward { trip.departure } else { trip.arrival }
+    if not delays.flown.has(due) { delays.add(due, due + (Int(days) + 1) * minutes_per_day) }
+  }
+
+  for day in 0..4_000_000_000 by 9_999_991 {
+    at = minute_of(day, 12 * 60)
+    shift = crew.shift_at(delays, at)
+    if not delays.flown.any((due, flies) => due <= at < flies) {
+      expect shift == crew.shift_at(Delays(), at)
+    }
+  }
+}
