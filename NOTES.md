@@ -1,21 +1,7 @@
 # Notes
 
 ## Open questions about the spec
-- **Does a crew rotate before the date that's entered for it?** No: that date is its first trip, so
-  a crew that joins next month isn't fed today. A crew that's aboard now needs the date on which it
-  came out, or an earlier one.
-- **Who is awake?** The spec gives no hours. Each shift has waking hours, which the plan may change,
-  and they also apply on the days that people travel.
-- **What if one meal needs more than two sittings?** It gets as many as seat everyone.
-- **Which days are those when "the cycles peak together"?** Those with the largest meal that the
-  crews alone ever make, with no visitors and every flight on time. With many unequal cycles, the
-  first may be centuries away. The alternative is the largest meal within `--ahead`.
-- **Do delayed people take another flight that goes sooner?** No: they wait for their own. So a crew
-  that's held aboard stays until the delayed flight flies, even if its next trip's flight home leaves
-  first. The alternative is to send it home on that one.
-- **What if a flight out is delayed until the flight home has gone?** Those people miss that trip,
-  with no warning. If they come anyway, their flight home needs a `delay` line too, or they aren't
-  counted. The alternative is to warn, or to refuse the plan.
+None.
 
 ## Rules that must always hold
 1. A meal counts everyone who is aboard and awake when it's served, and nobody else.
@@ -26,8 +12,15 @@
    is left off the list.
 6. After one combined cycle, every crew is back on the same day of its rotation and the same shift.
 7. A line of the plan that can't be understood is refused, and never skipped.
+8. Nobody loses a whole trip to a delay without a warning that names them and the trip.
+9. No trip is called missed if its flight out lands before its flight home leaves.
+10. The warning about a missed trip changes nothing in the report.
 
 ## Other rules
+- A crew doesn't rotate before the date that's entered for it, so a crew that joins next month isn't
+  fed today.
+- Each shift's waking hours say who is awake, on the days that people travel too.
+- A meal gets as many sittings as seat everyone, even if that's more than two.
 - People count for a meal that's served in the minute that they land or wake, and not for one in the
   minute that they leave or go to sleep.
 - A crew that's on for 14 days flies home 14 days after the date that it was due to arrive.
@@ -35,7 +28,17 @@
 - Times are the platform's own, with no clock changes. Only today's date comes from the time zone.
 - A crew that's held aboard keeps its shift until its next trip's flight lands, and never goes back
   to an earlier trip's.
+- Delayed people wait for their own flight, even if another goes sooner. So a crew that's held aboard
+  stays until the delayed flight flies, even if its next trip's flight home leaves first.
 - A delay on a flight that nobody is booked on gets a warning, since its date may be mistyped.
+- A trip is missed when its flight out really lands in or after the minute that its flight home
+  really leaves. It's judged by those two flights alone, even if an earlier trip's delay is holding
+  the crew aboard. A trip that's cut short, even to one minute, isn't missed.
+- Each missed trip gets one warning, whatever `--from`, `--days` and `--ahead` are, and the exit code
+  is still 0. A plan that's refused gets only its mistake.
+- The warnings about missed trips follow those about flights that nobody is booked on, in the order
+  that the flights out were due. For one flight, crews come before visitors, each in the order of the
+  plan's lines.
 - Two lines can't have the same words before the colon, whatever their capitals. So a second visit
   needs a name of its own, and a delay that grows is changed on its line.
 - A line of a plan ends with LF, CR LF or a lone CR. A control character other than a tab is refused
@@ -44,5 +47,7 @@
 - A crew is on and off for at least a day each, and a group has from 1 to a billion people.
 - The combined cycle is that of the crews. The counts may repeat sooner, as they do when two crews
   of one size relieve each other.
+- The peak is the largest meal that the crews alone make in the combined cycle, with no visitors and
+  every flight on time, however far off that is.
 - The peak is looked for until one combined cycle after the last crew starts, or until 9999-12-31 if
   that's sooner. Ten lines of its dates are printed, and then how many more there are.
