@@ -31,6 +31,10 @@ fn Trip.is_aboard(self, delays: Delays, at: Minute) -> Bool {
 
 pub fn Trip.is_booked_on(self, due: Minute) -> Bool { due == @arrival or due == @departure }
 
+pub fn Trip.is_missed(self, delays: Delays) -> Bool {
+  delays.flies(@arrival) >= delays.flies(@departure)
+}
+
 pub fn Visitors.shift_at(self, delays: Delays, at: Minute) -> Shift? {
   claim result
     == if delays.real_time(@trip.arrival) <= at < delays.real_time(@trip.departure) {
@@ -93,6 +97,20 @@ fn Crew.last_trip_due(self, at: Minute) -> Int {
 pub fn Crew.is_booked_on(self, due: Minute) -> Bool {
   number = @last_trip_due(due)
   number >= 0 and @trip(number).is_booked_on(due)
+}
+
+// Only a trip whose flight out is late can be missed, so this looks through the delays, and not
+// through the crew's endless trips.
+pub fn Crew.missed_trips(self, delays: Delays) -> List<Trip> {
+  var missed = List<Trip>()
+  for due, _ in delays.flown {
+    number = @last_trip_due(due)
+    if number < 0 { continue }
+    trip = @trip(number)
+    if trip.arrival == due and trip.is_missed(delays) { missed.push(trip) }
+  }
+
+  missed
 }
 
 // The shift that the crew is working, or none if it's ashore. A long delay can keep it aboard into

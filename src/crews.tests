@@ -1,11 +1,17 @@
 import ./helpers { drillers, minute }
 
 // Each late flight is given by when it's due and when it flies.
-fn shift_at(at: Str, late: [(Str, Str)] = []) -> Shift? {
+fn delays_of(late: [(Str, Str)]) -> Delays {
   var delays = Delays()
   for (due, flies) in late { delays.add(minute(due), minute(flies)) }
-  drillers().shift_at(delays, minute(at))
+  delays
 }
+
+fn shift_at(at: Str, late: [(Str, Str)] = []) -> Shift? {
+  drillers().shift_at(delays_of(late), minute(at))
+}
+
+fn missed_trips(late: [(Str, Str)]) -> List<Trip> { drillers().missed_trips(delays_of(late)) }
 
 test "a crew is aboard from the minute that it lands until the minute that it leaves" {
   expect shift_at("2027-01-04 09:29") is none
@@ -52,6 +58,34 @@ test "a crew that's kept aboard past the end of its next trip stays on that trip
   late: List<(Str, Str)> = [("2027-01-18 15:00", "2027-02-25 15:00")]
   expect shift_at(each("2027-02-22 14:59", "2027-02-22 15:00", "2027-02-25 14:59"), late) == :night
   expect shift_at("2027-02-25 15:00", late) is none
+}
+
+test "a trip is missed from the minute that its flight home leaves" {
+  expect missed_trips([("2027-02-08 09:30", "2027-02-22 14:59")]) == []
+  expect missed_trips([("2027-02-08 09:30", "2027-02-22 15:00")]) == [drillers().trip(1)]
+}
+
+test "a late flight home saves a trip only if it leaves after the flight out lands" {
+  outward = ("2027-01-04 09:30", "2027-01-19 09:30")
+  expect missed_trips([outward, ("2027-01-18 15:00", "2027-01-19 09:31")]) == []
+  expect missed_trips([outward, ("2027-01-18 15:00", "2027-01-19 09:30")]) == [drillers().trip(0)]
+}
+
+test "a delay that outlasts several trips only makes a crew miss the one that it belongs to" {
+  expect missed_trips([("2027-01-04 09:30", "9999-12-31 23:59")]) == [drillers().trip(0)]
+}
+
+test "a crew misses no trip before its first" {
+  expect missed_trips([("2026-11-30 09:30", "2027-01-01 09:30")]) == []
+}
+
+test "a trip is missed even while an earlier one holds the crew aboard" {
+  late: List<(Str, Str)> = [
+    ("2027-01-18 15:00", "2027-03-01 15:00"),
+    ("2027-02-08 09:30", "2027-02-23 09:30"),
+  ]
+  expect shift_at("2027-02-15 12:00", late) == :day
+  expect missed_trips(late) == [drillers().trip(1)]
 }
 
 type Few = Int where 1 <= it <= 4

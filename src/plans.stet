@@ -1,6 +1,6 @@
 // All that the galley manager has entered, and the headcounts that follow from it.
 import ./calendar { Day, Minute, Span, is_rising, minute_of }
-import ./crews { Crew, People, Shift, Visitors }
+import ./crews { Crew, People, Shift, Trip, Visitors }
 import ./delays { Delays }
 import ./galley { Galley, Meal }
 
@@ -76,4 +76,28 @@ pub fn Plan.empty_delays(self) -> List<Minute> {
     not @crews.any(crew => crew.is_booked_on(due))
       and not @visitors.any(party => party.trip.is_booked_on(due))
   })
+}
+
+// These are named as a plan's lines are.
+pub type GroupKind = crew | visitors
+
+pub data MissedTrip { kind: GroupKind, name: Text, trip: Trip }
+
+// In the order that the flights out were due. The sort is stable, so for one flight, crews come
+// before visitors, each in the plan's order.
+pub fn Plan.missed_trips(self) -> List<MissedTrip> {
+  var missed = List<MissedTrip>()
+  for crew in @crews {
+    for trip in crew.missed_trips(@delays) {
+      missed.push(MissedTrip { kind: :crew, name: crew.name, trip })
+    }
+  }
+
+  for party in @visitors {
+    if party.trip.is_missed(@delays) {
+      missed.push(MissedTrip { kind: :visitors, name: party.name, trip: party.trip })
+    }
+  }
+
+  missed.sorted_by(each => each.trip.arrival)
 }

@@ -65,3 +65,28 @@ test "a delay is empty only if nobody arrives or leaves by it" {
     """)
   expect plan.empty_delays().size == Int(is_empty)
 }
+
+test "missed trips are in the order that they were due, then crews first, then in the plan's order" {
+  plan = plan_file.parse("""
+    seats: 40
+    flight early: 09:30
+    flight late: 15:00
+    visitors Vendors: people 3, arrive 2027-01-06 early, leave 2027-01-07 early
+    visitors Auditors: people 3, arrive 2027-01-06 early, leave 2027-01-06 late
+    visitors Stayers: people 3, arrive 2027-01-06 early, leave 2027-01-31 early
+    crew Wireline: people 6, on 1 day, off 1 day, arrive 2027-01-04 early
+    crew Divers: people 6, on 1 day, off 1 week, arrive 2027-01-06 early
+    visitors Medics: people 3, arrive 2027-01-04 late, leave 2027-01-05 early
+    delay 2027-01-06 early: until 2027-01-10 12:00
+    delay 2027-01-04 late: until 2027-01-11 12:00
+    delay 2027-01-04 early: until 2027-01-12 12:00
+    """)
+  expect plan.missed_trips().map(missed => (missed.kind, missed.name, missed.trip.arrival)) == [
+    (:crew, "Wireline", minute("2027-01-04 09:30")),
+    (:visitors, "Medics", minute("2027-01-04 15:00")),
+    (:crew, "Wireline", minute("2027-01-06 09:30")),
+    (:crew, "Divers", minute("2027-01-06 09:30")),
+    (:visitors, "Vendors", minute("2027-01-06 09:30")),
+    (:visitors, "Auditors", minute("2027-01-06 09:30")),
+  ]
+}
