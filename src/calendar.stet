@@ -23,6 +23,8 @@ pub fn minute_of(day: Int, clock: ClockTime) -> Minute {
   day * minutes_per_day + clock
 }
 
+pub fn day_of(at: Minute) -> Day { at.floor_div(minutes_per_day) }
+
 pub fn parse_day(text: Str) -> Day? { time.Date.parse(text).map(date => date.day_number()) }
 
 // Reads HH:MM or H:MM.
@@ -63,5 +65,5 @@ pub fn clock_text(clock: ClockTime) -> Text {
 }
 
 pub fn minute_text(at: Minute) -> Text {
-  "{day_text(at.floor_div(minutes_per_day))} {clock_text(at.floor_mod(minutes_per_day))}"
+  "{day_text(day_of(at))} {clock_text(at.floor_mod(minutes_per_day))}"
 }

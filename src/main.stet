@@ -61,6 +61,10 @@ fn run(options: Options) {
     )
   }
 
+  for missed in plan.missed_trips() {
+    io.print_error("headcount: warning: {report.missed_trip(plan, missed)}")
+  }
+
   sections = [
     report.meal_counts(plan, counted),
     report.combined_cycle(plan),

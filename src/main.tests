@@ -70,7 +70,7 @@ test "all that's printed is what the model says, whichever way up the plan is" (
     expect printed.exit_code == 0
     expect printed.stdout.lines().map(line => line.words().list().join(" "))
       == world.report(request)
-    expect printed.stderr.lines().map(line => "{line}").sorted() == world.warnings().sorted()
+    expect printed.stderr.lines().map(line => "{line}") == world.warnings(is_upside_down)
   })
 }
 
@@ -97,6 +97,44 @@ test "a delay that holds nobody up gets a warning, and the same report" with sce
       "- --from 2027-01-01",
       input: "{small_plan}\ndelay 2027-01-03 early: until 19:00",
     ) == CommandResult { ..on_time, stderr }
+  })
+}
+
+// Nobody else takes the flight that's delayed.
+const fogbound = """
+  flight late: 15:00
+  visitors Søren's TEAM: people 3, arrive 2027-01-06 late, leave 2027-01-07 early
+  delay 2027-01-06 late: until 2027-01-07 11:00
+  """
+
+const fogbound_warning: Text =
+  "headcount: warning: visitors Søren's TEAM will miss the trip of Wed 2027-01-06: "
+    + "the flight out lands Thu 2027-01-07 11:00, and the flight home leaves Thu 2027-01-07 09:30\n"
+
+test "a missed trip gets a warning whatever the dates, and the same report" with scenarios {
+  with_tool(() => {
+    from = each("2026-01-01", "2027-01-06", "2028-01-01")
+    options = "--from {from}{each("", " --days 1 --ahead 1")}"
+    expect run_command("- {options}", input: "{small_plan}\n{fogbound}")
+      == CommandResult { ..run_command("plan {options}"), stderr: fogbound_warning }
+  })
+}
+
+test "a missed trip's warning follows one about an empty flight, even a later one" with scenarios {
+  with_tool(() => {
+    expect run_command(
+      "-",
+      input: "{small_plan}\n{fogbound}\ndelay 2027-02-01 late: until 19:00",
+    ).stderr
+      == "headcount: warning: nobody is booked on the delayed flight of Mon 2027-02-01 15:00\n"
+        + fogbound_warning
+  })
+}
+
+test "a plan that's refused gets no warning about a missed trip" with scenarios {
+  with_tool(() => {
+    expect run_command("-", input: "{small_plan}\n{fogbound}\nmeal lunch: noon")
+      == refused(1, "line 8: expected a time from 00:00 to 23:59, but found 'noon'")
   })
 }
 

@@ -334,11 +334,50 @@ fn Group.flies_at(self, due: Int) -> Bool {
   }
 }
 
-pub fn World.warnings(self) -> List<Text> {
+fn hour_name(hour: Int) -> Text { "{day_name(hour / 24)} {(hour % 24).zero_pad(2)}:00" }
+
+// The warnings about trips whose flight out is due in this hour, and that leave no hour aboard.
+fn Group.missed_at(self, name: Int, due: Int, late: Map<Int, Int>) -> List<Text> {
+  var lines = List<Text>()
+  for trip in 0..if @is_visiting { 1 } else { 9 } {
+    date = @first + trip * (@on + @off)
+    if due_hour(date, @outward) != due { continue }
+    homeward = due_hour(date + @on, @homeward)
+    lands = due + (late.get(due) else 0)
+    leaves = homeward + (late.get(homeward) else 0)
+    if lands < leaves { continue }
+    who = "{if @is_visiting { "visitors" } else { "crew" }} {name}"
+    lines.push(
+      "headcount: warning: {who} will miss the trip of {day_name(date - 1)}: "
+        + "the flight out lands {hour_name(lands)}, and the flight home leaves {hour_name(leaves)}"
+    )
+  }
+
+  lines
+}
+
+pub fn World.warnings(self, is_upside_down: Bool) -> List<Text> {
   groups = @groups.filter_map(slot => slot)
-  empty = @hours_late().keys().filter(due => not groups.any(group => group.flies_at(due)))
-  empty.map(due => {
-    flight = "{day_name(due / 24)} {(due % 24).zero_pad(2)}:00"
-    "headcount: warning: nobody is booked on the delayed flight of {flight}"
+  late = @hours_late()
+  var empty = late.keys().filter(due => not groups.any(group => group.flies_at(due)))
+  var names: List<Int> = [0, 1, 2, 3]
+  if is_upside_down {
+    empty.reverse()
+    names.reverse()
+  }
+
+  var lines = empty.map(due => {
+    "headcount: warning: nobody is booked on the delayed flight of {hour_name(due)}"
   })
+
+  for due in 0..days_compared * 24 {
+    for is_visiting in [false, true] {
+      for name in names {
+        group = @groups[name] else continue
+        if group.is_visiting == is_visiting { lines.append(group.missed_at(name, due, late)) }
+      }
+    }
+  }
+
+  lines
 }

@@ -1,9 +1,10 @@
-// The sections of the report, as the galley manager reads them.
+// The sections of the report, and the warning about a missed trip, as the galley manager reads
+// them.
 import unicode
-import ./calendar { Day, Span, clock_text, day_text }
+import ./calendar { Day, Span, clock_text, day_of, day_text, minute_text }
 import ./cycles
 import ./galley { Galley, Meal }
-import ./plans { Plan }
+import ./plans { MissedTrip, Plan }
 import ./date_runs { Run, add_day, days_in, list_runs }
 
 const peak_lines_shown = 10
@@ -182,4 +183,12 @@ fn peak_meals(plan: Plan, day: Day, diners: Int) -> List<Meal> {
   }
 
   plan.galley.meals_in_order().filter(meal => plan.rotation_diners(day, meal) == diners)
+}
+
+pub fn missed_trip(plan: Plan, missed: MissedTrip) -> Text {
+  date = day_text(day_of(missed.trip.arrival))
+  lands = minute_text(plan.delays.flies(missed.trip.arrival))
+  leaves = minute_text(plan.delays.flies(missed.trip.departure))
+  "{missed.kind.name} {missed.name} will miss the trip of {date}: "
+    + "the flight out lands {lands}, and the flight home leaves {leaves}"
 }
