@@ -164,3 +164,270 @@ test "a reader that goes away ends the tool with 141" with scenarios {
     expect process.wait_for_exit(1m) == 141
   })
 }
+
+// The rest are whole runs in which a delay takes all of a trip, or nearly all.
+
+test "visitors who land after their flight home has left are warned about, and not counted"
+    with scenarios {
+  plan = """
+    seats: 48
+    flight morning: 09:30
+    flight afternoon: 15:00
+    crew Core: people 44, on 2 weeks, off 2 weeks, arrive 2027-01-04 morning
+    visitors Auditors: people 9, arrive 2027-01-08 morning, leave 2027-01-09 morning
+    delay 2027-01-08 morning: until 2027-01-09 11:00
+    """
+  stdout = """
+    Meal counts (* is more than the 48 seats)
+    Date            breakfast  lunch  dinner  midnight
+                        06:00  12:00   18:00     23:30
+    Fri 2027-01-08         44     44      44         0
+    Sat 2027-01-09         44     44      44         0
+    Sun 2027-01-10         44     44      44         0
+
+    Combined cycle: 28 days
+
+    Second sittings, Fri 2027-01-08 to Sun 2027-01-10
+      None
+
+    Peak of the cycles, Fri 2027-01-08 to Thu 2027-02-04
+      44 diners in 1 sitting, with no visitors or delays, on 15 dates:
+      Fri 2027-01-08 to Sun 2027-01-17  breakfast, lunch, dinner
+      Mon 2027-01-18                    breakfast
+      Mon 2027-02-01                    lunch, dinner
+      Tue 2027-02-02 to Thu 2027-02-04  breakfast, lunch, dinner
+
+    """
+  stderr = """
+    headcount: warning: visitors Auditors will miss the trip of Fri 2027-01-08: the flight out lands Sat 2027-01-09 11:00, and the flight home leaves Sat 2027-01-09 09:30
+
+    """
+  with_tool(() => {
+    expect run_command("- --from 2027-01-08 --days 3 --ahead 3", input: plan)
+      == CommandResult { stdout, stderr }
+  })
+}
+
+test "with a later flight home, they're counted, and there's no warning" with scenarios {
+  plan = """
+    seats: 48
+    flight morning: 09:30
+    flight afternoon: 15:00
+    crew Core: people 44, on 2 weeks, off 2 weeks, arrive 2027-01-04 morning
+    visitors Auditors: people 9, arrive 2027-01-08 morning, leave 2027-01-10 morning
+    delay 2027-01-08 morning: until 2027-01-09 11:00
+    """
+  stdout = """
+    Meal counts (* is more than the 48 seats)
+    Date            breakfast  lunch  dinner  midnight
+                        06:00  12:00   18:00     23:30
+    Fri 2027-01-08         44     44      44         0
+    Sat 2027-01-09         44    *53     *53         0
+    Sun 2027-01-10        *53     44      44         0
+
+    Combined cycle: 28 days
+
+    Second sittings, Fri 2027-01-08 to Sun 2027-01-10
+      Sat 2027-01-09  lunch 53, dinner 53
+      Sun 2027-01-10  breakfast 53
+
+    Peak of the cycles, Fri 2027-01-08 to Thu 2027-02-04
+      44 diners in 1 sitting, with no visitors or delays, on 15 dates:
+      Fri 2027-01-08 to Sun 2027-01-17  breakfast, lunch, dinner
+      Mon 2027-01-18                    breakfast
+      Mon 2027-02-01                    lunch, dinner
+      Tue 2027-02-02 to Thu 2027-02-04  breakfast, lunch, dinner
+
+    """
+  with_tool(() => {
+    expect run_command("- --from 2027-01-08 --days 3 --ahead 3", input: plan)
+      == CommandResult { stdout }
+  })
+}
+
+test "landing in the minute that the flight home leaves is too late" with scenarios {
+  plan = """
+    seats: 48
+    flight morning: 09:30
+    flight noon: 12:01
+    visitors Medics: people 2, arrive 2027-01-08 morning, leave 2027-01-08 noon
+    delay 2027-01-08 morning: until 12:01
+    """
+  stdout = """
+    Meal counts (* is more than the 48 seats)
+    Date            breakfast  lunch  dinner  midnight
+                        06:00  12:00   18:00     23:30
+    Fri 2027-01-08          0      0       0         0
+
+    Combined cycle: none, since there are no crews
+
+    Second sittings, Fri 2027-01-08
+      None
+
+    Peak of the cycles, Fri 2027-01-08
+      None
+
+    """
+  stderr = """
+    headcount: warning: visitors Medics will miss the trip of Fri 2027-01-08: the flight out lands Fri 2027-01-08 12:01, and the flight home leaves Fri 2027-01-08 12:01
+
+    """
+  with_tool(() => {
+    expect run_command("- --from 2027-01-08 --days 1 --ahead 1", input: plan)
+      == CommandResult { stdout, stderr }
+  })
+}
+
+test "a trip of one minute isn't missed" with scenarios {
+  plan = """
+    seats: 48
+    flight morning: 09:30
+    flight noon: 12:01
+    visitors Medics: people 2, arrive 2027-01-08 morning, leave 2027-01-08 noon
+    delay 2027-01-08 morning: until 12:00
+    """
+  stdout = """
+    Meal counts (* is more than the 48 seats)
+    Date            breakfast  lunch  dinner  midnight
+                        06:00  12:00   18:00     23:30
+    Fri 2027-01-08          0      2       0         0
+
+    Combined cycle: none, since there are no crews
+
+    Second sittings, Fri 2027-01-08
+      None
+
+    Peak of the cycles, Fri 2027-01-08
+      None
+
+    """
+  with_tool(() => {
+    expect run_command("- --from 2027-01-08 --days 1 --ahead 1", input: plan)
+      == CommandResult { stdout }
+  })
+}
+
+test "a crew misses a later trip, before the report's dates, though its flight home is late too"
+    with scenarios {
+  plan = """
+    seats: 48
+    flight morning: 09:30
+    flight afternoon: 15:00
+    crew Wireline: people 6, on 2 days, off 5 days, arrive 2027-01-05 morning, shifts day night
+    delay 2027-01-19 morning: until 2027-01-22 10:00
+    delay 2027-01-21 morning: until 2027-01-22 08:00
+    """
+  stdout = """
+    Meal counts (* is more than the 48 seats)
+    Date            breakfast  lunch  dinner  midnight
+                        06:00  12:00   18:00     23:30
+    Tue 2027-01-26          0      0       6         6
+    Wed 2027-01-27          6      0       6         6
+    Thu 2027-01-28          6      0       0         0
+
+    Combined cycle: 14 days
+
+    Second sittings, Tue 2027-01-26 to Thu 2027-01-28
+      None
+
+    Peak of the cycles, Tue 2027-01-26 to Mon 2027-02-08
+      6 diners in 1 sitting, with no visitors or delays, on 6 dates:
+      Tue 2027-01-26  dinner, midnight
+      Wed 2027-01-27  breakfast, dinner, midnight
+      Thu 2027-01-28  breakfast
+      Tue 2027-02-02  lunch, dinner
+      Wed 2027-02-03  breakfast, lunch, dinner
+      Thu 2027-02-04  breakfast
+
+    """
+  stderr = """
+    headcount: warning: crew Wireline will miss the trip of Tue 2027-01-19: the flight out lands Fri 2027-01-22 10:00, and the flight home leaves Fri 2027-01-22 08:00
+
+    """
+  with_tool(() => {
+    expect run_command("- --from 2027-01-26 --days 3 --ahead 3", input: plan)
+      == CommandResult { stdout, stderr }
+  })
+}
+
+test "a longer delay of its flight home saves the trip" with scenarios {
+  plan = """
+    seats: 48
+    flight morning: 09:30
+    flight afternoon: 15:00
+    crew Wireline: people 6, on 2 days, off 5 days, arrive 2027-01-05 morning, shifts day night
+    delay 2027-01-19 morning: until 2027-01-22 10:00
+    delay 2027-01-21 morning: until 2027-01-23 08:00
+    """
+  stdout = """
+    Meal counts (* is more than the 48 seats)
+    Date            breakfast  lunch  dinner  midnight
+                        06:00  12:00   18:00     23:30
+    Thu 2027-01-21          0      0       0         0
+    Fri 2027-01-22          0      6       6         0
+    Sat 2027-01-23          6      0       0         0
+
+    Combined cycle: 14 days
+
+    Second sittings, Thu 2027-01-21 to Sat 2027-01-23
+      None
+
+    Peak of the cycles, Thu 2027-01-21 to Wed 2027-02-03
+      6 diners in 1 sitting, with no visitors or delays, on 6 dates:
+      Thu 2027-01-21  breakfast
+      Tue 2027-01-26  dinner, midnight
+      Wed 2027-01-27  breakfast, dinner, midnight
+      Thu 2027-01-28  breakfast
+      Tue 2027-02-02  lunch, dinner
+      Wed 2027-02-03  breakfast, lunch, dinner
+
+    """
+  with_tool(() => {
+    expect run_command("- --from 2027-01-21 --days 3 --ahead 3", input: plan)
+      == CommandResult { stdout }
+  })
+}
+
+test "several missed trips are in the order that they were due, with crews first" with scenarios {
+  plan = """
+    seats: 48
+    flight morning: 09:30
+    flight afternoon: 15:00
+    crew Core: people 44, on 2 weeks, off 2 weeks, arrive 2027-01-08 morning
+    crew Wireline: people 6, on 1 day, off 6 days, arrive 2027-01-08 morning
+    visitors Crane Inspectors: people 3, arrive 2027-01-08 morning, leave 2027-01-08 afternoon
+    visitors Auditors: people 9, arrive 2027-01-07 afternoon, leave 2027-01-08 afternoon
+    delay 2027-01-08 morning: until 2027-01-09 11:00
+    delay 2027-01-07 afternoon: until 2027-01-09 13:00
+    """
+  stdout = """
+    Meal counts (* is more than the 48 seats)
+    Date            breakfast  lunch  dinner  midnight
+                        06:00  12:00   18:00     23:30
+    Fri 2027-01-08          0      0       0         0
+    Sat 2027-01-09          0     44      44         0
+
+    Combined cycle: 28 days
+
+    Second sittings, Fri 2027-01-08 to Sat 2027-01-09
+      None
+
+    Peak of the cycles, Fri 2027-01-08 to Thu 2027-02-04
+      50 diners in 2 sittings, with no visitors or delays, on 4 dates:
+      Fri 2027-01-08  lunch, dinner
+      Sat 2027-01-09  breakfast
+      Fri 2027-01-15  lunch, dinner
+      Sat 2027-01-16  breakfast
+
+    """
+  stderr = """
+    headcount: warning: visitors Auditors will miss the trip of Thu 2027-01-07: the flight out lands Sat 2027-01-09 13:00, and the flight home leaves Fri 2027-01-08 15:00
+    headcount: warning: crew Wireline will miss the trip of Fri 2027-01-08: the flight out lands Sat 2027-01-09 11:00, and the flight home leaves Sat 2027-01-09 09:30
+    headcount: warning: visitors Crane Inspectors will miss the trip of Fri 2027-01-08: the flight out lands Sat 2027-01-09 11:00, and the flight home leaves Fri 2027-01-08 15:00
+
+    """
+  with_tool(() => {
+    expect run_command("- --from 2027-01-08 --days 2 --ahead 2", input: plan)
+      == CommandResult { stdout, stderr }
+  })
+}
