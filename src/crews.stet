@@ -99,11 +99,13 @@ pub fn Crew.is_booked_on(self, due: Minute) -> Bool {
   number >= 0 and @trip(number).is_booked_on(due)
 }
 
-// Only a trip whose flight out is late can be missed, so this looks through the delays, and not
-// through the crew's endless trips.
+// A trip can only be missed if its flight out is late by the whole stay, so this looks through the
+// delays, and not through the crew's endless trips.
 pub fn Crew.missed_trips(self, delays: Delays) -> List<Trip> {
+  stay = @trip(0).departure - @trip(0).arrival
   var missed = List<Trip>()
-  for due, _ in delays.flown {
+  for due, flies in delays.flown {
+    if flies - due < stay { continue }
     number = @last_trip_due(due)
     if number < 0 { continue }
     trip = @trip(number)

@@ -36,3 +36,22 @@ delay 2027-01-05 early: until 9999-12-31 23:59
 PLAN
 timeout 60 "$PROGRAM" plan --from 2027-01-04 --days 2900000 > out
 test "$(grep -c '^[A-Z][a-z][a-z] [0-9].*\*2[45]  *\*2[45]  *0$' out)" = 2900000
+
+# These crews fly out every other day, so each year they all miss the trip of June 1 or of July 2.
+cat > plan <<PLAN
+seats: 20
+flight early: 09:30
+visitors V: people 1, arrive 0000-01-01 early, leave 0000-01-02 early
+delay 0000-01-01 early: until 9999-12-31 23:59
+PLAN
+for crew in $(seq 50); do
+  echo "crew $crew: people 1, on 1 day, off 1 day, arrive 2000-01-01 early"
+done >> plan
+for year in $(seq 2000 9999); do
+  echo "delay $year-06-01 early: until $year-06-02 09:30"
+  echo "delay $year-07-02 early: until $year-07-03 09:30"
+done >> plan
+timeout 60 "$PROGRAM" plan --from 2027-01-04 > out 2> err
+test "$(grep -c 'will miss the trip' err)" = $((1 + 50 * 8000))
+head -n 1 err | grep -q 'visitors V will miss the trip of Sat 0000-01-01: .* Fri 9999-12-31 23:59, and'
+tail -n 1 err | grep -q 'crew 50 will miss the trip of ... 9999-'
