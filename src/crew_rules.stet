@@ -51,6 +51,20 @@ spec fn Crew.trip_due(self, at: Int) -> Int {
   (at - @due_out(0)).floor_div((@days_on + @days_off) * 24 * 60)
 }
 
+pub spec fn Crew.is_trip(self, trip: Trip, number: Int) -> Bool {
+  trip.arrival == @due_out(number) and trip.departure == @due_home(number)
+}
+
+pub spec fn Crew.misses(self, delays: Delays, number: Int) -> Bool {
+  number >= 0 and delays.real_time(@due_out(number)) >= delays.real_time(@due_home(number))
+}
+
+// Whether this is one of the crew's trips.
+pub spec fn Crew.makes(self, trip: Trip) -> Bool {
+  number = @trip_due(trip.arrival)
+  number >= 0 and @is_trip(trip, number)
+}
+
 // The crew's shift if every flight is on time, or none if it's ashore.
 pub spec fn Crew.scheduled_shift(self, at: Int) -> Shift? {
   trip = @trip_due(at)

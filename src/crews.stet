@@ -32,6 +32,8 @@ fn Trip.is_aboard(self, delays: Delays, at: Minute) -> Bool {
 pub fn Trip.is_booked_on(self, due: Minute) -> Bool { due == @arrival or due == @departure }
 
 pub fn Trip.is_missed(self, delays: Delays) -> Bool {
+  claim result == (delays.real_time(@arrival) >= delays.real_time(@departure))
+
   delays.flies(@arrival) >= delays.flies(@departure)
 }
 
@@ -102,9 +104,32 @@ pub fn Crew.is_booked_on(self, due: Minute) -> Bool {
 // A trip can only be missed if its flight out is late by the whole stay, so this looks through the
 // delays, and not through the crew's endless trips.
 pub fn Crew.missed_trips(self, delays: Delays) -> List<Trip> {
+  // These are all of the crew's missed trips, and nothing else, with none of them twice.
+  claim every number: Int {
+    if @misses(delays, number) {
+      any trip in result { @is_trip(trip, number) }
+    }
+  }
+
+  claim every trip in result {
+    @makes(trip) and delays.real_time(trip.arrival) >= delays.real_time(trip.departure)
+  }
+
+  claim every later in 0..result.size {
+    every earlier in 0..later { result[earlier].arrival != result[later].arrival }
+  }
+
   stay = @trip(0).departure - @trip(0).arrival
   var missed = List<Trip>()
   for due, flies in delays.flown {
+    invariant every number: Int {
+      if @misses(delays, number) and not _rest.has(@due_out(number)) {
+        any trip in missed { @is_trip(trip, number) }
+      }
+    }
+
+    invariant every trip in missed { not _rest.has(trip.arrival) }
+
     if flies - due < stay { continue }
     number = @last_trip_due(due)
     if number < 0 { continue }
