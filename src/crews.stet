@@ -176,13 +176,7 @@ fn Crew.last_trip_landed(self, delays: Delays, at: Minute) -> Int {
   claim @is_last_landed(delays, result, at)
 
   var number = @last_trip_due(at)
-  while number >= 0 and delays.flies(@trip(number).arrival) > at {
-    invariant every later: Int {
-      if later > number { not @has_landed(delays, later, at) }
-    }
-
-    number -= 1
-  }
+  while number >= 0 and delays.flies(@trip(number).arrival) > at { number -= 1 }
 
   number
 }
