@@ -36,6 +36,8 @@ None.
   the crew aboard. A trip that's cut short, even to one minute, isn't missed.
 - Each missed trip gets one warning, whatever `--from`, `--days` and `--ahead` are, and the exit code
   is still 0. A plan that's refused gets only its mistake.
+- A warning keeps a name's capitals, but has single spaces between its words. A character that a
+  terminal would act on, such as U+202E, is shown by its bytes.
 - The warnings about missed trips follow those about flights that nobody is booked on, in the order
   that the flights out were due. For one flight, crews come before visitors, each in the order of the
   plan's lines.

@@ -71,6 +71,22 @@ delay 2027-01-11 morning: until 2027-01-12 14:00
 - **delay** holds up everyone who arrives or leaves by that date's flight. For a delay within the
   day, write just the time, as in `until 14:00`.
 
+## When a delay makes people miss their trip
+
+A trip is missed if its flight out lands in or after the minute that its flight home leaves, with the
+delays of both taken into account. Nobody is counted for that trip, and it gets a line on standard
+error, whatever dates the report covers. The exit code is still 0.
+
+```
+headcount: warning: visitors Auditors will miss the trip of Fri 2027-01-08: the flight out lands Sat 2027-01-09 11:00, and the flight home leaves Sat 2027-01-09 09:30
+```
+
+If the people do come, enter when they'll go home, which has to be after they land:
+- For visitors, give a later `leave` on their line, such as `leave 2027-01-10 morning`.
+- For a crew, enter a `delay` of that trip's flight home, such as
+  `delay 2027-01-09 morning: until 2027-01-10 09:30`, or change that flight's line if it has one.
+  Like any delay, this holds up everyone else on the flight too.
+
 ## What's proved, and what's tested
 
 Proved, of the counts:
@@ -90,6 +106,17 @@ Proved, of the cycles:
   cycle after the last crew starts, unless the calendar ends sooner, and the crews make no larger
   meal on any later date.
 - The peak's days are exactly the searched days that reach it, in order, with none twice.
+
+Proved, of missed trips:
+- The trips that are found are exactly those of the plan's crews and visitors whose flight out lands
+  in or after the minute that their flight home leaves. Each has its own group's name, and they're in
+  the order that the flights out were due.
+- On every trip, people are either aboard in the minute that their flight out lands, or the trip is
+  found. Visitors whose trip is found are never aboard.
+
+Only tested are that each trip that's found is printed once, the warning's words, the order of the
+groups on one flight, that these lines follow the other warnings, and that they change nothing in the
+report.
 
 Proved, of the report's cells and lines:
 - The table has a row for each date, and a column for each meal in the order that they're served.
