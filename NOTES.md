@@ -1,7 +1,11 @@
 # Notes
 
 ## Open questions about the spec
-None.
+- When an `away` has the wrong date, should "its next trip" pass over a trip that another line has
+  everyone away from? For now it doesn't, since that may be the trip that was meant.
+- When `finish` shortens the trip of a `change` or an `away`, which date is it "due home" for the
+  peak's search? For now it's the `finish` date. The other reading would search more dates, and find
+  a peak of the same size.
 
 ## Rules that must always hold
 1. A meal counts everyone who is aboard and awake when it's served, and nobody else.
@@ -10,11 +14,17 @@ None.
 4. A delay never shifts a later rotation, or changes which shift a later trip works.
 5. Everyone gets a seat, no sitting is laid on for nobody, and no date that needs a second sitting
    is left off the list.
-6. After one combined cycle, every crew is back on the same day of its rotation and the same shift.
+6. After one combined cycle, every crew with no `finish` is back on the same day of its rotation and
+   the same shift.
 7. A line of the plan that can't be understood is refused, and never skipped.
 8. Nobody loses a whole trip to a delay without a warning that names them and the trip.
 9. No trip is called missed if its flight out lands before its flight home leaves.
 10. The warning about a missed trip changes nothing in the report.
+11. A `finish`, `change` or `away` alters no count before the first flight that it applies to is due,
+    and never moves another trip or changes which shift it works.
+12. Once a finished crew's flights home have all flown, it's never counted again.
+13. The crews alone never make a meal larger than the peak, from `--from` on.
+14. A trip that isn't made never lands, is never called missed, and books nobody on a flight.
 
 ## Other rules
 - A crew doesn't rotate before the date that's entered for it, so a crew that joins next month isn't
@@ -29,7 +39,15 @@ None.
 - A crew that's held aboard keeps its shift until its next trip's flight lands, and never goes back
   to an earlier trip's.
 - Delayed people wait for their own flight, even if another goes sooner. So a crew that's held aboard
-  stays until the delayed flight flies, even if its next trip's flight home leaves first.
+  stays until the delayed flight flies, even if its next trip's flight home, or its `finish` flight,
+  leaves first.
+- A `finish` flight only takes home a trip that would have been due home then or later. Otherwise
+  the crew isn't booked on it, and its delay doesn't hold the crew. Nor is the crew booked on a flight
+  home that `finish` replaces.
+- A `change` that's dated before a crew arrives applies from its first trip.
+- An `away` is taken from the size that the `change` lines give its trip.
+- An `away` on a wrong date is told the date of the next trip that's due out before any `finish`, or
+  that there's none, or that it's after 9999-12-31.
 - A delay on a flight that nobody is booked on gets a warning, since its date may be mistyped.
 - A trip is missed when its flight out really lands in or after the minute that its flight home
   really leaves. It's judged by those two flights alone, even if an earlier trip's delay is holding
@@ -42,14 +60,18 @@ None.
   that the flights out were due. For one flight, crews come before visitors, each in the order of the
   plan's lines.
 - Two lines can't have the same words before the colon, whatever their capitals. So a second visit
-  needs a name of its own, and a delay that grows is changed on its line.
+  needs a name of its own, and a delay that grows is changed on its line. A crew has at most one
+  `change` and one `away` for a date.
 - A line of a plan ends with LF, CR LF or a lone CR. A control character other than a tab is refused
   within a line, even a comment, and so are U+2028 and U+2029, since some editors show them as breaks.
 - Two flights can't be due at the same minute.
 - A crew is on and off for at least a day each, and a group has from 1 to a billion people.
-- The combined cycle is that of the crews. The counts may repeat sooner, as they do when two crews
-  of one size relieve each other.
-- The peak is the largest meal that the crews alone make in the combined cycle, with no visitors and
+- The combined cycle is that of the crews with no `finish`. The counts may repeat sooner, as they do
+  when two crews of one size relieve each other.
+- The peak is the largest meal that the crews alone make from `--from` on, with no visitors and
   every flight on time, however far off that is.
-- The peak is looked for until one combined cycle after the last crew starts, or until 9999-12-31 if
-  that's sooner. Ten lines of its dates are printed, and then how many more there are.
+- The peak is looked for from `--from` through one combined cycle (one day, if there's none), or until
+  9999-12-31 if that's sooner. That cycle starts on the latest of `--from`, each `arrive` date of a
+  crew, the day after each `finish`, and the day after each `away` line's trip and each `change`
+  line's first trip is due home. That goes for a `change` that alters nothing, too.
+- Ten lines of the peak's dates are printed, and then how many more there are.
