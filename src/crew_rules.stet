@@ -5,9 +5,24 @@ spec fn Crew.due_out(self, trip: Int) -> Int {
   (@first_day + trip * (@days_on + @days_off)) * 24 * 60 + @arrives
 }
 
-spec fn Crew.due_home(self, trip: Int) -> Int {
+// When a trip is due home if no `finish` shortens it.
+spec fn Crew.full_term(self, trip: Int) -> Int {
   (@first_day + trip * (@days_on + @days_off) + @days_on) * 24 * 60 + @leaves
 }
+
+spec fn Crew.due_home(self, trip: Int) -> Int {
+  if @finish is some(finish) and @full_term(trip) > finish { finish } else { @full_term(trip) }
+}
+
+spec fn Crew.is_before_finish(self, trip: Int) -> Bool {
+  if @finish is some(finish) { @due_out(trip) < finish } else { true }
+}
+
+spec fn Crew.is_due(self, trip: Int, at: Int) -> Bool {
+  @is_before_finish(trip) and @due_out(trip) <= at
+}
+
+pub spec fn Crew.is_made(self, trip: Int) -> Bool { trip >= 0 and @is_before_finish(trip) }
 
 spec fn Crew.shift_on(self, trip: Int) -> Shift { @shifts[trip.floor_mod(@shifts.size)] }
 
@@ -19,7 +34,7 @@ pub spec fn Crew.cycle_length(self) -> Int {
 }
 
 spec fn Crew.is_on_trip(self, delays: Delays, trip: Int, at: Int) -> Bool {
-  trip >= 0 and delays.real_time(@due_out(trip)) <= at < delays.real_time(@due_home(trip))
+  @is_made(trip) and delays.real_time(@due_out(trip)) <= at < delays.real_time(@due_home(trip))
 }
 
 spec fn Crew.is_ashore(self, delays: Delays, at: Int) -> Bool {
@@ -27,7 +42,7 @@ spec fn Crew.is_ashore(self, delays: Delays, at: Int) -> Bool {
 }
 
 spec fn Crew.has_landed(self, delays: Delays, trip: Int, at: Int) -> Bool {
-  trip >= 0 and delays.real_time(@due_out(trip)) <= at
+  @is_made(trip) and delays.real_time(@due_out(trip)) <= at
 }
 
 spec fn Crew.is_last_landed(self, delays: Delays, trip: Int, at: Int) -> Bool {
@@ -56,13 +71,13 @@ pub spec fn Crew.is_trip(self, trip: Trip, number: Int) -> Bool {
 }
 
 pub spec fn Crew.misses(self, delays: Delays, number: Int) -> Bool {
-  number >= 0 and delays.real_time(@due_out(number)) >= delays.real_time(@due_home(number))
+  @is_made(number) and delays.real_time(@due_out(number)) >= delays.real_time(@due_home(number))
 }
 
 // Whether this is one of the crew's trips.
 pub spec fn Crew.makes(self, trip: Trip) -> Bool {
   number = @trip_due(trip.arrival)
-  number >= 0 and @is_trip(trip, number)
+  @is_made(number) and @is_trip(trip, number)
 }
 
 // The crew's shift if every flight is on time, or none if it's ashore.
@@ -78,7 +93,7 @@ pub proof fn keeps_to_schedule(crew: Crew, at: Minute) {
 
 // A crew that has landed stays aboard until its flight home really flies.
 pub proof fn late_flight_keeps_crew_aboard(crew: Crew, delays: Delays, trip: Int, at: Minute) {
-  require trip >= 0
+  require crew.is_made(trip)
   require delays.real_time(crew.due_out(trip)) <= at < delays.real_time(crew.due_home(trip))
   claim crew.shift_at(delays, at) is not none
 }
@@ -94,7 +109,7 @@ pub proof fn late_flight_keeps_crew_ashore(crew: Crew, delays: Delays, trip: Int
 pub proof fn only_a_landing_changes_shift(crew: Crew, delays: Delays, at: Minute, later: Minute) {
   require at <= later
   require every trip: Int {
-    if trip >= 0 { not (at < delays.real_time(crew.due_out(trip)) <= later) }
+    if crew.is_made(trip) { not (at < delays.real_time(crew.due_out(trip)) <= later) }
   }
 
   claim if crew.shift_at(delays, at) is some(before)

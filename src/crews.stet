@@ -22,7 +22,8 @@ pub data Crew {
   days_off: Days,
   arrives: ClockTime,
   leaves: ClockTime,
-  shifts: Shifts,  // Successive trips take these in turn.
+  shifts: Shifts,          // Successive trips take these in turn.
+  finish: Minute? = none,  // When the flight is due by which it goes home for good.
 }
 
 fn Trip.is_aboard(self, delays: Delays, at: Minute) -> Bool {
@@ -82,18 +83,27 @@ pub fn Crew.trip(self, number: Int) -> Trip {
   claim result.shift == @shift_on(number)
 
   day = @first_day + number * @rotation_days()
+  full_term = minute_of(day + @days_on, @leaves)
   Trip {
     arrival: minute_of(day, @arrives),
-    departure: minute_of(day + @days_on, @leaves),
+    departure: if @finish is some(finish) { min(full_term, finish) } else { full_term },
     shift: @shifts[number % @shifts.size],
   }
 }
 
 // The number of the last trip that's due to have begun, which is negative before the first.
 fn Crew.last_trip_due(self, at: Minute) -> Int {
-  claim @due_out(result) <= at < @due_out(result + 1)
+  claim @is_due(result, at) and not @is_due(result + 1, at)
 
-  (at - minute_of(@first_day, @arrives)).floor_div(@rotation_days() * minutes_per_day)
+  until = if @finish is some(finish) { min(at, finish - 1) } else { at }
+  (until - minute_of(@first_day, @arrives)).floor_div(@rotation_days() * minutes_per_day)
+}
+
+// The first day from which the crew only repeats its cycle, or stays ashore. This may be past the
+// end of the calendar.
+pub fn Crew.steady_from(self) -> Int {
+  finish = @finish else return @first_day
+  max(@first_day, finish.floor_div(minutes_per_day) + 1)
 }
 
 pub fn Crew.is_booked_on(self, due: Minute) -> Bool {

@@ -88,6 +88,45 @@ test "a trip is missed even while an earlier one holds the crew aboard" {
   expect missed_trips(late) == [drillers().trip(1)]
 }
 
+fn finishing(at: Str) -> Crew { Crew { ..drillers(), finish: minute(at) } }
+
+fn Crew.is_here(self, at: Str, late: [(Str, Str)] = []) -> Bool {
+  @shift_at(delays_of(late), minute(at)) is not none
+}
+
+test "a crew goes home by its finish flight, in place of a later one, and never comes back" {
+  crew = finishing("2027-02-10 15:00")
+  replaced: List<(Str, Str)> = [("2027-02-22 15:00", "2027-04-01 15:00")]
+  expect crew.is_here("2027-02-10 14:59")
+  expect not crew.is_here(
+    each("2027-02-10 15:00", "2027-02-23 12:00", "2027-03-16 12:00"),
+    replaced,
+  )
+  expect crew.is_booked_on(minute("2027-02-10 15:00"))
+  expect not crew.is_booked_on(minute(each("2027-02-22 15:00", "2027-03-15 09:30")))
+}
+
+test "a late finish flight holds a crew aboard, on the same shift" {
+  late = delays_of([("2027-02-10 15:00", "2027-03-17 15:00")])
+  expect finishing("2027-02-10 15:00").shift_at(late, minute("2027-03-17 14:59")) == :night
+  expect finishing("2027-02-10 15:00").shift_at(late, minute("2027-03-17 15:00")) is none
+}
+
+test "a finish flight that's due between trips, or as one begins, carries nobody" {
+  finish = each("2027-01-20 09:30", "2027-02-08 09:30")
+  late: List<(Str, Str)> = [(finish, "2027-03-01 09:30")]
+  expect not finishing(finish).is_here(finish, late)
+  expect not finishing(finish).is_booked_on(minute(finish))
+  expect finishing(finish).missed_trips(delays_of(late)) == []
+}
+
+test "a crew that's held aboard waits for its own flight, even after its finish" {
+  crew = finishing(each("2027-01-20 09:30", "2027-02-10 15:00"))
+  late: List<(Str, Str)> = [("2027-01-18 15:00", "2027-06-01 15:00")]
+  expect crew.is_here("2027-06-01 14:59", late)
+  expect not crew.is_here("2027-06-01 15:00", late)
+}
+
 type Few = Int where 1 <= it <= 4
 
 // Each late flight is given by its trip, whether it's the one home, and how many days late it is.

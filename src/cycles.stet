@@ -8,46 +8,54 @@ import ./galley { Meal }
 import ./multiples { Exactly, least_common_multiple }
 import ./plans { Plan }
 
-// The days after which every crew is back on the same day of its rotation, and the same shift.
-// A dozen unequal cycles can make this too large for an Int.
+// The days after which every crew with no `finish` is back on the same day of its rotation, and the
+// same shift. A dozen unequal cycles can make this too large for an Int.
 pub fn combined_days(crews: [Crew]) -> Nat {
   claim result.value() > 0
-  claim every crew in crews { result.value() % crew.cycle_length() == 0 }
+  claim every crew in crews {
+    crew.finish is not none or result.value() % crew.cycle_length() == 0
+  }
 
   // It divides any other time that's a whole number of each crew's cycles.
   claim every other: Exactly {
-    if other.value >= 0 and every crew in crews { other.value % crew.cycle_length() == 0 } {
+    if other.value >= 0 and every crew in crews {
+      crew.finish is not none or other.value % crew.cycle_length() == 0
+    } {
       other.value % result.value() == 0
     }
   }
 
   var days = Nat.from_u64(1)
-  for crew in crews { days = least_common_multiple(days, crew.cycle_days()) }
+  for crew in crews {
+    if crew.finish is none { days = least_common_multiple(days, crew.cycle_days()) }
+  }
+
   days
 }
 
-// The dates from `first` until all the crews have been through one combined cycle together, after
-// which they only repeat themselves. It's none if the calendar ends sooner.
+// The dates from `first` until all the crews are steady and have been through one combined cycle,
+// after which they only repeat themselves. It's none if the calendar ends sooner.
 fn whole_cycle(crews: [Crew], first: Day) -> Span? {
   spec length = combined_days(crews).value()
   claim if result is some(dates) {
     dates.first == first and is_latest_start(crews, first, dates.last + 1 - length)
   } else {
-    first + length - 1 > last_day or any crew in crews { crew.first_day + length - 1 > last_day }
+    first + length - 1 > last_day
+      or any crew in crews { crew.steady_from() + length - 1 > last_day }
   }
 
-  var all_started = first
-  for crew in crews { all_started = max(all_started, crew.first_day) }
+  var all_steady: Int = first
+  for crew in crews { all_steady = max(all_steady, crew.steady_from()) }
   days = try combined_days(crews).to_u64()
-  if days > u64(last_day - all_started + 1) { return none }
-  Span { first, last: all_started + Int(days) - 1 }
+  if all_steady > last_day or days > u64(last_day - all_steady + 1) { return none }
+  Span { first, last: all_steady + Int(days) - 1 }
 }
 
-// Whether `day` is the first on which every crew has started, from `first` on.
+// Whether `day` is the first on which every crew is steady, from `first` on.
 spec fn is_latest_start(crews: [Crew], first: Int, day: Int) -> Bool {
   first <= day
-    and every crew in crews { crew.first_day <= day }
-    and (day == first or any crew in crews { crew.first_day == day })
+    and every crew in crews { crew.steady_from() <= day }
+    and (day == first or any crew in crews { crew.steady_from() == day })
 }
 
 pub data Peak {

@@ -1,6 +1,6 @@
 import ./calendar { Days }
 import ./crews { Shifts }
-import ./helpers { day, drillers }
+import ./helpers { day, drillers, minute }
 
 fn crew(days_on: Days, days_off: Days, shifts: Shifts = [:day]) -> Crew {
   Crew { ..drillers(), days_on, days_off, shifts }
@@ -31,4 +31,14 @@ test "a whole cycle is counted from the day that the last crew starts" {
 test "a whole cycle may end with the calendar, but no later" {
   expect whole_cycle([crew(1, 1)], day("9999-12-30"))?.last == last_day
   expect whole_cycle([crew(1, 1)], day("9999-12-31")) is none
+}
+
+test "a crew that finishes is left out of the cycle, which starts on the next day" {
+  finishing = Crew { ..crew(1, 4), finish: minute("2027-03-01 00:00") }
+  expect whole_cycle([crew(1, 1), finishing], day("2027-01-01"))?.last == day("2027-03-03")
+  expect whole_cycle([finishing], day("2027-01-01"))?.last == day("2027-03-02")
+}
+
+test "a finish on the calendar's last day leaves no room for a cycle" {
+  expect whole_cycle([Crew { ..crew(1, 1), finish: minute("9999-12-31 09:30") }], last_day) is none
 }

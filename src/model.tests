@@ -13,6 +13,7 @@ type Hour = Int where 0 <= it <= 23
 type Flight = Int where 0 <= it <= 3  // These are due every six hours, from midnight.
 type HoursAwake = Int where 1 <= it <= 23
 type HoursLate = Int where 1 <= it <= 200
+type FlightsLater = Int where 1 <= it <= 60
 
 pub data Group {
   people: Few,
@@ -24,6 +25,7 @@ pub data Group {
   homeward: Flight,
   nights: [Bool; 4],  // For each trip in turn, up to `trips_in_turn`.
   trips_in_turn: Few,
+  finish: FlightsLater?,  // Counted from a crew's first flight out.
 }
 
 pub data World {
@@ -41,6 +43,34 @@ const shift_names: [Str; 2] = ["day", "night"]
 // Hours are counted from the start of 2027.
 fn due_hour(date: Int, flight: Flight) -> Int { (date - 1) * 24 + flight * 6 }
 fn date_text(date: Int) -> Text { "2027-01-{date.zero_pad(2)}" }
+fn flight_text(due: Int) -> Text { "{date_text(due / 24 + 1)} f{due % 24 / 6}" }
+
+fn Group.finish_hour(self) -> Int? {
+  if @is_visiting { return none }
+  @finish.map(flights => due_hour(@first, @outward) + flights * 6)
+}
+
+// A trip, with the hours when its flights are due.
+data Stay { turn: Int, outward: Int, homeward: Int }
+
+// The trips that are due out in the first `days` days.
+fn Group.stays(self, days: Int) -> List<Stay> {
+  var stays = List<Stay>(), date = Int(@first)
+  while date <= days {
+    outward = due_hour(date, @outward)
+    var homeward = due_hour(date + @on, @homeward)
+    if @finish_hour() is some(finish) {
+      if outward >= finish { break }
+      if homeward > finish { homeward = finish }
+    }
+
+    stays.push(Stay { turn: stays.size, outward, homeward })
+    if @is_visiting { break }
+    date += @on + @off
+  }
+
+  stays
+}
 
 fn World.hours_late(self) -> Map<Int, Int> {
   var late = Map<Int, Int>()
@@ -55,7 +85,9 @@ fn Group.line(self, name: Int) -> Text {
     return "visitors {shared}, leave {date_text(@first + @on)} f{@homeward}, shift {shifts[0]}\n"
   }
 
-  "crew {shared}, on {@on} days, off {@off} days, leave f{@homeward}, shifts {shifts.join(" ")}\n"
+  finish = if @finish_hour() is some(due) { ", finish {flight_text(due)}" } else { "" }
+  "crew {shared}, on {@on} days, off {@off} days, leave f{@homeward}, "
+    + "shifts {shifts.join(" ")}{finish}\n"
 }
 
 pub fn World.plan_text(self) -> Text {
@@ -72,7 +104,7 @@ pub fn World.plan_text(self) -> Text {
 
   for due, hours in @hours_late() {
     until = "{date_text((due + hours) / 24 + 1)} {(due + hours) % 24}:00"
-    text += "delay {date_text(due / 24 + 1)} f{due % 24 / 6}: until {until}\n"
+    text += "delay {flight_text(due)}: until {until}\n"
   }
 
   text
@@ -81,19 +113,12 @@ pub fn World.plan_text(self) -> Text {
 // The group's shift in each hour, or none while it's ashore.
 fn Group.diary(self, late: Map<Int, Int>, days: Int) -> List<Int?> {
   var is_aboard = List.filled(days * 24, false), landings = Map<Int, Int>()
-  var date = Int(@first), trip = 0
-  while date <= days {
-    outward = due_hour(date, @outward)
-    homeward = due_hour(date + @on, @homeward)
-    lands = outward + (late.get(outward) else 0)
-    landings[lands] = trip
-    for hour in lands..homeward + (late.get(homeward) else 0) {
+  for stay in @stays(days) {
+    lands = stay.outward + (late.get(stay.outward) else 0)
+    landings[lands] = stay.turn
+    for hour in lands..stay.homeward + (late.get(stay.homeward) else 0) {
       if hour < is_aboard.size { is_aboard[hour] = true }
     }
-
-    if @is_visiting { break }
-    date += @on + @off
-    trip += 1
   }
 
   var diary = List<Int?>(), latest_trip = 0
@@ -148,7 +173,7 @@ fn World.crews(self) -> List<Group> {
 }
 
 fn World.combined_cycle(self) -> Int {
-  own_cycles = @crews().map(group => {
+  own_cycles = @crews().filter(group => group.finish is none).map(group => {
     var days = 1
     while not group.repeats_after(days) { days += 1 }
     days
@@ -265,7 +290,13 @@ fn World.count_lines(self, from: Int, days: Int) -> List<Text> {
 
 fn World.cycle_line(self) -> Text {
   if @crews().is_empty() { return "Combined cycle: none, since there are no crews" }
-  "Combined cycle: {@combined_cycle().with_commas()} days"
+  if @crews().all(crew => crew.finish is not none) {
+    return "Combined cycle: none, since every crew finishes"
+  }
+
+  line = "Combined cycle: {@combined_cycle().with_commas()} days"
+  if @crews().all(crew => crew.finish is none) { return line }
+  "{line}, without the crews that finish"
 }
 
 fn World.sitting_lines(self, from: Int, days: Int) -> List<Text> {
@@ -287,9 +318,13 @@ fn World.sitting_lines(self, from: Int, days: Int) -> List<Text> {
 }
 
 fn World.peak_lines(self, from: Int) -> List<Text> {
-  var all_started = from
-  for crew in @crews() { all_started = max(all_started, crew.first - 1) }
-  end = all_started + @combined_cycle()
+  var start = from
+  for crew in @crews() {
+    start = max(start, crew.first - 1)
+    if crew.finish_hour() is some(due) { start = max(start, due / 24 + 1) }
+  }
+
+  end = start + @combined_cycle()
   var lines: List<Text> = ["Peak of the cycles, {days_name(from, end - 1)}"]
 
   counts = @rotations().counts(end)
@@ -327,11 +362,7 @@ pub fn World.report(self, request: Request) -> List<Text> {
 
 // Whether the group arrives or leaves by the flight that's due in this hour.
 fn Group.flies_at(self, due: Int) -> Bool {
-  trips = if @is_visiting { 1 } else { 9 }
-  any trip in 0..trips {
-    date = @first + trip * (@on + @off)
-    due == due_hour(date, @outward) or due == due_hour(date + @on, @homeward)
-  }
+  @stays(days_compared).any(stay => due == stay.outward or due == stay.homeward)
 }
 
 fn hour_name(hour: Int) -> Text { "{day_name(hour / 24)} {(hour % 24).zero_pad(2)}:00" }
@@ -339,16 +370,14 @@ fn hour_name(hour: Int) -> Text { "{day_name(hour / 24)} {(hour % 24).zero_pad(2
 // The warnings about trips whose flight out is due in this hour, and that leave no hour aboard.
 fn Group.missed_at(self, name: Int, due: Int, late: Map<Int, Int>) -> List<Text> {
   var lines = List<Text>()
-  for trip in 0..if @is_visiting { 1 } else { 9 } {
-    date = @first + trip * (@on + @off)
-    if due_hour(date, @outward) != due { continue }
-    homeward = due_hour(date + @on, @homeward)
+  for stay in @stays(days_compared) {
+    if stay.outward != due { continue }
     lands = due + (late.get(due) else 0)
-    leaves = homeward + (late.get(homeward) else 0)
+    leaves = stay.homeward + (late.get(stay.homeward) else 0)
     if lands < leaves { continue }
     who = "{if @is_visiting { "visitors" } else { "crew" }} {name}"
     lines.push(
-      "headcount: warning: {who} will miss the trip of {day_name(date - 1)}: "
+      "headcount: warning: {who} will miss the trip of {day_name(due / 24)}: "
         + "the flight out lands {hour_name(lands)}, and the flight home leaves {hour_name(leaves)}"
     )
   }

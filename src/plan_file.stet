@@ -173,9 +173,14 @@ fn read_shifts(entry: Entry, text: Str) -> Shifts {
 }
 
 fn read_crew(entry: Entry, flights: Flights) -> Crew {
-  details = entry.details(["people", "on", "off", "arrive", "leave", "shifts"])
+  details = entry.details(["people", "on", "off", "arrive", "leave", "shifts", "finish"])
   (first_day, arrives) = read_booking(entry, details.required("arrive"), flights)
   homeward = details.optional("leave")
+  finish = details.optional("finish").map(text => read_due_time(entry, text, flights))
+  if finish is some(due) and due <= minute_of(first_day, arrives) {
+    fail entry.mistake("a crew has to finish after it arrives")
+  }
+
   Crew {
     name: read_name(entry),
     people: read_people(entry, details.required("people")),
@@ -185,6 +190,7 @@ fn read_crew(entry: Entry, flights: Flights) -> Crew {
     arrives,
     leaves: if homeward is some(name) { flight_time(entry, name, flights) } else { arrives },
     shifts: read_shifts(entry, details.optional("shifts") else "day"),
+    finish,
   }
 }
 

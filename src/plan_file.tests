@@ -89,13 +89,24 @@ test "a mistake in a crew's line is named" {
     ("people 6, ", "", "'people' is missing"),
     ("people 6", "people 0", "expected a number of people, from 1 to a billion, but found '0'"),
     ("people 6", "people 6, people 7", "'people' is given twice"),
-    ("people", "men", "expected one of people, on, off, arrive, leave, shifts, but found 'men'"),
+    (
+      "people",
+      "men",
+      "expected one of people, on, off, arrive, leave, shifts, finish, but found 'men'",
+    ),
     ("10 days", "2", "expected a length such as '14 days' or '2 weeks', but found '2'"),
     ("01-04", "02-30", "expected a date such as 2027-01-31, but found '2027-02-30'"),
     (" early", "", "expected a date and a flight's name, but found '2027-01-04'"),
     ("early", "early, leave late", "no flight is named 'late'"),
     ("early", "early, shifts day swing", "expected day or night, but found 'swing'"),
     ("early", "early, shifts", "expected day or night, but found nothing"),
+    (
+      "early",
+      "early, finish 2027-02-01",
+      "expected a date and a flight's name, but found '2027-02-01'",
+    ),
+    ("early", "early, finish 2027-01-04 early", "a crew has to finish after it arrives"),
+    ("early", "early, finish 2027-01-03 early", "a crew has to finish after it arrives"),
   )
   expect refusal(divers.replace(right, wrong)) == "1: {message}"
 }
@@ -140,7 +151,8 @@ expect refusal("flight other: 9:30") == "3: another flight is due at the same mi
 
 const every_kind_of_line: Text =
   "seats: 40\nmeal lunch: 11:30\nawake day: 05:00 to 22:00\nflight early: 09:30\n"
-    + "{divers}, leave early, shifts day night\n{auditors}, shift night\n"
+    + "{divers}, leave early, shifts day night, finish 2027-03-01 early\n"
+    + "{auditors}, shift night\n"
     + "# Fog\ndelay 2027-01-14 early: until 2027-01-15 14:00\n"
 
 test "no kind of line can be repeated, however it's capitalized or spaced" {

@@ -146,7 +146,7 @@ pub proof fn no_visit_is_lost_unwarned(plan: Plan, party: Visitors) {
 
 // So is a crew, on each of its trips.
 pub proof fn no_trip_is_lost_unwarned(plan: Plan, crew: Crew, number: Int) {
-  require plan.crews.has(crew) and number >= 0
+  require plan.crews.has(crew) and crew.is_made(number)
 
   spec due = crew.trip(number).arrival
   claim crew.shift_at(plan.delays, plan.delays.flies(due)) is not none

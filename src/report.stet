@@ -60,7 +60,11 @@ fn count_row(plan: Plan, meals: [Meal], day: Day) -> List<Text> {
 
 pub fn combined_cycle(plan: Plan) -> Text {
   if plan.crews.is_empty() { return "Combined cycle: none, since there are no crews\n" }
-  "Combined cycle: {cycles.combined_days(plan.crews).decimal().with_commas()} days\n"
+  finishing = plan.crews.count(crew => crew.finish is not none)
+  if finishing == plan.crews.size { return "Combined cycle: none, since every crew finishes\n" }
+  days = cycles.combined_days(plan.crews).decimal().with_commas()
+  left_out = if finishing > 0 { ", without the crews that finish" } else { "" }
+  "Combined cycle: {days} days{left_out}\n"
 }
 
 pub fn second_sittings(plan: Plan, dates: Span) -> Text {
