@@ -25,6 +25,9 @@ pub fn minute_of(day: Int, clock: ClockTime) -> Minute {
 
 pub fn day_of(at: Minute) -> Day { at.floor_div(minutes_per_day) }
 
+// This may be past the end of the calendar.
+pub fn day_after(at: Minute) -> Int { at.floor_div(minutes_per_day) + 1 }
+
 pub fn parse_day(text: Str) -> Day? { time.Date.parse(text).map(date => date.day_number()) }
 
 // Reads HH:MM or H:MM.

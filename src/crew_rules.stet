@@ -80,29 +80,35 @@ pub spec fn Crew.makes(self, trip: Trip) -> Bool {
   @is_made(number) and @is_trip(trip, number)
 }
 
-// The crew's shift if every flight is on time, or none if it's ashore.
+// The shift that the rotation alone gives the crew, or none in its time off.
 pub spec fn Crew.scheduled_shift(self, at: Int) -> Shift? {
   trip = @trip_due(at)
   if trip >= 0 and at < @due_home(trip) { some(@shift_on(trip)) } else { none }
 }
 
+// How many of the crew are aboard if every flight is on time.
+pub spec fn Crew.scheduled_people(self, at: Int) -> Int {
+  trip = @trip_due(at)
+  if @is_made(trip) and at < @due_home(trip) { @sizes.size_of(trip) } else { 0 }
+}
+
 // With no delays, a crew keeps to its schedule.
 pub proof fn keeps_to_schedule(crew: Crew, at: Minute) {
-  claim crew.shift_at(Delays(), at) == crew.scheduled_shift(at)
+  claim crew.presence(Delays(), at)?.shift == crew.scheduled_shift(at)
 }
 
 // A crew that has landed stays aboard until its flight home really flies.
 pub proof fn late_flight_keeps_crew_aboard(crew: Crew, delays: Delays, trip: Int, at: Minute) {
   require crew.is_made(trip)
   require delays.real_time(crew.due_out(trip)) <= at < delays.real_time(crew.due_home(trip))
-  claim crew.shift_at(delays, at) is not none
+  claim crew.presence(delays, at) is not none
 }
 
 // A crew that has gone home from its earlier trips stays ashore until its flight out really flies.
 pub proof fn late_flight_keeps_crew_ashore(crew: Crew, delays: Delays, trip: Int, at: Minute) {
   require at < crew.due_out(trip + 1) and at < delays.real_time(crew.due_out(trip))
   require every earlier in 0..trip { delays.real_time(crew.due_home(earlier)) <= at }
-  claim crew.shift_at(delays, at) is none
+  claim crew.presence(delays, at) is none
 }
 
 // However long a crew is held aboard, its shift only changes when a flight out of its own lands.
@@ -112,9 +118,9 @@ pub proof fn only_a_landing_changes_shift(crew: Crew, delays: Delays, at: Minute
     if crew.is_made(trip) { not (at < delays.real_time(crew.due_out(trip)) <= later) }
   }
 
-  claim if crew.shift_at(delays, at) is some(before)
-      and crew.shift_at(delays, later) is some(after) {
-    before == after
+  claim if crew.presence(delays, at) is some(before)
+      and crew.presence(delays, later) is some(after) {
+    before.shift == after.shift
   }
 }
 
@@ -122,7 +128,7 @@ pub proof fn only_a_landing_changes_shift(crew: Crew, delays: Delays, at: Minute
 // on the same shift.
 pub proof fn delays_shift_no_rotation(crew: Crew, delays: Delays, at: Minute) {
   require every due, flies in delays.flown { at < due or flies <= at }
-  claim crew.shift_at(delays, at) == crew.shift_at(Delays(), at)
+  claim crew.presence(delays, at) == crew.presence(Delays(), at)
 }
 
 // From its first day on, a crew whose flights are on time repeats itself after any whole number of
@@ -131,7 +137,7 @@ pub proof fn cycle_repeats(crew: Crew, at: Minute, days: Int, later: Minute) {
   require days >= 0 and days % crew.cycle_length() == 0
   require at >= crew.first_day * 24 * 60 and later == at + days * 24 * 60
   require later <= Int.max_value()  // A lemma's numbers have no limit, but a Minute has.
-  claim crew.shift_at(Delays(), later) == crew.shift_at(Delays(), at)
+  claim crew.presence(Delays(), later) == crew.presence(Delays(), at)
 
   keeps_to_schedule(crew, at)
   schedule_repeats(crew, at, days)

@@ -1,13 +1,13 @@
 // Crews and visitors, and which trip they're on at a given time.
 part crew_rules, shortest_cycle
 
-import ./calendar { ClockTime, Day, Days, Minute, minute_of, minutes_per_day }
+import ./calendar { ClockTime, Day, Days, Minute, day_after, minute_of, minutes_per_day }
 import ./delays { Delays }
 import ./multiples { Exactly }
+import ./trip_sizes { Headcount, People, TripSizes }
 
 pub type Shift = day | night
 pub type Shifts = List<Shift> where it.size > 0
-pub type People = Int where 1 <= it <= 1_000_000_000
 
 // One stay on the platform, between the times when its two flights are due.
 pub data Trip { arrival: Minute, departure: Minute, shift: Shift }
@@ -16,7 +16,7 @@ pub data Visitors { name: Text, people: People, trip: Trip }
 
 pub data Crew {
   name: Text,
-  people: People,
+  sizes: TripSizes,
   first_day: Day,
   days_on: Days,
   days_off: Days,
@@ -25,6 +25,9 @@ pub data Crew {
   shifts: Shifts,          // Successive trips take these in turn.
   finish: Minute? = none,  // When the flight is due by which it goes home for good.
 }
+
+// How many of a crew are aboard, and the shift that they're working.
+pub data Presence { people: People, shift: Shift }
 
 fn Trip.is_aboard(self, delays: Delays, at: Minute) -> Bool {
   delays.flies(@arrival) <= at < delays.flies(@departure)
@@ -99,11 +102,19 @@ fn Crew.last_trip_due(self, at: Minute) -> Int {
   (until - minute_of(@first_day, @arrives)).floor_div(@rotation_days() * minutes_per_day)
 }
 
+// The number of the first trip that's due out on or after this day, unless the crew finishes first.
+pub fn Crew.next_trip(self, day: Day) -> Int? {
+  number = max((day - @first_day).ceil_div(@rotation_days()), 0)
+  if @finish is some(finish) and @trip(number).arrival >= finish { return none }
+  number
+}
+
 // The first day from which the crew only repeats its cycle, or stays ashore. This may be past the
 // end of the calendar.
 pub fn Crew.steady_from(self) -> Int {
-  finish = @finish else return @first_day
-  max(@first_day, finish.floor_div(minutes_per_day) + 1)
+  if @finish is some(finish) { return max(@first_day, day_after(finish)) }
+  if @sizes.last_entered is some(number) { return day_after(@trip(number).departure) }
+  @first_day
 }
 
 pub fn Crew.is_booked_on(self, due: Minute) -> Bool {
@@ -150,35 +161,40 @@ pub fn Crew.missed_trips(self, delays: Delays) -> List<Trip> {
   missed
 }
 
-// The shift that the crew is working, or none if it's ashore. A long delay can keep it aboard into
-// its next trip, and it changes shifts when that trip's flight lands.
-pub fn Crew.shift_at(self, delays: Delays, at: Minute) -> Shift? {
-  claim @is_working(delays, at, result)
+// This is none if the crew is ashore. A long delay can keep it aboard into its next trip, and it
+// changes shifts when that trip's flight lands.
+pub fn Crew.presence(self, delays: Delays, at: Minute) -> Presence? {
+  claim @is_working(delays, at, result?.shift)
 
-  if not @is_aboard(delays, at) { return none }
-  @trip(@last_trip_landed(delays, at)).shift
+  people = @people_aboard(delays, at)
+  if people == 0 { return none }
+  Presence { people, shift: @trip(@last_trip_landed(delays, at)).shift }
 }
 
-fn Crew.is_aboard(self, delays: Delays, at: Minute) -> Bool {
-  claim result == not @is_ashore(delays, at)
+// Trips that are aboard at once have the same people, so this is the size of the largest.
+fn Crew.people_aboard(self, delays: Delays, at: Minute) -> Headcount {
+  claim (result == 0) == @is_ashore(delays, at)
 
   last = @last_trip_due(at)
-  if last < 0 { return false }
-  if @trip(last).is_aboard(delays, at) { return true }
-
-  // An earlier trip only lasts until now if its flight home is overdue.
-  if last == 0 or @trip(last - 1).departure + delays.longest <= at { return false }
-  for due, flies in delays.flown {
-    invariant every trip: Int {
-      if @is_on_trip(delays, trip, at) { _rest.has(@due_home(trip)) }
-    }
-
-    if not (due <= at < flies) { continue }
-    number = @last_trip_due(due)
-    if number >= 0 and @trip(number).is_aboard(delays, at) { return true }
+  if last < 0 { return 0 }
+  var largest: Headcount = 0
+  if @trip(last).is_aboard(delays, at) {
+    largest = @sizes.on_trip(last)
+    if @sizes.is_constant() { return largest }
   }
 
-  false
+  // An earlier trip only lasts until now if its flight home is overdue.
+  if last == 0 or @trip(last - 1).departure + delays.longest <= at { return largest }
+  for due, flies in delays.flown {
+    if not (due <= at < flies) { continue }
+    number = @last_trip_due(due)
+    if number >= 0 and @trip(number).is_aboard(delays, at) {
+      largest = max(largest, @sizes.on_trip(number))
+      if @sizes.is_constant() { return largest }
+    }
+  }
+
+  largest
 }
 
 // The number of the last trip whose flight out has landed, which is negative before the first.

@@ -8,7 +8,7 @@ fn delays_of(late: [(Str, Str)]) -> Delays {
 }
 
 fn shift_at(at: Str, late: [(Str, Str)] = []) -> Shift? {
-  drillers().shift_at(delays_of(late), minute(at))
+  drillers().presence(delays_of(late), minute(at))?.shift
 }
 
 fn missed_trips(late: [(Str, Str)]) -> List<Trip> { drillers().missed_trips(delays_of(late)) }
@@ -91,7 +91,7 @@ test "a trip is missed even while an earlier one holds the crew aboard" {
 fn finishing(at: Str) -> Crew { Crew { ..drillers(), finish: minute(at) } }
 
 fn Crew.is_here(self, at: Str, late: [(Str, Str)] = []) -> Bool {
-  @shift_at(delays_of(late), minute(at)) is not none
+  @presence(delays_of(late), minute(at)) is not none
 }
 
 test "a crew goes home by its finish flight, in place of a later one, and never comes back" {
@@ -108,8 +108,8 @@ test "a crew goes home by its finish flight, in place of a later one, and never 
 
 test "a late finish flight holds a crew aboard, on the same shift" {
   late = delays_of([("2027-02-10 15:00", "2027-03-17 15:00")])
-  expect finishing("2027-02-10 15:00").shift_at(late, minute("2027-03-17 14:59")) == :night
-  expect finishing("2027-02-10 15:00").shift_at(late, minute("2027-03-17 15:00")) is none
+  expect finishing("2027-02-10 15:00").presence(late, minute("2027-03-17 14:59"))?.shift == :night
+  expect finishing("2027-02-10 15:00").presence(late, minute("2027-03-17 15:00")) is none
 }
 
 test "a finish flight that's due between trips, or as one begins, carries nobody" {
@@ -125,6 +125,17 @@ test "a crew that's held aboard waits for its own flight, even after its finish"
   late: List<(Str, Str)> = [("2027-01-18 15:00", "2027-06-01 15:00")]
   expect crew.is_here("2027-06-01 14:59", late)
   expect not crew.is_here("2027-06-01 15:00", late)
+}
+
+test "of the trips that are aboard at once the largest counts, on the latest one's shift" {
+  (people, counted) = each((12, 20), (26, 26))
+  var crew = drillers()
+  crew.sizes.change(1, people)
+  late = delays_of([("2027-01-18 15:00", "2027-02-10 15:00")])
+  expect crew.presence(late, minute("2027-02-08 09:29")) == Presence { people: 20, shift: :day }
+  expect crew.presence(late, minute("2027-02-08 09:30"))
+    == Presence { people: counted, shift: :night }
+  expect crew.presence(late, minute("2027-02-10 15:00")) == Presence { people, shift: :night }
 }
 
 type Few = Int where 1 <= it <= 4
@@ -146,9 +157,9 @@ test "a crew is found quickly, however long its delays and however far off the d
 
   for day in 0..4_000_000_000 by 9_999_991 {
     at = minute_of(day, 12 * 60)
-    shift = crew.shift_at(delays, at)
+    aboard = crew.presence(delays, at)
     if not delays.flown.any((due, flies) => due <= at < flies) {
-      expect shift == crew.shift_at(Delays(), at)
+      expect aboard == crew.presence(Delays(), at)
     }
   }
 }

@@ -42,3 +42,9 @@ test "a crew that finishes is left out of the cycle, which starts on the next da
 test "a finish on the calendar's last day leaves no room for a cycle" {
   expect whole_cycle([Crew { ..crew(1, 1), finish: minute("9999-12-31 09:30") }], last_day) is none
 }
+
+test "the cycle starts after a change's first trip is home, even if the size stays the same" {
+  var changed = crew(2, 2)
+  changed.sizes.change(3, each(20, 21))
+  expect whole_cycle([changed], day("2027-01-01"))?.last == day("2027-01-22")
+}

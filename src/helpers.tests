@@ -1,6 +1,7 @@
 // What the tests share: dates and times as a plan writes them, and a sample crew.
 import ./calendar { ClockTime, Day, Minute }
 import ./crews { Crew }
+import ./trip_sizes { TripSizes }
 
 pub fn day(text: Str) -> Day {
   calendar.parse_day(text) else panic("the test's date is valid")
@@ -17,7 +18,7 @@ pub fn minute(text: Str) -> Minute { calendar.minute_of(day(text[..10]), clock(t
 pub fn drillers() -> Crew {
   Crew {
     name: "Drillers",
-    people: 20,
+    sizes: TripSizes(20),
     first_day: day("2027-01-04"),
     days_on: 14,
     days_off: 21,

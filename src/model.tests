@@ -14,6 +14,7 @@ type Flight = Int where 0 <= it <= 3  // These are due every six hours, from mid
 type HoursAwake = Int where 1 <= it <= 23
 type HoursLate = Int where 1 <= it <= 200
 type FlightsLater = Int where 1 <= it <= 60
+type LaterDate = Int where 1 <= it <= 20
 
 pub data Group {
   people: Few,
@@ -26,6 +27,7 @@ pub data Group {
   nights: [Bool; 4],  // For each trip in turn, up to `trips_in_turn`.
   trips_in_turn: Few,
   finish: FlightsLater?,  // Counted from a crew's first flight out.
+  changes: [(LaterDate, Few)?; 3],
 }
 
 pub data World {
@@ -50,8 +52,27 @@ fn Group.finish_hour(self) -> Int? {
   @finish.map(flights => due_hour(@first, @outward) + flights * 6)
 }
 
+// Each change's size by its date, without those that a plan would be refused for.
+fn Group.entered_changes(self) -> Map<Int, Int> {
+  var entered = Map<Int, Int>()
+  for (date, people) in @changes.filter_map(slot => slot) {
+    var next = Int(@first)
+    while next < date { next += @on + @off }
+    is_too_late = @finish_hour() is some(finish) and due_hour(next, @outward) >= finish
+    if not @is_visiting and not is_too_late { entered[date] = people }
+  }
+
+  entered
+}
+
+fn Group.size_on(self, date: Int) -> Int {
+  changes = @entered_changes()
+  latest = changes.keys().filter(changed => changed <= date).max() else return @people
+  changes[latest]
+}
+
 // A trip, with the hours when its flights are due.
-data Stay { turn: Int, outward: Int, homeward: Int }
+data Stay { turn: Int, outward: Int, homeward: Int, people: Int }
 
 // The trips that are due out in the first `days` days.
 fn Group.stays(self, days: Int) -> List<Stay> {
@@ -64,7 +85,7 @@ fn Group.stays(self, days: Int) -> List<Stay> {
       if homeward > finish { homeward = finish }
     }
 
-    stays.push(Stay { turn: stays.size, outward, homeward })
+    stays.push(Stay { turn: stays.size, outward, homeward, people: @size_on(date) })
     if @is_visiting { break }
     date += @on + @off
   }
@@ -88,6 +109,9 @@ fn Group.line(self, name: Int) -> Text {
   finish = if @finish_hour() is some(due) { ", finish {flight_text(due)}" } else { "" }
   "crew {shared}, on {@on} days, off {@off} days, leave f{@homeward}, "
     + "shifts {shifts.join(" ")}{finish}\n"
+    + @entered_changes()
+      .map((date, people) => "change {date_text(date)} {name}: people {people}\n")
+      .join("")
 }
 
 pub fn World.plan_text(self) -> Text {
@@ -110,21 +134,21 @@ pub fn World.plan_text(self) -> Text {
   text
 }
 
-// The group's shift in each hour, or none while it's ashore.
-fn Group.diary(self, late: Map<Int, Int>, days: Int) -> List<Int?> {
-  var is_aboard = List.filled(days * 24, false), landings = Map<Int, Int>()
+// The group's shift and size in each hour, or none while it's ashore.
+fn Group.diary(self, late: Map<Int, Int>, days: Int) -> List<(Int, Int)?> {
+  var aboard = List.filled(days * 24, 0), landings = Map<Int, Int>()
   for stay in @stays(days) {
     lands = stay.outward + (late.get(stay.outward) else 0)
     landings[lands] = stay.turn
     for hour in lands..stay.homeward + (late.get(stay.homeward) else 0) {
-      if hour < is_aboard.size { is_aboard[hour] = true }
+      if hour < aboard.size { aboard[hour] = max(aboard[hour], stay.people) }
     }
   }
 
-  var diary = List<Int?>(), latest_trip = 0
-  for hour, is_here in is_aboard {
+  var diary = List<(Int, Int)?>(), latest_trip = 0
+  for hour, people in aboard {
     if landings.get(hour) is some(landed) { latest_trip = max(latest_trip, landed) }
-    diary.push(if is_here { Int(@nights[latest_trip % @trips_in_turn]) } else { none })
+    diary.push(if people > 0 { (Int(@nights[latest_trip % @trips_in_turn]), people) } else { none })
   }
 
   diary
@@ -135,11 +159,11 @@ fn World.counts(self, days: Int) -> List<List<Int>> {
   var counts = List.filled(days, List.filled(4, 0))
   for group in @groups.filter_map(slot => slot) {
     for hour, entry in group.diary(@hours_late(), days) {
-      shift = entry else continue
+      (shift, people) = entry else continue
       (wakes, hours) = @waking[shift]
       if (hour + 24 - wakes) % 24 >= hours { continue }
       for meal, served in @meal_hours {
-        if served == hour % 24 { counts[hour / 24][meal] += group.people }
+        if served == hour % 24 { counts[hour / 24][meal] += people }
       }
     }
   }
@@ -161,10 +185,10 @@ test "the counts and the second sittings match the model's" (world: World) {
   expect plan.second_sitting_days(dates).map(day => Int(day)) == crowded
 }
 
-// Whether a crew is as it was `days` earlier in every hour, once it has started.
+// Whether a crew's rotation is as it was `days` earlier in every hour, once it has started.
 fn Group.repeats_after(self, days: Int) -> Bool {
   longest_cycle = 8 * 4
-  diary = @diary(Map(), 10 + longest_cycle + days)
+  diary = Group { ..self, changes: [none; 3] }.diary(Map(), 10 + longest_cycle + days)
   every hour in 10 * 24..(10 + longest_cycle) * 24 { diary[hour] == diary[hour + days * 24] }
 }
 
@@ -322,6 +346,10 @@ fn World.peak_lines(self, from: Int) -> List<Text> {
   for crew in @crews() {
     start = max(start, crew.first - 1)
     if crew.finish_hour() is some(due) { start = max(start, due / 24 + 1) }
+    for date in crew.entered_changes().keys() {
+      stays = crew.stays(date + 8).filter(stay => stay.outward >= due_hour(date, 0))
+      start = max(start, stays[0].homeward / 24 + 1)
+    }
   }
 
   end = start + @combined_cycle()

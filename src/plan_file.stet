@@ -1,13 +1,20 @@
 // Reads the text of a plan. README.md describes its lines.
 import unicode
-import ./calendar { ClockTime, Day, Minute, minute_of }
-import ./crews { Crew, People, Shift, Shifts, Trip, Visitors }
+import ./calendar { ClockTime, Day, Minute, day_text, minute_of }
+import ./crews { Crew, Shift, Shifts, Trip, Visitors }
 import ./entries { Entry, Mistake }
 import ./galley { Galley, Meal, Seats, WakingHours }
 import ./plans { Plan }
+import ./trip_sizes { People, TripSizes }
 
 // The time at which each helicopter is due every day, by its name in lower case.
 type Flights = Map<Text, ClockTime>
+
+// A `change` line.
+data SizeLine { entry: Entry, day: Day, people: People }
+
+// Each crew's lines in the order that they apply, by its name in lower case.
+type SizeLines = Map<Text, List<SizeLine>>
 
 pub fn parse(text: Str) -> Plan {
   // What's claimed of `read_plan` holds for all of the text's entries.
@@ -22,7 +29,7 @@ fn read_plan(lines: [Entry]) -> Plan {
   // A plan is only accepted if each of its lines is of a known kind.
   claim if succeeds {
     every entry in lines {
-      entry.kind is "seats" | "flight" | "meal" | "awake" | "crew" | "visitors" | "delay"
+      entry.kind is "seats" | "flight" | "meal" | "awake" | "crew" | "change" | "visitors" | "delay"
     }
   }
 
@@ -39,26 +46,32 @@ fn read_plan(lines: [Entry]) -> Plan {
 
   // None of those lines, and no delay, is left out.
   claim if succeeds {
-    every entry in lines { is_in_plan(entry, read_flights(lines), result) }
+    every entry in lines {
+      is_in_plan(entry, read_flights(lines), read_size_lines(lines), result)
+    }
   }
 
   refuse_repeats(lines)
   flights = read_flights(lines)
+  size_lines = read_size_lines(lines)
   var plan = Plan { galley: Galley { seats: read_seats(lines) } }
   for done, entry in lines {
-    invariant every earlier in lines[..done] { is_in_plan(earlier, flights, plan) }
+    invariant every earlier in lines[..done] { is_in_plan(earlier, flights, size_lines, plan) }
 
     match entry.kind {
-      "seats" | "flight" => {}  // These were read first.
+      "seats" | "flight" | "change" => {}  // These were read first.
       "meal" => set_meal_time(edit plan.galley, entry)
       "awake" => set_waking_hours(edit plan.galley, entry)
-      "crew" => plan.crews.push(read_crew(entry, flights))
+      "crew" => plan.crews.push(read_crew(entry, flights, size_lines))
       "visitors" => plan.visitors.push(read_visitors(entry, flights))
       "delay" => {
         late = read_delay(entry, flights)
         plan.delays.add(late.due, late.flies)
       }
-      else => fail entry.expected("seats, meal, awake, flight, crew, visitors or delay", entry.kind)
+      else => fail entry.expected(
+        "seats, meal, awake, flight, crew, change, visitors or delay",
+        entry.kind,
+      )
     }
   }
 
@@ -66,9 +79,9 @@ fn read_plan(lines: [Entry]) -> Plan {
 }
 
 // Whether the plan has this line's crew or visitors, or has its flight as late as it says.
-spec fn is_in_plan(entry: Entry, flights: Flights, plan: Plan) -> Bool {
+spec fn is_in_plan(entry: Entry, flights: Flights, size_lines: SizeLines, plan: Plan) -> Bool {
   match entry.kind {
-    "crew" => read_crew(entry, flights) returns crew and plan.crews.has(crew)
+    "crew" => read_crew(entry, flights, size_lines) returns crew and plan.crews.has(crew)
     "visitors" => read_visitors(entry, flights) returns party and plan.visitors.has(party)
     "delay" =>
       read_delay(entry, flights) returns late and plan.delays.flown.get(late.due) == late.flies
@@ -172,7 +185,7 @@ fn read_shifts(entry: Entry, text: Str) -> Shifts {
   shifts
 }
 
-fn read_crew(entry: Entry, flights: Flights) -> Crew {
+fn read_crew(entry: Entry, flights: Flights, size_lines: SizeLines) -> Crew {
   details = entry.details(["people", "on", "off", "arrive", "leave", "shifts", "finish"])
   (first_day, arrives) = read_booking(entry, details.required("arrive"), flights)
   homeward = details.optional("leave")
@@ -181,9 +194,9 @@ fn read_crew(entry: Entry, flights: Flights) -> Crew {
     fail entry.mistake("a crew has to finish after it arrives")
   }
 
-  Crew {
+  var crew = Crew {
     name: read_name(entry),
-    people: read_people(entry, details.required("people")),
+    sizes: TripSizes(read_people(entry, details.required("people"))),
     first_day,
     days_on: entry.days(details.required("on")),
     days_off: entry.days(details.required("off")),
@@ -192,6 +205,42 @@ fn read_crew(entry: Entry, flights: Flights) -> Crew {
     shifts: read_shifts(entry, details.optional("shifts") else "day"),
     finish,
   }
+
+  if size_lines.get(unicode.name_key(crew.name)) is some(own_lines) {
+    for line in own_lines { change_size(edit crew, line) }
+  }
+
+  crew
+}
+
+fn read_size_lines(lines: [Entry]) -> SizeLines {
+  var by_crew = SizeLines()
+  for entry in lines {
+    if entry.kind == "crew" { by_crew[unicode.name_key(entry.name)] = [] }
+  }
+
+  for entry in lines {
+    if entry.kind != "change" { continue }
+    (date, some(name)) =
+      entry.name.cut(' ') else fail entry.expected("a date and a crew's name", entry.name)
+    day = entry.day(date)
+    number = entry.value.strip_prefix("people ")
+      else fail entry.expected("'people' and a number", entry.value)
+    people = read_people(entry, number)
+    edit own_lines =
+      by_crew.get(unicode.name_key(name)) else fail entry.mistake("no crew is named '{name}'")
+    own_lines.push(SizeLine { entry, day, people })
+  }
+
+  for _, edit own_lines in by_crew { own_lines.sort_by(line => line.day) }
+  by_crew
+}
+
+fn change_size(edit crew: Crew, line: SizeLine) {
+  trip = crew.next_trip(line.day) else fail line.entry.mistake(
+    "crew {crew.name} finishes with no trip due out on or after {day_text(line.day)}"
+  )
+  crew.sizes.change(trip, line.people)
 }
 
 fn read_visitors(entry: Entry, flights: Flights) -> Visitors {

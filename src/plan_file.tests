@@ -116,6 +116,48 @@ test "a rotation is made of whole days that fit in the calendar" {
   expect refusal(divers.replace("1 week", length)).ends_with("10,000 years, but found '{length}'")
 }
 
+// The sizes of the divers' trips of January 4 and 21, and February 7 and 24.
+fn diver_sizes(lines: Str) -> List<Int> {
+  crew = parse("{lines}\nseats: 40\nflight early: 09:30\n{divers}").crews[0]
+  List.filled_by(4, trip => Int(crew.sizes.on_trip(trip)))
+}
+
+test "a change applies to each trip that's due out on or after its date" {
+  expect diver_sizes("change {each("2027-01-05", "2027-01-21")} DIVERS: people 8") == [6, 8, 8, 8]
+  expect diver_sizes("change {each("0000-01-01", "2027-01-04")} divers: people 8") == [8, 8, 8, 8]
+}
+
+test "the change with the latest date wins, in any order" {
+  (earlier, later) = ("change 2027-01-10 Divers: people 9", "change 2027-01-11 Divers: people 2")
+  expect diver_sizes(each("{earlier}\n{later}", "{later}\n{earlier}")) == [6, 2, 2, 2]
+}
+
+test "a mistake in a change is named" {
+  (rest, message) = each(
+    ("2027-01-21 Drivers: people 2", "no crew is named 'Drivers'"),
+    ("2027-01-12 Auditors: people 2", "no crew is named 'Auditors'"),
+    ("2027-01-21: people 2", "expected a date and a crew's name, but found '2027-01-21'"),
+    ("Divers 2027-01-21: people 2", "expected a date such as 2027-01-31, but found 'Divers'"),
+    ("2027-01-21 Divers: 2", "expected 'people' and a number, but found '2'"),
+    (
+      "2027-01-21 Divers: people 0",
+      "expected a number of people, from 1 to a billion, but found '0'",
+    ),
+    (
+      "2027-01-21 Divers: people 1000000001",
+      "expected a number of people, from 1 to a billion, but found '1000000001'",
+    ),
+  )
+  expect refusal("change {rest}\n{divers}\n{auditors}") == "1: {message}"
+}
+
+test "a change needs a trip before the crew finishes" {
+  change = "change 2027-01-05 Divers: people 8"
+  expect refusal("{divers}, finish 2027-01-22 early\n{change}") == "accepted"
+  expect refusal("{divers}, finish 2027-01-21 early\n{change}")
+    == "2: crew Divers finishes with no trip due out on or after Tue 2027-01-05"
+}
+
 expect refusal("flight a, b: 10:00") == "1: a flight's name can't have a comma"
 
 const auditors = "visitors Auditors: people 3, arrive 2027-01-12 early, leave 2027-01-14 early"
@@ -153,6 +195,7 @@ const every_kind_of_line: Text =
   "seats: 40\nmeal lunch: 11:30\nawake day: 05:00 to 22:00\nflight early: 09:30\n"
     + "{divers}, leave early, shifts day night, finish 2027-03-01 early\n"
     + "{auditors}, shift night\n"
+    + "change 2027-01-10 Divers: people 8\n"
     + "# Fog\ndelay 2027-01-14 early: until 2027-01-15 14:00\n"
 
 test "no kind of line can be repeated, however it's capitalized or spaced" {

@@ -1,8 +1,9 @@
 // All that the galley manager has entered, and the headcounts that follow from it.
 import ./calendar { Day, Minute, Span, is_rising, minute_of }
-import ./crews { Crew, People, Shift, Trip, Visitors }
+import ./crews { Crew, Shift, Trip, Visitors }
 import ./delays { Delays }
 import ./galley { Galley, Meal }
+import ./trip_sizes { People }
 
 pub data Plan {
   galley: Galley,
@@ -14,15 +15,19 @@ pub data Plan {
 // The number of people who are aboard and awake when a meal is served.
 pub fn Plan.diners(self, day: Day, meal: Meal) -> Int {
   spec served = minute_of(day, @galley.meal_times[Int(meal)])
-  spec crews_fed = @crews.filter(crew => @is_fed(crew.shift_at(@delays, served), meal))
+  spec crews_fed = @crews.filter(crew => @is_fed(crew.presence(@delays, served)?.shift, meal))
   spec visitors_fed = @visitors.filter(party => @is_fed(party.shift_at(@delays, served), meal))
-  claim result == crews_fed.sum(crew => crew.people) + visitors_fed.sum(party => party.people)
+  claim result
+    == crews_fed.sum(crew => crew.presence(@delays, served)?.people else 0)
+      + visitors_fed.sum(party => party.people)
 
   // Nobody is counted twice, however the delays make trips overlap.
-  claim 0 <= result <= @crews.sum(crew => crew.people) + @visitors.sum(party => party.people)
+  claim 0
+    <= result
+    <= @crews.sum(crew => crew.sizes.largest()) + @visitors.sum(party => party.people)
 
   at = minute_of(day, @galley.time_of(meal))
-  @crews.sum(crew => @eating(crew.people, crew.shift_at(@delays, at), meal))
+  @crews.sum(crew => @crew_eating(crew, @delays, at, meal))
     + @visitors.sum(party => @eating(party.people, party.shift_at(@delays, at), meal))
 }
 
@@ -32,7 +37,7 @@ pub fn Plan.rotation_diners(self, day: Day, meal: Meal) -> Int {
 
   at = minute_of(day, @galley.time_of(meal))
   on_time = Delays()
-  @crews.sum(crew => @eating(crew.people, crew.shift_at(on_time, at), meal))
+  @crews.sum(crew => @crew_eating(crew, on_time, at, meal))
 }
 
 // What the crews' schedules alone make a meal. The plan's visitors and delays play no part.
@@ -40,7 +45,11 @@ pub spec fn Plan.scheduled_diners(self, day: Int, meal: Meal) -> Int {
   claim result >= 0
 
   served = day * 24 * 60 + @galley.meal_times[Int(meal)]
-  @crews.sum(crew => if @is_fed(crew.scheduled_shift(served), meal) { crew.people } else { 0 })
+  @crews.sum(crew => if @is_fed(crew.scheduled_shift(served), meal) {
+    crew.scheduled_people(served)
+  } else {
+    0
+  })
 }
 
 spec fn Plan.is_fed(self, shift: Shift?, meal: Meal) -> Bool {
@@ -50,6 +59,11 @@ spec fn Plan.is_fed(self, shift: Shift?, meal: Meal) -> Bool {
 // People who are ashore have no shift.
 fn Plan.eating(self, people: People, shift: Shift?, meal: Meal) -> Int {
   if shift is some(worked) and @galley.is_awake(worked, meal) { people } else { 0 }
+}
+
+fn Plan.crew_eating(self, crew: Crew, delays: Delays, at: Minute, meal: Meal) -> Int {
+  aboard = crew.presence(delays, at) else return 0
+  @eating(aboard.people, aboard.shift, meal)
 }
 
 pub fn Plan.second_sitting_days(self, dates: Span) -> List<Day> {
@@ -149,7 +163,7 @@ pub proof fn no_trip_is_lost_unwarned(plan: Plan, crew: Crew, number: Int) {
   require plan.crews.has(crew) and crew.is_made(number)
 
   spec due = crew.trip(number).arrival
-  claim crew.shift_at(plan.delays, plan.delays.flies(due)) is not none
+  claim crew.presence(plan.delays, plan.delays.flies(due)) is not none
     or any each in plan.missed_trips() {
       each.kind == :crew and each.name == crew.name and each.trip.arrival == due
     }

@@ -1,6 +1,7 @@
 import ./crews { Trip }
 import ./plan_file
 import ./helpers { day, drillers, minute }
+import ./trip_sizes { TripSizes }
 
 fn counts(plan: Plan, date: Str) -> List<Int> { Meal.all.map(meal => plan.diners(day(date), meal)) }
 
@@ -13,7 +14,7 @@ test "a crew counts only for the meals when it's aboard and awake" {
 }
 
 test "crews add up" {
-  divers = Crew { ..drillers(), people: 3, shifts: [:night] }
+  divers = Crew { ..drillers(), sizes: TripSizes(3), shifts: [:night] }
   plan = Plan { galley: Galley { seats: 40 }, crews: [drillers(), divers] }
   expect counts(plan, "2027-01-05") == [23, 20, 23, 3]
 }

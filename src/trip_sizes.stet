@@ -1,0 +1,60 @@
+// How many people each of a crew's trips has. Trips are known by their numbers.
+
+pub type People = Int where 1 <= it <= 1_000_000_000
+pub type Headcount = Int where 0 <= it <= 1_000_000_000
+
+// The size of each trip from this one until the next step.
+data Step { first_trip: Int, people: Headcount }
+
+// Sizes are entered in the order of their trips.
+pub type TripSizes {
+  initial: People,
+  steps: List<Step> = [],
+  // The trip of the latest entry, even if it altered nothing.
+  pub readonly last_entered: Int? = none,
+}
+
+pub fn TripSizes.new(initial: People) -> TripSizes { TripSizes { initial } }
+
+// The number of steps that begin with this trip or an earlier one.
+fn TripSizes.steps_until(self, trip: Int) -> Int {
+  @steps.partition_point(step => step.first_trip <= trip)
+}
+
+pub fn TripSizes.on_trip(self, trip: Int) -> Headcount {
+  begun = @steps_until(trip)
+  if begun == 0 { @initial } else { @steps[begun - 1].people }
+}
+
+pub fn TripSizes.is_constant(self) -> Bool { @steps.is_empty() }
+
+// Sets the size of this trip and every later one.
+pub fn TripSizes.change(edit self, trip: Int, people: People) {
+  require trip >= (@last_entered else 0)
+
+  @last_entered = trip
+  @set_from(trip, people)
+}
+
+fn TripSizes.set_from(edit self, trip: Int, people: Headcount) {
+  if @steps.last()?.first_trip == trip { @steps.truncate(@steps.size - 1) }
+  if people != (@steps.last()?.people else @initial) {
+    @steps.push(Step { first_trip: trip, people })
+  }
+}
+
+// What `on_trip` means, for claims.
+pub spec fn TripSizes.size_of(self, trip: Int) -> Int {
+  if @steps.find_last_where(step => step.first_trip <= trip) is some(i) {
+    @steps[i].people
+  } else {
+    @initial
+  }
+}
+
+// The most people that the crew ever has.
+pub spec fn TripSizes.largest(self) -> Int {
+  var most: Int = @initial
+  for step in @steps { most = max(most, step.people) }
+  most
+}
