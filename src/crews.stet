@@ -79,6 +79,11 @@ fn shortest_repeat(shifts: Shifts) -> Int {
   shifts.size
 }
 
+// This time, or the crew's finish if that's sooner.
+fn Crew.or_finish(self, due: Minute) -> Minute {
+  if @finish is some(finish) { min(due, finish) } else { due }
+}
+
 // The first trip is number 0.
 pub fn Crew.trip(self, number: Int) -> Trip {
   require number >= 0
@@ -86,10 +91,9 @@ pub fn Crew.trip(self, number: Int) -> Trip {
   claim result.shift == @shift_on(number)
 
   day = @first_day + number * @rotation_days()
-  full_term = minute_of(day + @days_on, @leaves)
   Trip {
     arrival: minute_of(day, @arrives),
-    departure: if @finish is some(finish) { min(full_term, finish) } else { full_term },
+    departure: @or_finish(minute_of(day + @days_on, @leaves)),
     shift: @shifts[number % @shifts.size],
   }
 }
@@ -140,7 +144,7 @@ pub fn Crew.missed_trips(self, delays: Delays) -> List<Trip> {
     every earlier in 0..later { result[earlier].arrival != result[later].arrival }
   }
 
-  stay = @trip(0).departure - @trip(0).arrival
+  stay = minute_of(@days_on, @leaves) - @arrives
   var missed = List<Trip>()
   for due, flies in delays.flown {
     invariant every number: Int {
@@ -151,7 +155,7 @@ pub fn Crew.missed_trips(self, delays: Delays) -> List<Trip> {
 
     invariant every trip in missed { not _rest.has(trip.arrival) }
 
-    if flies - due < stay { continue }
+    if flies < @or_finish(due + stay) { continue }
     number = @last_trip_due(due)
     if number < 0 { continue }
     trip = @trip(number)

@@ -112,6 +112,13 @@ test "a late finish flight holds a crew aboard, on the same shift" {
   expect finishing("2027-02-10 15:00").presence(late, minute("2027-03-17 15:00")) is none
 }
 
+test "a shortened trip is missed, or not, by the finish flight" {
+  crew = finishing("2027-02-08 15:00")
+  outward = ("2027-02-08 09:30", "2027-02-08 15:00")
+  expect crew.missed_trips(delays_of([outward])) == [crew.trip(1)]
+  expect crew.missed_trips(delays_of([outward, ("2027-02-08 15:00", "2027-02-08 15:01")])) == []
+}
+
 test "a finish flight that's due between trips, or as one begins, carries nobody" {
   finish = each("2027-01-20 09:30", "2027-02-08 09:30")
   late: List<(Str, Str)> = [(finish, "2027-03-01 09:30")]
