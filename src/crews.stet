@@ -121,9 +121,11 @@ pub fn Crew.steady_from(self) -> Int {
   @first_day
 }
 
+fn Crew.has_people_on(self, number: Int) -> Bool { number >= 0 and @sizes.on_trip(number) > 0 }
+
 pub fn Crew.is_booked_on(self, due: Minute) -> Bool {
   number = @last_trip_due(due)
-  number >= 0 and @trip(number).is_booked_on(due)
+  @has_people_on(number) and @trip(number).is_booked_on(due)
 }
 
 // A trip can only be missed if its flight out is late by the whole stay, so this looks through the
@@ -157,7 +159,7 @@ pub fn Crew.missed_trips(self, delays: Delays) -> List<Trip> {
 
     if flies < @or_finish(due + stay) { continue }
     number = @last_trip_due(due)
-    if number < 0 { continue }
+    if not @has_people_on(number) { continue }
     trip = @trip(number)
     if trip.arrival == due and trip.is_missed(delays) { missed.push(trip) }
   }
@@ -206,7 +208,15 @@ fn Crew.last_trip_landed(self, delays: Delays, at: Minute) -> Int {
   claim @is_last_landed(delays, result, at)
 
   var number = @last_trip_due(at)
-  while number >= 0 and delays.flies(@trip(number).arrival) > at { number -= 1 }
+  while number >= 0 {
+    if not @has_people_on(number) {
+      number = @sizes.same_since(number) - 1
+    } else if delays.flies(@trip(number).arrival) > at {
+      number -= 1
+    } else {
+      break
+    }
+  }
 
   number
 }

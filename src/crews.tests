@@ -145,6 +145,31 @@ test "of the trips that are aboard at once the largest counts, on the latest one
   expect crew.presence(late, minute("2027-02-10 15:00")) == Presence { people, shift: :night }
 }
 
+fn away_from(trips: [Int]) -> Crew {
+  var crew = drillers()
+  for trip in trips { crew.sizes.leave_off(trip, 20) }
+  crew
+}
+
+test "a trip with everyone away isn't made, but takes its turn in the shifts" {
+  expect not away_from([0]).is_here("2027-01-04 09:30")
+  expect away_from([0]).presence(Delays(), minute("2027-02-08 09:30"))
+    == Presence { people: 20, shift: :night }
+}
+
+test "trips that aren't made don't change the shift of a crew that's held aboard" {
+  late = delays_of([("2027-01-18 15:00", "2028-01-01 15:00")])
+  expect away_from([1, 2, 3]).presence(late, minute(each("2027-02-09 12:00", "2027-04-20 12:00")))
+    == Presence { people: 20, shift: :day }
+}
+
+test "a trip that isn't made is never missed, and books nobody" {
+  expect away_from([1]).missed_trips(delays_of([("2027-02-08 09:30", "2027-02-23 09:30")])) == []
+  expect not away_from([1]).is_booked_on(minute(each("2027-02-08 09:30", "2027-02-22 15:00")))
+  finish = minute("2027-02-10 15:00")
+  expect not Crew { ..away_from([1]), finish }.is_booked_on(finish)
+}
+
 type Few = Int where 1 <= it <= 4
 
 // Each late flight is given by its trip, whether it's the one home, and how many days late it is.

@@ -28,6 +28,8 @@ pub data Group {
   trips_in_turn: Few,
   finish: FlightsLater?,  // Counted from a crew's first flight out.
   changes: [(LaterDate, Few)?; 3],
+  // From each of a crew's first trips. More than the trip has stands for everyone.
+  away: [Few?; 3],
 }
 
 pub data World {
@@ -72,9 +74,9 @@ fn Group.size_on(self, date: Int) -> Int {
 }
 
 // A trip, with the hours when its flights are due.
-data Stay { turn: Int, outward: Int, homeward: Int, people: Int }
+data Stay { turn: Int, outward: Int, homeward: Int, people: Int, away: Int }
 
-// The trips that are due out in the first `days` days.
+// The trips that are due out in the first `days` days, even with everyone away.
 fn Group.stays(self, days: Int) -> List<Stay> {
   var stays = List<Stay>(), date = Int(@first)
   while date <= days {
@@ -85,7 +87,13 @@ fn Group.stays(self, days: Int) -> List<Stay> {
       if homeward > finish { homeward = finish }
     }
 
-    stays.push(Stay { turn: stays.size, outward, homeward, people: @size_on(date) })
+    size = @size_on(date)
+    var away = 0
+    if not @is_visiting and stays.size < 3 and @away[stays.size] is some(few) {
+      away = min(few, size)
+    }
+
+    stays.push(Stay { turn: stays.size, outward, homeward, people: size - away, away })
     if @is_visiting { break }
     date += @on + @off
   }
@@ -93,13 +101,17 @@ fn Group.stays(self, days: Int) -> List<Stay> {
   stays
 }
 
+fn Group.stays_made(self, days: Int) -> List<Stay> { @stays(days).filter(stay => stay.people > 0) }
+
+fn Group.stays_with_away(self) -> List<Stay> { @stays(31).filter(stay => stay.away > 0) }
+
 fn World.hours_late(self) -> Map<Int, Int> {
   var late = Map<Int, Int>()
   for (date, flight, hours) in @delays { late[due_hour(date, flight)] = hours }
   late
 }
 
-fn Group.line(self, name: Int) -> Text {
+fn Group.lines(self, name: Int) -> Text {
   shifts = @nights[..@trips_in_turn].map(is_night => shift_names[Int(is_night)])
   shared = "{name}: people {@people}, arrive {date_text(@first)} f{@outward}"
   if @is_visiting {
@@ -107,11 +119,17 @@ fn Group.line(self, name: Int) -> Text {
   }
 
   finish = if @finish_hour() is some(due) { ", finish {flight_text(due)}" } else { "" }
-  "crew {shared}, on {@on} days, off {@off} days, leave f{@homeward}, "
-    + "shifts {shifts.join(" ")}{finish}\n"
-    + @entered_changes()
-      .map((date, people) => "change {date_text(date)} {name}: people {people}\n")
-      .join("")
+  var text = "crew {shared}, on {@on} days, off {@off} days, leave f{@homeward}, "
+  text += "shifts {shifts.join(" ")}{finish}\n"
+  for date, people in @entered_changes() {
+    text += "change {date_text(date)} {name}: people {people}\n"
+  }
+
+  for stay in @stays_with_away() {
+    text += "away {date_text(stay.outward / 24 + 1)} {name}: people {stay.away}\n"
+  }
+
+  text
 }
 
 pub fn World.plan_text(self) -> Text {
@@ -123,7 +141,7 @@ pub fn World.plan_text(self) -> Text {
   }
 
   for name, slot in @groups {
-    if slot is some(group) { text += group.line(name) }
+    if slot is some(group) { text += group.lines(name) }
   }
 
   for due, hours in @hours_late() {
@@ -137,7 +155,7 @@ pub fn World.plan_text(self) -> Text {
 // The group's shift and size in each hour, or none while it's ashore.
 fn Group.diary(self, late: Map<Int, Int>, days: Int) -> List<(Int, Int)?> {
   var aboard = List.filled(days * 24, 0), landings = Map<Int, Int>()
-  for stay in @stays(days) {
+  for stay in @stays_made(days) {
     lands = stay.outward + (late.get(stay.outward) else 0)
     landings[lands] = stay.turn
     for hour in lands..stay.homeward + (late.get(stay.homeward) else 0) {
@@ -188,7 +206,8 @@ test "the counts and the second sittings match the model's" (world: World) {
 // Whether a crew's rotation is as it was `days` earlier in every hour, once it has started.
 fn Group.repeats_after(self, days: Int) -> Bool {
   longest_cycle = 8 * 4
-  diary = Group { ..self, changes: [none; 3] }.diary(Map(), 10 + longest_cycle + days)
+  diary =
+    Group { ..self, changes: [none; 3], away: [none; 3] }.diary(Map(), 10 + longest_cycle + days)
   every hour in 10 * 24..(10 + longest_cycle) * 24 { diary[hour] == diary[hour + days * 24] }
 }
 
@@ -350,6 +369,8 @@ fn World.peak_lines(self, from: Int) -> List<Text> {
       stays = crew.stays(date + 8).filter(stay => stay.outward >= due_hour(date, 0))
       start = max(start, stays[0].homeward / 24 + 1)
     }
+
+    for stay in crew.stays_with_away() { start = max(start, stay.homeward / 24 + 1) }
   }
 
   end = start + @combined_cycle()
@@ -390,7 +411,7 @@ pub fn World.report(self, request: Request) -> List<Text> {
 
 // Whether the group arrives or leaves by the flight that's due in this hour.
 fn Group.flies_at(self, due: Int) -> Bool {
-  @stays(days_compared).any(stay => due == stay.outward or due == stay.homeward)
+  @stays_made(days_compared).any(stay => due == stay.outward or due == stay.homeward)
 }
 
 fn hour_name(hour: Int) -> Text { "{day_name(hour / 24)} {(hour % 24).zero_pad(2)}:00" }
@@ -398,7 +419,7 @@ fn hour_name(hour: Int) -> Text { "{day_name(hour / 24)} {(hour % 24).zero_pad(2
 // The warnings about trips whose flight out is due in this hour, and that leave no hour aboard.
 fn Group.missed_at(self, name: Int, due: Int, late: Map<Int, Int>) -> List<Text> {
   var lines = List<Text>()
-  for stay in @stays(days_compared) {
+  for stay in @stays_made(days_compared) {
     if stay.outward != due { continue }
     lands = due + (late.get(due) else 0)
     leaves = stay.homeward + (late.get(stay.homeward) else 0)

@@ -1,6 +1,6 @@
 // Reads the text of a plan. README.md describes its lines.
 import unicode
-import ./calendar { ClockTime, Day, Minute, day_text, minute_of }
+import ./calendar { ClockTime, Day, Minute, day_of, day_text, last_day, minute_of }
 import ./crews { Crew, Shift, Shifts, Trip, Visitors }
 import ./entries { Entry, Mistake }
 import ./galley { Galley, Meal, Seats, WakingHours }
@@ -10,8 +10,8 @@ import ./trip_sizes { People, TripSizes }
 // The time at which each helicopter is due every day, by its name in lower case.
 type Flights = Map<Text, ClockTime>
 
-// A `change` line.
-data SizeLine { entry: Entry, day: Day, people: People }
+// A `change` or an `away` line.
+data SizeLine { entry: Entry, is_away: Bool, day: Day, people: People }
 
 // Each crew's lines in the order that they apply, by its name in lower case.
 type SizeLines = Map<Text, List<SizeLine>>
@@ -29,7 +29,8 @@ fn read_plan(lines: [Entry]) -> Plan {
   // A plan is only accepted if each of its lines is of a known kind.
   claim if succeeds {
     every entry in lines {
-      entry.kind is "seats" | "flight" | "meal" | "awake" | "crew" | "change" | "visitors" | "delay"
+      entry.kind is "seats" | "flight" | "meal" | "awake" | "crew" | "change" | "away" | "visitors"
+        | "delay"
     }
   }
 
@@ -59,7 +60,7 @@ fn read_plan(lines: [Entry]) -> Plan {
     invariant every earlier in lines[..done] { is_in_plan(earlier, flights, size_lines, plan) }
 
     match entry.kind {
-      "seats" | "flight" | "change" => {}  // These were read first.
+      "seats" | "flight" | "change" | "away" => {}  // These were read first.
       "meal" => set_meal_time(edit plan.galley, entry)
       "awake" => set_waking_hours(edit plan.galley, entry)
       "crew" => plan.crews.push(read_crew(entry, flights, size_lines))
@@ -69,7 +70,7 @@ fn read_plan(lines: [Entry]) -> Plan {
         plan.delays.add(late.due, late.flies)
       }
       else => fail entry.expected(
-        "seats, meal, awake, flight, crew, change, visitors or delay",
+        "seats, meal, awake, flight, crew, change, away, visitors or delay",
         entry.kind,
       )
     }
@@ -207,7 +208,9 @@ fn read_crew(entry: Entry, flights: Flights, size_lines: SizeLines) -> Crew {
   }
 
   if size_lines.get(unicode.name_key(crew.name)) is some(own_lines) {
-    for line in own_lines { change_size(edit crew, line) }
+    for line in own_lines {
+      if line.is_away { leave_off(edit crew, line) } else { change_size(edit crew, line) }
+    }
   }
 
   crew
@@ -220,7 +223,7 @@ fn read_size_lines(lines: [Entry]) -> SizeLines {
   }
 
   for entry in lines {
-    if entry.kind != "change" { continue }
+    if entry.kind is not "change" | "away" { continue }
     (date, some(name)) =
       entry.name.cut(' ') else fail entry.expected("a date and a crew's name", entry.name)
     day = entry.day(date)
@@ -229,10 +232,11 @@ fn read_size_lines(lines: [Entry]) -> SizeLines {
     people = read_people(entry, number)
     edit own_lines =
       by_crew.get(unicode.name_key(name)) else fail entry.mistake("no crew is named '{name}'")
-    own_lines.push(SizeLine { entry, day, people })
+    own_lines.push(SizeLine { entry, is_away: entry.kind == "away", day, people })
   }
 
-  for _, edit own_lines in by_crew { own_lines.sort_by(line => line.day) }
+  // An `away` is taken from its trip's size, so it follows a `change` of the same date.
+  for _, edit own_lines in by_crew { own_lines.sort_by(line => (line.day, line.is_away)) }
   by_crew
 }
 
@@ -241,6 +245,28 @@ fn change_size(edit crew: Crew, line: SizeLine) {
     "crew {crew.name} finishes with no trip due out on or after {day_text(line.day)}"
   )
   crew.sizes.change(trip, line.people)
+}
+
+fn leave_off(edit crew: Crew, line: SizeLine) {
+  no_trip = "crew {crew.name} has no trip due out on {day_text(line.day)}"
+  trip = crew.next_trip(line.day) else fail line.entry.mistake("{no_trip}, or after it")
+  due = crew.trip(trip).arrival
+  if due != minute_of(line.day, crew.arrives) {
+    next = if due < minute_of(last_day + 1, 0) {
+      "on {day_text(day_of(due))}"
+    } else {
+      "after 9999-12-31"
+    }
+
+    fail line.entry.mistake("{no_trip}, and its next is {next}")
+  }
+
+  people = crew.sizes.on_trip(trip)
+  if line.people > people {
+    fail line.entry.mistake("{line.people} people can't be away from a trip of {people}")
+  }
+
+  crew.sizes.leave_off(trip, line.people)
 }
 
 fn read_visitors(entry: Entry, flights: Flights) -> Visitors {

@@ -158,6 +158,34 @@ test "a change needs a trip before the crew finishes" {
     == "2: crew Divers finishes with no trip due out on or after Tue 2027-01-05"
 }
 
+test "an away is taken from one trip, at the size that the changes give it" {
+  expect diver_sizes("away 2027-01-21 DIVERS: people 6") == [6, 0, 6, 6]
+  (away, change) = ("away 2027-01-21 Divers: people 7", "change 2027-01-21 Divers: people 9")
+  expect diver_sizes(each("{away}\n{change}", "{change}\n{away}")) == [6, 2, 9, 9]
+  expect diver_sizes("{away}\n{change}\nchange 2027-01-22 Divers: people 1") == [6, 2, 1, 1]
+}
+
+test "a mistake in an away is named" {
+  (rest, message) = each(
+    ("Drivers: people 2", "no crew is named 'Drivers'"),
+    ("Divers: people 0", "expected a number of people, from 1 to a billion, but found '0'"),
+    ("Divers: people 7", "7 people can't be away from a trip of 6"),
+  )
+  expect refusal("away 2027-01-21 {rest}\n{divers}") == "1: {message}"
+}
+
+test "an away on a date with no trip is told of the next" {
+  (finish, weekday, date, next) = each(
+    ("", "Fri", "2026-12-18", "and its next is on Mon 2027-01-04"),
+    ("", "Tue", "2027-01-05", "and its next is on Thu 2027-01-21"),
+    ("", "Fri", "9999-12-31", "and its next is after 9999-12-31"),
+    (", finish 2027-01-21 early", "Tue", "2027-01-05", "or after it"),
+    (", finish 2027-01-21 early", "Thu", "2027-01-21", "or after it"),
+  )
+  expect refusal("{divers}{finish}\naway {date} Divers: people 1")
+    == "2: crew Divers has no trip due out on {weekday} {date}, {next}"
+}
+
 expect refusal("flight a, b: 10:00") == "1: a flight's name can't have a comma"
 
 const auditors = "visitors Auditors: people 3, arrive 2027-01-12 early, leave 2027-01-14 early"
@@ -195,7 +223,7 @@ const every_kind_of_line: Text =
   "seats: 40\nmeal lunch: 11:30\nawake day: 05:00 to 22:00\nflight early: 09:30\n"
     + "{divers}, leave early, shifts day night, finish 2027-03-01 early\n"
     + "{auditors}, shift night\n"
-    + "change 2027-01-10 Divers: people 8\n"
+    + "change 2027-01-10 Divers: people 8\naway 2027-02-07 Divers: people 2\n"
     + "# Fog\ndelay 2027-01-14 early: until 2027-01-15 14:00\n"
 
 test "no kind of line can be repeated, however it's capitalized or spaced" {

@@ -6,7 +6,8 @@ pub type Headcount = Int where 0 <= it <= 1_000_000_000
 // The size of each trip from this one until the next step.
 data Step { first_trip: Int, people: Headcount }
 
-// Sizes are entered in the order of their trips.
+// Sizes are entered in the order of their trips. Each step differs from the one before, so any run
+// of trips that nobody makes is a single step, and can be passed over at once.
 pub type TripSizes {
   initial: People,
   steps: List<Step> = [],
@@ -26,6 +27,12 @@ pub fn TripSizes.on_trip(self, trip: Int) -> Headcount {
   if begun == 0 { @initial } else { @steps[begun - 1].people }
 }
 
+// The earliest of the trips up to this one that all have its size.
+pub fn TripSizes.same_since(self, trip: Int) -> Int {
+  begun = @steps_until(trip)
+  if begun == 0 { 0 } else { @steps[begun - 1].first_trip }
+}
+
 pub fn TripSizes.is_constant(self) -> Bool { @steps.is_empty() }
 
 // Sets the size of this trip and every later one.
@@ -36,11 +43,20 @@ pub fn TripSizes.change(edit self, trip: Int, people: People) {
   @set_from(trip, people)
 }
 
+// Takes people off this one trip.
+pub fn TripSizes.leave_off(edit self, trip: Int, away: People) {
+  require trip >= (@last_entered else 0)
+  require away <= @on_trip(trip)
+
+  @last_entered = trip
+  usual = @on_trip(trip + 1)
+  @set_from(trip, @on_trip(trip) - away)
+  @set_from(trip + 1, usual)
+}
+
 fn TripSizes.set_from(edit self, trip: Int, people: Headcount) {
-  if @steps.last()?.first_trip == trip { @steps.truncate(@steps.size - 1) }
-  if people != (@steps.last()?.people else @initial) {
-    @steps.push(Step { first_trip: trip, people })
-  }
+  @steps.truncate(@steps_until(trip - 1))
+  if people != @on_trip(trip) { @steps.push(Step { first_trip: trip, people }) }
 }
 
 // What `on_trip` means, for claims.
