@@ -79,11 +79,6 @@ fn shortest_repeat(shifts: Shifts) -> Int {
   shifts.size
 }
 
-// This time, or the crew's finish if that's sooner.
-fn Crew.or_finish(self, due: Minute) -> Minute {
-  if @finish is some(finish) { min(due, finish) } else { due }
-}
-
 // The first trip is number 0.
 pub fn Crew.trip(self, number: Int) -> Trip {
   require number >= 0
@@ -91,9 +86,10 @@ pub fn Crew.trip(self, number: Int) -> Trip {
   claim result.shift == @shift_on(number)
 
   day = @first_day + number * @rotation_days()
+  full_term = minute_of(day + @days_on, @leaves)
   Trip {
     arrival: minute_of(day, @arrives),
-    departure: @or_finish(minute_of(day + @days_on, @leaves)),
+    departure: if @finish is some(finish) { min(full_term, finish) } else { full_term },
     shift: @shifts[number % @shifts.size],
   }
 }
@@ -128,6 +124,12 @@ pub fn Crew.is_booked_on(self, due: Minute) -> Bool {
   @has_people_on(number) and @trip(number).is_booked_on(due)
 }
 
+// In minutes. Only the last trip before a finish can be shorter than the rest.
+fn Crew.shortest_stay(self) -> Int {
+  trip = @trip(if @finish is some(finish) { max(@last_trip_due(finish), 0) } else { 0 })
+  trip.departure - trip.arrival
+}
+
 // A trip can only be missed if its flight out is late by the whole stay, so this looks through the
 // delays, and not through the crew's endless trips.
 pub fn Crew.missed_trips(self, delays: Delays) -> List<Trip> {
@@ -146,7 +148,7 @@ pub fn Crew.missed_trips(self, delays: Delays) -> List<Trip> {
     every earlier in 0..later { result[earlier].arrival != result[later].arrival }
   }
 
-  stay = minute_of(@days_on, @leaves) - @arrives
+  stay = @shortest_stay()
   var missed = List<Trip>()
   for due, flies in delays.flown {
     invariant every number: Int {
@@ -157,7 +159,7 @@ pub fn Crew.missed_trips(self, delays: Delays) -> List<Trip> {
 
     invariant every trip in missed { not _rest.has(trip.arrival) }
 
-    if flies < @or_finish(due + stay) { continue }
+    if flies - due < stay { continue }
     number = @last_trip_due(due)
     if not @has_people_on(number) { continue }
     trip = @trip(number)
