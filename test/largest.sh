@@ -55,3 +55,26 @@ timeout 60 "$PROGRAM" plan --from 2027-01-04 > out 2> err
 test "$(grep -c 'will miss the trip' err)" = $((1 + 50 * 8000))
 head -n 1 err | grep -q 'visitors V will miss the trip of Sat 0000-01-01: .* Fri 9999-12-31 23:59, and'
 tail -n 1 err | grep -q 'crew 50 will miss the trip of ... 9999-'
+
+# Nor must many changes, or a long run of trips that aren't made while a crew is held aboard.
+cat > plan <<PLAN
+seats: 20
+flight early: 09:30
+crew Held: people 1000000000, on 1 day, off 1 day, arrive 1999-12-30 early, finish 2400-01-01 early
+delay 1999-12-31 early: until 9999-12-31 23:59
+PLAN
+awk 'BEGIN {
+  split("31 28 31 30 31 30 31 31 30 31 30 31", days_in)
+  for (year = 2000; year < 2400; year++) {
+    days_in[2] = 28 + (year % 4 == 0 && (year % 100 != 0 || year == 2000))
+    for (month = 1; month <= 12; month++) {
+      for (day = 1; day <= days_in[month]; day++) {
+        if (++days % 2 == 0) continue
+        printf "away %d-%02d-%02d Held: people %d\n", year, month, day, days
+        printf "change %d-%02d-%02d Held: people %d\n", year, month, day, days
+      }
+    }
+  }
+}' | sort -r >> plan
+timeout 60 "$PROGRAM" plan --from 2000-01-01 --days 500000 > out
+test "$(grep -c '^[A-Z][a-z][a-z] [0-9-]*\(  \*1000000000\)\{3\}  *0$' out)" = 500000
