@@ -1,6 +1,8 @@
 // What it means for a crew to be aboard, in the spec's terms, and what follows for delays.
 part of crews
 
+pub spec fn Crew.day_out(self, trip: Int) -> Int { @first_day + trip * (@days_on + @days_off) }
+
 spec fn Crew.due_out(self, trip: Int) -> Int {
   (@first_day + trip * (@days_on + @days_off)) * 24 * 60 + @arrives
 }
@@ -22,7 +24,18 @@ spec fn Crew.is_due(self, trip: Int, at: Int) -> Bool {
   @is_before_finish(trip) and @due_out(trip) <= at
 }
 
-pub spec fn Crew.is_made(self, trip: Int) -> Bool { trip >= 0 and @is_before_finish(trip) }
+// Whether the crew has this trip, even if everyone is away from it.
+pub spec fn Crew.is_planned(self, trip: Int) -> Bool { trip >= 0 and @is_before_finish(trip) }
+
+pub spec fn Crew.is_made(self, trip: Int) -> Bool { @is_planned(trip) and @sizes.size_of(trip) > 0 }
+
+// What `steady_from` means, for claims.
+pub spec fn Crew.steady_day(self) -> Int {
+  var day: Int = @first_day
+  if @finish is some(finish) { day = max(day, finish.floor_div(24 * 60) + 1) }
+  if @sizes.last_entered is some(trip) { day = max(day, @due_home(trip).floor_div(24 * 60) + 1) }
+  day
+}
 
 spec fn Crew.shift_on(self, trip: Int) -> Shift { @shifts[trip.floor_mod(@shifts.size)] }
 
@@ -39,6 +52,23 @@ spec fn Crew.is_on_trip(self, delays: Delays, trip: Int, at: Int) -> Bool {
 
 spec fn Crew.is_ashore(self, delays: Delays, at: Int) -> Bool {
   every trip: Int { not @is_on_trip(delays, trip, at) }
+}
+
+spec fn Crew.is_held(self, delays: Delays, trip: Int, at: Int) -> Bool {
+  @is_on_trip(delays, trip, at) and @due_home(trip) <= at
+}
+
+spec fn Crew.has_trip_aboard(self, delays: Delays, at: Int, people: Int) -> Bool {
+  any trip: Int {
+    @is_on_trip(delays, trip, at) and @sizes.size_of(trip) == people
+  }
+}
+
+// Whether `people` is the size of the largest trip that's aboard, or 0 if none is.
+spec fn Crew.is_largest_aboard(self, delays: Delays, at: Int, people: Int) -> Bool {
+  (people == 0 or @has_trip_aboard(delays, at, people)) and every trip: Int {
+    if @is_on_trip(delays, trip, at) { @sizes.size_of(trip) <= people }
+  }
 }
 
 spec fn Crew.has_landed(self, delays: Delays, trip: Int, at: Int) -> Bool {
@@ -83,18 +113,24 @@ pub spec fn Crew.makes(self, trip: Trip) -> Bool {
 // The shift that the rotation alone gives the crew, or none in its time off.
 pub spec fn Crew.scheduled_shift(self, at: Int) -> Shift? {
   trip = @trip_due(at)
-  if trip >= 0 and at < @due_home(trip) { some(@shift_on(trip)) } else { none }
+  if trip >= 0 and at < @full_term(trip) { some(@shift_on(trip)) } else { none }
 }
 
 // How many of the crew are aboard if every flight is on time.
 pub spec fn Crew.scheduled_people(self, at: Int) -> Int {
+  claim result >= 0
+
   trip = @trip_due(at)
   if @is_made(trip) and at < @due_home(trip) { @sizes.size_of(trip) } else { 0 }
 }
 
 // With no delays, a crew keeps to its schedule.
 pub proof fn keeps_to_schedule(crew: Crew, at: Minute) {
-  claim crew.presence(Delays(), at)?.shift == crew.scheduled_shift(at)
+  claim if crew.presence(Delays(), at) is some(aboard) {
+    aboard.people == crew.scheduled_people(at) and crew.scheduled_shift(at) == aboard.shift
+  } else {
+    crew.scheduled_people(at) == 0
+  }
 }
 
 // A crew that has landed stays aboard until its flight home really flies.
@@ -107,7 +143,10 @@ pub proof fn late_flight_keeps_crew_aboard(crew: Crew, delays: Delays, trip: Int
 // A crew that has gone home from its earlier trips stays ashore until its flight out really flies.
 pub proof fn late_flight_keeps_crew_ashore(crew: Crew, delays: Delays, trip: Int, at: Minute) {
   require at < crew.due_out(trip + 1) and at < delays.real_time(crew.due_out(trip))
-  require every earlier in 0..trip { delays.real_time(crew.due_home(earlier)) <= at }
+  require every earlier in 0..trip {
+    if crew.is_made(earlier) { delays.real_time(crew.due_home(earlier)) <= at }
+  }
+
   claim crew.presence(delays, at) is none
 }
 
@@ -131,21 +170,25 @@ pub proof fn delays_shift_no_rotation(crew: Crew, delays: Delays, at: Minute) {
   claim crew.presence(delays, at) == crew.presence(Delays(), at)
 }
 
-// From its first day on, a crew whose flights are on time repeats itself after any whole number of
-// its cycles.
+// Once it's steady, a crew whose flights are on time repeats itself after any whole number of its
+// cycles.
 pub proof fn cycle_repeats(crew: Crew, at: Minute, days: Int, later: Minute) {
   require days >= 0 and days % crew.cycle_length() == 0
-  require at >= crew.first_day * 24 * 60 and later == at + days * 24 * 60
+  require at >= crew.steady_day() * 24 * 60 and later == at + days * 24 * 60
   require later <= Int.max_value()  // A lemma's numbers have no limit, but a Minute has.
   claim crew.presence(Delays(), later) == crew.presence(Delays(), at)
 
   keeps_to_schedule(crew, at)
+  keeps_to_schedule(crew, later)
   schedule_repeats(crew, at, days)
 }
 
 pub proof fn schedule_repeats(crew: Crew, at: Int, days: Int) {
   require days >= 0 and days % crew.cycle_length() == 0 and at >= crew.first_day * 24 * 60
   claim crew.scheduled_shift(at + days * 24 * 60) == crew.scheduled_shift(at)
+  claim if at >= crew.steady_day() * 24 * 60 {
+    crew.scheduled_people(at + days * 24 * 60) == crew.scheduled_people(at)
+  }
 
   repeat = shortest_repeat(crew.shifts)
   cycles = days / crew.cycle_length()
@@ -153,6 +196,7 @@ pub proof fn schedule_repeats(crew: Crew, at: Int, days: Int) {
   trip = crew.trip_due(at)
 
   // The later time is the same point of a later trip, which has the same shift.
-  prove crew.due_home(trip + trips) == crew.due_home(trip) + days * 24 * 60
+  prove crew.full_term(trip + trips) == crew.full_term(trip) + days * 24 * 60
   prove crew.trip_due(at + days * 24 * 60) == trip + trips
+  if trip > (crew.sizes.last_entered else -1) { size_settles(crew.sizes, trip, trip + trips) }
 }

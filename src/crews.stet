@@ -4,7 +4,7 @@ part crew_rules, shortest_cycle
 import ./calendar { ClockTime, Day, Days, Minute, day_after, minute_of, minutes_per_day }
 import ./delays { Delays }
 import ./multiples { Exactly }
-import ./trip_sizes { Headcount, People, TripSizes }
+import ./trip_sizes { Headcount, People, TripSizes, size_settles }
 
 pub type Shift = day | night
 pub type Shifts = List<Shift> where it.size > 0
@@ -104,6 +104,13 @@ fn Crew.last_trip_due(self, at: Minute) -> Int {
 
 // The number of the first trip that's due out on or after this day, unless the crew finishes first.
 pub fn Crew.next_trip(self, day: Day) -> Int? {
+  claim if result is some(next) { @is_planned(next) }
+  claim every trip: Int {
+    if @is_planned(trip) {
+      (@day_out(trip) >= day) == (result is some(next) and trip >= next)
+    }
+  }
+
   number = max((day - @first_day).ceil_div(@rotation_days()), 0)
   if @finish is some(finish) and @trip(number).arrival >= finish { return none }
   number
@@ -112,6 +119,8 @@ pub fn Crew.next_trip(self, day: Day) -> Int? {
 // The first day from which the crew only repeats its cycle, or stays ashore. This may be past the
 // end of the calendar.
 pub fn Crew.steady_from(self) -> Int {
+  claim result == @steady_day()
+
   if @finish is some(finish) { return max(@first_day, day_after(finish)) }
   if @sizes.last_entered is some(number) { return day_after(@trip(number).departure) }
   @first_day
@@ -126,6 +135,10 @@ pub fn Crew.is_booked_on(self, due: Minute) -> Bool {
 
 // In minutes. Only the last trip before a finish can be shorter than the rest.
 fn Crew.shortest_stay(self) -> Int {
+  claim every number: Int {
+    if @is_planned(number) { result <= @due_home(number) - @due_out(number) }
+  }
+
   trip = @trip(if @finish is some(finish) { max(@last_trip_due(finish), 0) } else { 0 })
   trip.departure - trip.arrival
 }
@@ -173,6 +186,7 @@ pub fn Crew.missed_trips(self, delays: Delays) -> List<Trip> {
 // changes shifts when that trip's flight lands.
 pub fn Crew.presence(self, delays: Delays, at: Minute) -> Presence? {
   claim @is_working(delays, at, result?.shift)
+  claim @is_largest_aboard(delays, at, result?.people else 0)
 
   people = @people_aboard(delays, at)
   if people == 0 { return none }
@@ -181,21 +195,40 @@ pub fn Crew.presence(self, delays: Delays, at: Minute) -> Presence? {
 
 // Trips that are aboard at once have the same people, so this is the size of the largest.
 fn Crew.people_aboard(self, delays: Delays, at: Minute) -> Headcount {
-  claim (result == 0) == @is_ashore(delays, at)
+  claim @is_largest_aboard(delays, at, result)
 
   last = @last_trip_due(at)
   if last < 0 { return 0 }
-  var largest: Headcount = 0
-  if @trip(last).is_aboard(delays, at) {
-    largest = @sizes.on_trip(last)
-    if @sizes.is_constant() { return largest }
-  }
+  people = if @trip(last).is_aboard(delays, at) { @sizes.on_trip(last) } else { 0 }
+  if people > 0 and @sizes.is_constant() { return people }
 
   // An earlier trip only lasts until now if its flight home is overdue.
-  if last == 0 or @trip(last - 1).departure + delays.longest <= at { return largest }
+  if last == 0 or @trip(last - 1).departure + delays.longest <= at { return people }
+  max(people, @people_held(delays, at))
+}
+
+// The size of the largest trip that's aboard with its flight home overdue.
+fn Crew.people_held(self, delays: Delays, at: Minute) -> Headcount {
+  claim result == 0 or @has_trip_aboard(delays, at, result)
+  claim every trip: Int {
+    if @is_held(delays, trip, at) { @sizes.size_of(trip) <= result }
+  }
+
+  var largest: Headcount = 0
   for due, flies in delays.flown {
+    invariant largest == 0 or @has_trip_aboard(delays, at, largest)
+    invariant every trip: Int {
+      if @is_held(delays, trip, at) and @sizes.size_of(trip) > largest {
+        _rest.has(@due_home(trip))
+      }
+    }
+
     if not (due <= at < flies) { continue }
     number = @last_trip_due(due)
+    prove every trip: Int {
+      if @is_planned(trip) and @due_home(trip) == due { trip == number }
+    }
+
     if number >= 0 and @trip(number).is_aboard(delays, at) {
       largest = max(largest, @sizes.on_trip(number))
       if @sizes.is_constant() { return largest }
@@ -211,6 +244,11 @@ fn Crew.last_trip_landed(self, delays: Delays, at: Minute) -> Int {
 
   var number = @last_trip_due(at)
   while number >= 0 {
+    invariant @is_before_finish(number)
+    invariant every later: Int {
+      if later > number { not @has_landed(delays, later, at) }
+    }
+
     if not @has_people_on(number) {
       number = @sizes.same_since(number) - 1
     } else if delays.flies(@trip(number).arrival) > at {

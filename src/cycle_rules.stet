@@ -1,28 +1,35 @@
 // What follows from the combined cycle, for the galley.
 part of cycles
 
-// The crews never settle into repeating themselves in less than the combined cycle.
+// The crews with no `finish` never settle into repeating themselves in less than the combined
+// cycle.
 pub proof fn no_shorter_cycle(crews: [Crew], since: Int, days: Exactly) {
-  require days.value > 0 and every crew in crews { crew.repeats_after(days.value, since) }
+  require days.value > 0 and every crew in crews {
+    crew.finish is not none or crew.repeats_after(days.value, since)
+  }
+
   claim combined_days(crews).value() <= days.value
 
-  prove every crew in crews { days.value % crew.cycle_length() == 0 } by {
-    only_cycles_repeat(crew, since, days.value)
+  prove every crew in crews {
+    crew.finish is not none or days.value % crew.cycle_length() == 0
+  } by {
+    if crew.finish is none { only_cycles_repeat(crew, since, days.value) }
   }
 }
 
-// Once every crew has started, each meal is the same after any number of combined cycles.
+// Once every crew is steady, each meal is the same after any number of combined cycles.
 pub proof fn diners_repeat(plan: Plan, day: Int, days: Int, meal: Meal) {
   require days >= 0 and days % combined_days(plan.crews).value() == 0
-  require every crew in plan.crews { crew.first_day <= day }
+  require every crew in plan.crews { crew.steady_day() <= day }
   claim plan.scheduled_diners(day + days, meal) == plan.scheduled_diners(day, meal)
 
-  clock = plan.galley.meal_times[Int(meal)]
+  served = day * 24 * 60 + plan.galley.meal_times[Int(meal)]
   prove every crew in plan.crews {
-    crew.scheduled_shift((day + days) * 24 * 60 + clock)
-      == crew.scheduled_shift(day * 24 * 60 + clock)
+    crew.scheduled_people(served + days * 24 * 60) == crew.scheduled_people(served)
+      and (crew.scheduled_people(served) == 0
+        or crew.scheduled_shift(served + days * 24 * 60) == crew.scheduled_shift(served))
   } by {
-    schedule_repeats(crew, day * 24 * 60 + clock, days)
+    if crew.finish is none { schedule_repeats(crew, served, days) }
   }
 }
 

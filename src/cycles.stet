@@ -40,8 +40,7 @@ fn whole_cycle(crews: [Crew], first: Day) -> Span? {
   claim if result is some(dates) {
     dates.first == first and is_latest_start(crews, first, dates.last + 1 - length)
   } else {
-    first + length - 1 > last_day
-      or any crew in crews { crew.steady_from() + length - 1 > last_day }
+    first + length - 1 > last_day or any crew in crews { crew.steady_day() + length - 1 > last_day }
   }
 
   var all_steady: Int = first
@@ -54,8 +53,8 @@ fn whole_cycle(crews: [Crew], first: Day) -> Span? {
 // Whether `day` is the first on which every crew is steady, from `first` on.
 spec fn is_latest_start(crews: [Crew], first: Int, day: Int) -> Bool {
   first <= day
-    and every crew in crews { crew.steady_from() <= day }
-    and (day == first or any crew in crews { crew.steady_from() == day })
+    and every crew in crews { crew.steady_day() <= day }
+    and (day == first or any crew in crews { crew.steady_day() == day })
 }
 
 pub data Peak {

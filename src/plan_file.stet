@@ -241,6 +241,21 @@ fn read_size_lines(lines: [Entry]) -> SizeLines {
 }
 
 fn change_size(edit crew: Crew, line: SizeLine) {
+  // Only sizes are altered, and just those of the trips that are due out on or after the date.
+  claim identical(crew, Crew { ..old crew, sizes: crew.sizes })
+  claim if succeeds {
+    every number: Int {
+      if crew.is_planned(number) {
+        crew.sizes.size_of(number)
+          == if crew.day_out(number) >= line.day {
+            line.people
+          } else {
+            (old crew).sizes.size_of(number)
+          }
+      }
+    }
+  }
+
   trip = crew.next_trip(line.day) else fail line.entry.mistake(
     "crew {crew.name} finishes with no trip due out on or after {day_text(line.day)}"
   )
@@ -248,6 +263,20 @@ fn change_size(edit crew: Crew, line: SizeLine) {
 }
 
 fn leave_off(edit crew: Crew, line: SizeLine) {
+  // A trip is due out on the date, and only its size is altered.
+  claim identical(crew, Crew { ..old crew, sizes: crew.sizes })
+  claim if succeeds {
+    any number: Int { crew.is_planned(number) and crew.day_out(number) == line.day }
+  }
+
+  claim if succeeds {
+    every number: Int {
+      crew.sizes.size_of(number)
+        == (old crew).sizes.size_of(number)
+          - if crew.day_out(number) == line.day { line.people } else { 0 }
+    }
+  }
+
   no_trip = "crew {crew.name} has no trip due out on {day_text(line.day)}"
   trip = crew.next_trip(line.day) else fail line.entry.mistake("{no_trip}, or after it")
   due = crew.trip(trip).arrival
@@ -267,6 +296,7 @@ fn leave_off(edit crew: Crew, line: SizeLine) {
   }
 
   crew.sizes.leave_off(trip, line.people)
+  prove crew.is_planned(trip) and crew.day_out(trip) == line.day
 }
 
 fn read_visitors(entry: Entry, flights: Flights) -> Visitors {

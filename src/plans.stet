@@ -1,6 +1,6 @@
 // All that the galley manager has entered, and the headcounts that follow from it.
 import ./calendar { Day, Minute, Span, is_rising, minute_of }
-import ./crews { Crew, Shift, Trip, Visitors }
+import ./crews { Crew, Presence, Shift, Trip, Visitors }
 import ./delays { Delays }
 import ./galley { Galley, Meal }
 import ./trip_sizes { People }
@@ -15,11 +15,9 @@ pub data Plan {
 // The number of people who are aboard and awake when a meal is served.
 pub fn Plan.diners(self, day: Day, meal: Meal) -> Int {
   spec served = minute_of(day, @galley.meal_times[Int(meal)])
-  spec crews_fed = @crews.filter(crew => @is_fed(crew.presence(@delays, served)?.shift, meal))
+  spec crew_diners = @crews.sum(crew => @number_fed(crew.presence(@delays, served), meal))
   spec visitors_fed = @visitors.filter(party => @is_fed(party.shift_at(@delays, served), meal))
-  claim result
-    == crews_fed.sum(crew => crew.presence(@delays, served)?.people else 0)
-      + visitors_fed.sum(party => party.people)
+  claim result == crew_diners + visitors_fed.sum(party => party.people)
 
   // Nobody is counted twice, however the delays make trips overlap.
   claim 0
@@ -56,12 +54,19 @@ spec fn Plan.is_fed(self, shift: Shift?, meal: Meal) -> Bool {
   shift is some(worked) and @galley.waking_hours[Int(worked)].has(@galley.meal_times[Int(meal)])
 }
 
+spec fn Plan.number_fed(self, presence: Presence?, meal: Meal) -> Int {
+  if presence is some(aboard) and @is_fed(aboard.shift, meal) { aboard.people } else { 0 }
+}
+
 // People who are ashore have no shift.
 fn Plan.eating(self, people: People, shift: Shift?, meal: Meal) -> Int {
   if shift is some(worked) and @galley.is_awake(worked, meal) { people } else { 0 }
 }
 
 fn Plan.crew_eating(self, crew: Crew, delays: Delays, at: Minute, meal: Meal) -> Int {
+  claim result == @number_fed(crew.presence(delays, at), meal)
+  claim 0 <= result <= crew.sizes.largest()
+
   aboard = crew.presence(delays, at) else return 0
   @eating(aboard.people, aboard.shift, meal)
 }

@@ -14,30 +14,63 @@ pub type TripSizes {
   // The trip of the latest entry, even if it altered nothing.
   pub readonly last_entered: Int? = none,
 }
+  claim every later in 0..@steps.size {
+    every earlier in 0..later { @steps[earlier].first_trip < @steps[later].first_trip }
+  }
+  claim if @last_entered is some(last) {
+    last >= 0 and every step in @steps { step.first_trip <= last + 1 }
+  } else {
+    @steps.is_empty()
+  }
 
-pub fn TripSizes.new(initial: People) -> TripSizes { TripSizes { initial } }
+pub fn TripSizes.new(initial: People) -> TripSizes {
+  claim every trip: Int { result.size_of(trip) == initial }
+
+  TripSizes { initial }
+}
 
 // The number of steps that begin with this trip or an earlier one.
 fn TripSizes.steps_until(self, trip: Int) -> Int {
+  claim 0 <= result <= @steps.size
+  claim every i, step in @steps { (i < result) == (step.first_trip <= trip) }
+
   @steps.partition_point(step => step.first_trip <= trip)
 }
 
 pub fn TripSizes.on_trip(self, trip: Int) -> Headcount {
+  claim result == @size_of(trip)
+
   begun = @steps_until(trip)
   if begun == 0 { @initial } else { @steps[begun - 1].people }
 }
 
 // The earliest of the trips up to this one that all have its size.
 pub fn TripSizes.same_since(self, trip: Int) -> Int {
+  claim if trip >= 0 { result <= trip }
+  claim every other: Int {
+    if result <= other <= trip { @size_of(other) == @size_of(trip) }
+  }
+
   begun = @steps_until(trip)
   if begun == 0 { 0 } else { @steps[begun - 1].first_trip }
 }
 
-pub fn TripSizes.is_constant(self) -> Bool { @steps.is_empty() }
+pub fn TripSizes.is_constant(self) -> Bool {
+  claim if result {
+    every trip: Int { @size_of(trip) == @largest() }
+  }
+
+  @steps.is_empty()
+}
 
 // Sets the size of this trip and every later one.
 pub fn TripSizes.change(edit self, trip: Int, people: People) {
   require trip >= (@last_entered else 0)
+  claim every other: Int {
+    @size_of(other) == if other >= trip { people } else { (old self).size_of(other) }
+  }
+
+  claim @last_entered == trip
 
   @last_entered = trip
   @set_from(trip, people)
@@ -47,6 +80,12 @@ pub fn TripSizes.change(edit self, trip: Int, people: People) {
 pub fn TripSizes.leave_off(edit self, trip: Int, away: People) {
   require trip >= (@last_entered else 0)
   require away <= @on_trip(trip)
+  claim @size_of(trip) == (old self).size_of(trip) - away
+  claim every other: Int {
+    if other != trip { @size_of(other) == (old self).size_of(other) }
+  }
+
+  claim @last_entered == trip
 
   @last_entered = trip
   usual = @on_trip(trip + 1)
@@ -55,12 +94,21 @@ pub fn TripSizes.leave_off(edit self, trip: Int, away: People) {
 }
 
 fn TripSizes.set_from(edit self, trip: Int, people: Headcount) {
+  proved require @last_entered is some(last) and trip <= last + 1
+  claim every other: Int {
+    @size_of(other) == if other >= trip { people } else { (old self).size_of(other) }
+  }
+
   @steps.truncate(@steps_until(trip - 1))
   if people != @on_trip(trip) { @steps.push(Step { first_trip: trip, people }) }
 }
 
 // What `on_trip` means, for claims.
 pub spec fn TripSizes.size_of(self, trip: Int) -> Int {
+  opaque
+
+  claim 0 <= result <= @largest()
+
   if @steps.find_last_where(step => step.first_trip <= trip) is some(i) {
     @steps[i].people
   } else {
@@ -70,7 +118,16 @@ pub spec fn TripSizes.size_of(self, trip: Int) -> Int {
 
 // The most people that the crew ever has.
 pub spec fn TripSizes.largest(self) -> Int {
+  claim result >= @initial and every step in @steps { step.people <= result }
+  claim result == @initial or any step in @steps { step.people == result }
+
   var most: Int = @initial
   for step in @steps { most = max(most, step.people) }
   most
+}
+
+// After the last entry, every trip is the same size.
+pub proof fn size_settles(sizes: TripSizes, trip: Int, later: Int) {
+  require trip <= later and if sizes.last_entered is some(last) { last < trip }
+  claim sizes.size_of(later) == sizes.size_of(trip)
 }
