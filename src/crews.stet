@@ -1,5 +1,5 @@
 // Crews and visitors, and which trip they're on at a given time.
-part crew_rules, shortest_cycle
+part crew_changes, crew_rules, shortest_cycle
 
 import ./calendar { ClockTime, Day, Days, Minute, day_after, minute_of, minutes_per_day }
 import ./delays { Delays }
@@ -129,6 +129,10 @@ pub fn Crew.steady_from(self) -> Int {
 fn Crew.has_people_on(self, number: Int) -> Bool { number >= 0 and @sizes.on_trip(number) > 0 }
 
 pub fn Crew.is_booked_on(self, due: Minute) -> Bool {
+  claim result == any trip: Int {
+    @is_made(trip) and (due == @due_out(trip) or due == @due_home(trip))
+  }
+
   number = @last_trip_due(due)
   @has_people_on(number) and @trip(number).is_booked_on(due)
 }
