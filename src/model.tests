@@ -203,6 +203,27 @@ test "the counts and the second sittings match the model's" (world: World) {
   expect plan.second_sitting_days(dates).map(day => Int(day)) == crowded
 }
 
+test "one more change or away is refused exactly when the model has no room for it" (
+  group: Group,
+  people: Few,
+) {
+  crew = Group { ..group, is_visiting: false, away: [none; 3] }
+  flights = List.filled_by(4, flight => "flight f{flight}: {flight * 6}:00\n").join("")
+  rest = "seats: 1\n{flights}{crew.lines(0)}"
+  for date in 1..=31 {
+    coming = crew.stays(date + 8).filter(stay => stay.outward >= due_hour(date, 0))
+    can_change = not coming.is_empty() and not crew.entered_changes().has(date)
+    can_be_away = coming.any(stay => stay.outward / 24 + 1 == date and stay.people >= people)
+    expect is_accepted("change {date_text(date)} 0: people {people}\n{rest}") == can_change
+    expect is_accepted("away {date_text(date)} 0: people {people}\n{rest}") == can_be_away
+  }
+}
+
+fn is_accepted(text: Str) -> Bool {
+  _ = plan_file.parse(text) catch _ { return false }
+  true
+}
+
 // Whether a crew's rotation is as it was `days` earlier in every hour, once it has started.
 fn Group.repeats_after(self, days: Int) -> Bool {
   longest_cycle = 8 * 4
