@@ -71,6 +71,31 @@ delay 2027-01-11 morning: until 2027-01-12 14:00
 - **delay** holds up everyone who arrives or leaves by that date's flight. For a delay within the
   day, write just the time, as in `until 14:00`.
 
+## When a crew finishes, changes size or has people away
+
+```
+crew Drilling: people 22, on 2 weeks, off 3 weeks, arrive 2027-01-05 morning, finish 2027-04-28 afternoon
+change 2027-02-01 Drilling: people 26
+away 2027-03-16 Drilling: people 3
+```
+
+- **finish** is the flight by which a crew goes home for good. It makes only the trips that are due
+  out before that flight is. If the last is due home later, it goes home by that flight instead.
+- **change** sets the size of each trip that's due out on or after its date, so a trip that's under
+  way keeps its size. Where several apply, the latest date wins.
+- **away** leaves that many people off the one trip that's due out on its date. If that's everyone,
+  the trip isn't made, but still takes its turn in the shifts.
+
+To give a crew a new rotation, enter a `finish`, and a new crew with a name of its own.
+
+A trip's size goes by the date that it's due out, however late it flies. While a delay has several of
+a crew's trips aboard at once, the largest is counted. The combined cycle leaves out the crews that
+finish. The peak counts every crew, and is searched for until one whole cycle after the last of these
+lines has had its effect.
+
+A plan is refused if a `finish` isn't after its crew's first flight out, if a `change` or an `away`
+has no crew or no trip to apply to, or if more people are away than the trip has.
+
 ## When a delay makes people miss their trip
 
 A trip is missed if its flight out lands in or after the minute that its flight home leaves, with the
@@ -85,34 +110,50 @@ If the people do come, enter when they'll go home, which has to be after they la
 - For visitors, give a later `leave` on their line, such as `leave 2027-01-10 morning`.
 - For a crew, enter a `delay` of that trip's flight home, such as
   `delay 2027-01-09 morning: until 2027-01-10 09:30`, or change that flight's line if it has one.
-  Like any delay, this holds up everyone else on the flight too.
+  Like any delay, this holds up everyone else on the flight too. If `finish` shortens the trip, its
+  flight home is the `finish` flight.
 
 ## What's proved, and what's tested
 
 Proved, of the counts:
 - A meal's count is the people who are aboard and awake when it's served, and nobody counts twice.
+  A crew counts as the largest of its trips that are aboard.
 - A crew that has landed stays aboard until its flight home really flies. One that has gone home
   stays ashore until its flight out does, or until its next trip is due if that's sooner.
-- However long a crew is held aboard, its shift only changes when one of its flights out lands.
-- Whenever no flight is overdue, every crew is where it would have been with no delays, and on the
-  same shift.
+- However long a crew is held aboard, its shift only changes when one of its flights out lands, on
+  a trip that's made.
+- Whenever no flight is overdue, every crew is where it would have been with no delays, at the
+  same size and on the same shift.
 - A meal gets the fewest sittings that seat everyone, and a date in the range is listed for a second
   sitting exactly when one of its meals exceeds the seats. The dates are in order, with none twice.
 
+Proved, of `finish`, `change` and `away`:
+- Applying a `change` sets the size of just the trips that are due out on or after its date, and
+  applying an `away` takes its people off just the trip of its date.
+- Whatever the delays, a `finish` alters no count before its flight is due, and a trip's size alters
+  none before that trip is due out.
+- Every trip keeps its flight out and its shift, and its flight home unless the `finish` is sooner.
+- Once a finished crew's flights home have all flown, it's never counted again.
+- A crew is booked on exactly the flights of the trips that it makes.
+
+Only tested are that every such line is applied to its own crew, in the order of their dates so that
+the latest wins, and which lines are refused.
+
 Proved, of the cycles:
-- With flights on time, every crew that has started repeats itself after the combined cycle, and
-  there's no shorter time after which they all do.
+- With flights on time, every crew with no `finish` repeats itself after the combined cycle, once it
+  has started and the last trip that was given a size is home. There's no shorter time after which all
+  their rotations do.
 - The peak counts only the crews, with every flight on time. Its search covers one whole combined
-  cycle after the last crew starts, unless the calendar ends sooner, and the crews make no larger
-  meal on any later date.
+  cycle after the last start, finish or such trip, unless the calendar ends sooner, and the crews make
+  no larger meal on any later date.
 - The peak's days are exactly the searched days that reach it, in order, with none twice.
 
 Proved, of missed trips:
 - The trips that are found are exactly those of the plan's crews and visitors whose flight out lands
   in or after the minute that their flight home leaves. Each has its own group's name, and they're in
-  the order that the flights out were due.
-- On every trip, people are either aboard in the minute that their flight out lands, or the trip is
-  found. Visitors whose trip is found are never aboard.
+  the order that the flights out were due. A trip that isn't made is never found.
+- On every trip that's made, people are either aboard in the minute that their flight out lands, or
+  the trip is found. Visitors whose trip is found are never aboard.
 
 Only tested are that each trip that's found is printed once, the warning's words, the order of the
 groups on one flight, that these lines follow the other warnings, and that they change nothing in the
