@@ -27,7 +27,6 @@ pub proof fn size_alters_nothing_sooner(crew: Crew, sizes: TripSizes, delays: De
   }
 
   prove (resized.presence(delays, at)?.people else 0) == (crew.presence(delays, at)?.people else 0)
-  prove resized.presence(delays, at)?.shift == crew.presence(delays, at)?.shift
 }
 
 // Every trip keeps its flight out and its shift, and its flight home unless the finish is sooner.

@@ -179,7 +179,6 @@ pub proof fn cycle_repeats(crew: Crew, at: Minute, days: Int, later: Minute) {
   claim crew.presence(Delays(), later) == crew.presence(Delays(), at)
 
   keeps_to_schedule(crew, at)
-  keeps_to_schedule(crew, later)
   schedule_repeats(crew, at, days)
 }
 
@@ -198,5 +197,7 @@ pub proof fn schedule_repeats(crew: Crew, at: Int, days: Int) {
   // The later time is the same point of a later trip, which has the same shift.
   prove crew.full_term(trip + trips) == crew.full_term(trip) + days * 24 * 60
   prove crew.trip_due(at + days * 24 * 60) == trip + trips
+
+  // A steady crew is home from the last trip that was given a size, and later ones are all alike.
   if trip > (crew.sizes.last_entered else -1) { size_settles(crew.sizes, trip, trip + trips) }
 }

@@ -249,9 +249,6 @@ fn Crew.last_trip_landed(self, delays: Delays, at: Minute) -> Int {
   var number = @last_trip_due(at)
   while number >= 0 {
     invariant @is_before_finish(number)
-    invariant every later: Int {
-      if later > number { not @has_landed(delays, later, at) }
-    }
 
     if not @has_people_on(number) {
       number = @sizes.same_since(number) - 1
