@@ -166,6 +166,7 @@ pub fn Crew.missed_trips(self, delays: Delays) -> List<Trip> {
   }
 
   stay = @shortest_stay()
+  if delays.longest < stay { return [] }
   var missed = List<Trip>()
   for due, flies in delays.flown {
     invariant every number: Int {
