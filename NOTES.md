@@ -1,11 +1,9 @@
 # Notes
 
 ## Open questions about the spec
-- When an `away` has the wrong date, should "its next trip" pass over a trip that another line has
-  everyone away from? For now it doesn't, since that may be the trip that was meant.
-- When `finish` shortens the trip of a `change` or an `away`, which date is it "due home" for the
-  peak's search? For now it's the `finish` date. The other reading would search more dates, and find
-  a peak of the same size.
+- Should a `grounded` line also spare the warning that people will miss their trip? The ticket spares
+  "the warnings for the flights that a `grounded` line holds". For now that's only those about empty
+  flights, since rule 8 says that nobody loses a trip without a warning.
 
 ## Rules that must always hold
 1. A meal counts everyone who is aboard and awake when it's served, and nobody else.
@@ -17,7 +15,8 @@
 6. After one combined cycle, every crew with no `finish` is back on the same day of its rotation and
    the same shift.
 7. A line of the plan that can't be understood is refused, and never skipped.
-8. Nobody loses a whole trip to a delay without a warning that names them and the trip.
+8. Nobody loses a whole trip to a delay, even a `grounded` line's, without a warning that names them
+   and the trip.
 9. No trip is called missed if its flight out lands before its flight home leaves.
 10. The warning about a missed trip changes nothing in the report.
 11. A `finish`, `change` or `away` alters no count before the first flight that it applies to is due,
@@ -25,6 +24,9 @@
 12. Once a finished crew's flights home have all flown, it's never counted again.
 13. The crews alone never make a meal larger than the peak, from `--from` on.
 14. A trip that isn't made never lands, is never called missed, and books nobody on a flight.
+15. A `grounded` line moves no flight that's due before its first flight, or in or after its `until`
+    minute.
+16. While flights are grounded, nobody lands or leaves, except by a flight with its own `delay` line.
 
 ## Other rules
 - A crew doesn't rotate before the date that's entered for it, so a crew that joins next month isn't
@@ -47,8 +49,17 @@
 - A `change` that's dated before a crew arrives applies from its first trip.
 - An `away` is taken from the size that the `change` lines give its trip.
 - An `away` on a wrong date is told the date of the next trip that's due out before any `finish`, or
-  that there's none, or that it's after 9999-12-31.
-- A delay on a flight that nobody is booked on gets a warning, since its date may be mistyped.
+  that there's none, or that it's after 9999-12-31. That may be a trip that another line has everyone
+  away from.
+- A `delay` line for a flight that nobody is booked on gets a warning, since its date may be mistyped.
+  An empty flight that a `grounded` line holds gets none.
+- A `grounded` line delays its first flight, and each later one that's due before its `until` minute,
+  to that minute. A flight's own `delay` line wins, sooner or later, even for the first flight.
+- A `grounded` line is refused for whatever a `delay` line would be, if its `until` date is more than
+  30 days after its own (whatever the times of day), or if its first flight is due during another's
+  spell, up to and including the `until` minute. That's so even if that flight has a `delay` line.
+- If several `grounded` lines start during other spells, the one that starts soonest is named. Of two
+  with the same first flight, it's the one further down the plan.
 - A trip is missed when its flight out really lands in or after the minute that its flight home
   really leaves. It's judged by those two flights alone, even if an earlier trip's delay is holding
   the crew aboard. A trip that's cut short, even to one minute, isn't missed.
@@ -73,5 +84,6 @@
 - The peak is looked for from `--from` through one combined cycle (one day, if there's none), or until
   9999-12-31 if that's sooner. That cycle starts on the latest of `--from`, each `arrive` date of a
   crew, the day after each `finish`, and the day after each `away` line's trip and each `change`
-  line's first trip is due home. That goes for a `change` that alters nothing, too.
+  line's first trip is due home. That goes for a `change` that alters nothing, too. A trip that
+  `finish` shortens is due home on the `finish` date.
 - Ten lines of the peak's dates are printed, and then how many more there are.
