@@ -1,5 +1,8 @@
 // When flights really fly. One helicopter lands at a time, so a flight is known by when it's due.
-import ./calendar { Minute }
+import ./calendar { ClockTime, Minute, day_of, minute_of }
+
+// A time in which flights are grounded, from when the first is due to when they all fly.
+pub data Spell { start: Minute, until: Minute } where start < until
 
 pub type Delays {
   pub readonly flown: Map<Minute, Minute> = Map(),  // When each late flight flies, by its due time.
@@ -27,6 +30,17 @@ pub fn Delays.add(edit self, due: Minute, flies: Minute) {
 
   @longest = max(@longest, flies - due)
   @flown[due] = flies
+}
+
+// Holds the spell's flights, given the times at which they're due each day. One that's already
+// delayed keeps its own time.
+pub fn Delays.ground(edit self, spell: Spell, timetable: [ClockTime]) {
+  for day in day_of(spell.start)..day_of(spell.until) + 1 {
+    for clock in timetable {
+      due = minute_of(day, clock)
+      if spell.start <= due < spell.until and not @flown.has(due) { @add(due, spell.until) }
+    }
+  }
 }
 
 pub fn Delays.flies(self, due: Minute) -> Minute {

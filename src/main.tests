@@ -131,6 +131,29 @@ test "a missed trip's warning follows one about an empty flight, even a later on
   })
 }
 
+test "an empty flight that's grounded only gets a warning if it has its own delay" with scenarios {
+  with_tool(() => {
+    on_time = run_command("plan --from 2027-01-01")
+    plan = "{small_plan}\ngrounded 2027-01-01 early: until 2027-01-04 09:30"
+    expect run_command("- --from 2027-01-01", input: plan) == on_time
+
+    delay = "delay 2027-01-03 early: until {each("19:00", "2027-01-04 09:30")}"
+    stderr = "headcount: warning: nobody is booked on the delayed flight of Sun 2027-01-03 09:30\n"
+    expect run_command("- --from 2027-01-01", input: "{plan}\n{delay}")
+      == CommandResult { ..on_time, stderr }
+  })
+}
+
+test "a trip that's lost to a grounded line still gets its warning" with scenarios {
+  with_tool(() => {
+    delayed = "{small_plan}\n{fogbound}\ndelay 2027-01-07 early: until 2027-01-07 11:00"
+    grounded = "{small_plan}\n{fogbound.replace("delay", "grounded")}"
+    stdout = run_command("- --from 2027-01-04", input: delayed).stdout
+    stderr = fogbound_warning.replace("09:30", "11:00")  // The flight home is held too.
+    expect run_command("- --from 2027-01-04", input: grounded) == CommandResult { stdout, stderr }
+  })
+}
+
 test "a plan that's refused gets no warning about a missed trip" with scenarios {
   with_tool(() => {
     expect run_command("-", input: "{small_plan}\n{fogbound}\nmeal lunch: noon")

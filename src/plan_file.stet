@@ -2,6 +2,7 @@
 import unicode
 import ./calendar { ClockTime, Day, Minute, day_of, day_text, last_day, minute_of }
 import ./crews { Crew, Shift, Shifts, Trip, Visitors }
+import ./delays { Spell }
 import ./entries { Entry, Mistake }
 import ./galley { Galley, Meal, Seats, WakingHours }
 import ./plans { Plan }
@@ -30,7 +31,7 @@ fn read_plan(lines: [Entry]) -> Plan {
   claim if succeeds {
     every entry in lines {
       entry.kind is "seats" | "flight" | "meal" | "awake" | "crew" | "change" | "away" | "visitors"
-        | "delay"
+        | "delay" | "grounded"
     }
   }
 
@@ -68,14 +69,18 @@ fn read_plan(lines: [Entry]) -> Plan {
       "delay" => {
         late = read_delay(entry, flights)
         plan.delays.add(late.due, late.flies)
+        plan.own_delays.push(late.due)
       }
+      "grounded" => {}  // These are applied last, so that a flight's own `delay` line wins.
       else => fail entry.expected(
-        "seats, meal, awake, flight, crew, change, away, visitors or delay",
+        "seats, meal, awake, flight, crew, change, away, visitors, delay or grounded",
         entry.kind,
       )
     }
   }
 
+  timetable = flights.values()
+  for spell in read_spells(lines, flights) { plan.delays.ground(spell, timetable) }
   plan
 }
 
@@ -330,4 +335,18 @@ fn read_delay(entry: Entry, flights: Flights) -> LateFlight {
   }
 
   LateFlight { due, flies }
+}
+
+fn read_spells(lines: [Entry], flights: Flights) -> List<Spell> {
+  var spells = List<Spell>()
+  for entry in lines {
+    if entry.kind == "grounded" { spells.push(read_spell(entry, flights)) }
+  }
+
+  spells
+}
+
+fn read_spell(entry: Entry, flights: Flights) -> Spell {
+  first = read_delay(entry, flights)
+  Spell { start: first.due, until: first.flies }
 }

@@ -217,6 +217,46 @@ test "a mistake in a delay is named" {
     == "2: 'delay 2027-01-18 Early' is already on line 1"
 }
 
+// The delays of a plan that has these lines, and flights at 15:00 and 09:30.
+fn late_flights(lines: [Str]) -> Map<Minute, Minute> {
+  parse("{lines.join("\n")}\nseats: 40\nflight late: 15:00\nflight early: 09:30").delays.flown
+}
+
+test "a grounded line holds its flight, and each later one that's due before its until minute" {
+  expect late_flights(["grounded 2027-01-11 late: until 2027-01-12 15:00"]) == late_flights([
+    "delay 2027-01-11 late: until 2027-01-12 15:00",
+    "delay 2027-01-12 early: until 2027-01-12 15:00",
+  ])
+
+  date = each("0000-01-01", "1969-12-31", "9999-12-31")
+  expect late_flights(["Grounded {date} EARLY: until 15:01"])
+    == late_flights(["delay {date} early: until 15:01", "delay {date} late: until 15:01"])
+}
+
+test "a flight's own delay wins over a grounded line, sooner or later, and in either order" {
+  (own, other) = each(("early", "late"), ("late", "early"))
+  delay = "delay 2027-01-11 {own}: until {each("16:00", "18:00", "2027-03-01 10:00")}"
+  grounded = "grounded 2027-01-11 early: until 18:00"
+  expected = late_flights([delay, "delay 2027-01-11 {other}: until 18:00"])
+  expect late_flights([delay, grounded]) == expected
+  expect late_flights([grounded, delay]) == expected
+}
+
+test "a grounded line is refused for whatever a delay would be" {
+  rest = each(
+    "2027-01-18 early: until 09:30",
+    "2027-01-18 early: until 2027-01-17 14:00",
+    "2027-01-18 early: until 2027-01-32 14:00",
+    "2027-01-18 early: until 24:00",
+    "2027-01-18 early: 2 hours",
+    "2027-01-18 late: until 18:00",
+    "2027-02-30 early: until 18:00",
+    "2027-01-18: until 18:00",
+  )
+  expect refusal("grounded {rest}").starts_with("1: ")
+  expect refusal("grounded {rest}") == refusal("delay {rest}")
+}
+
 expect refusal("flight other: 9:30") == "3: another flight is due at the same minute"
 
 const every_kind_of_line: Text =
@@ -225,6 +265,7 @@ const every_kind_of_line: Text =
     + "{auditors}, shift night\n"
     + "change 2027-01-10 Divers: people 8\naway 2027-02-07 Divers: people 2\n"
     + "# Fog\ndelay 2027-01-14 early: until 2027-01-15 14:00\n"
+    + "grounded 2027-01-21 early: until 2027-01-23 08:00\n"
 
 test "no kind of line can be repeated, however it's capitalized or spaced" {
   line = each(every_kind_of_line.lines().filter(text => not text.starts_with("#")))

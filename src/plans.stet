@@ -10,6 +10,7 @@ pub data Plan {
   crews: List<Crew> = [],
   visitors: List<Visitors> = [],
   delays: Delays = Delays(),
+  own_delays: List<Minute> = [],  // The due times of the flights that have their own `delay` lines.
 }
 
 // The number of people who are aboard and awake when a meal is served.
@@ -89,9 +90,9 @@ pub fn Plan.second_sitting_days(self, dates: Span) -> List<Day> {
   found
 }
 
-// The due times of the delayed flights that carry nobody, whose dates may have been mistyped.
+// The due times of the `delay` lines' flights that carry nobody, whose dates may be mistyped.
 pub fn Plan.empty_delays(self) -> List<Minute> {
-  @delays.flown.keys().filter(due => {
+  @own_delays.filter(due => {
     not @crews.any(crew => crew.is_booked_on(due))
       and not @visitors.any(party => party.trip.is_booked_on(due))
   })
