@@ -1,12 +1,14 @@
 // Reads the text of a plan. README.md describes its lines.
 import unicode
-import ./calendar { ClockTime, Day, Minute, day_of, day_text, last_day, minute_of }
+import ./calendar { ClockTime, Day, Minute, day_of, day_text, last_day, minute_of, minute_text }
 import ./crews { Crew, Shift, Shifts, Trip, Visitors }
 import ./delays { Spell }
 import ./entries { Entry, Mistake }
 import ./galley { Galley, Meal, Seats, WakingHours }
 import ./plans { Plan }
 import ./trip_sizes { People, TripSizes }
+
+const max_days_grounded = 30  // Any more is taken for a typing mistake.
 
 // The time at which each helicopter is due every day, by its name in lower case.
 type Flights = Map<Text, ClockTime>
@@ -80,7 +82,7 @@ fn read_plan(lines: [Entry]) -> Plan {
   }
 
   timetable = flights.values()
-  for spell in read_spells(lines, flights) { plan.delays.ground(spell, timetable) }
+  for line in read_grounded_lines(lines, flights) { plan.delays.ground(line.spell, timetable) }
   plan
 }
 
@@ -337,16 +339,42 @@ fn read_delay(entry: Entry, flights: Flights) -> LateFlight {
   LateFlight { due, flies }
 }
 
-fn read_spells(lines: [Entry], flights: Flights) -> List<Spell> {
-  var spells = List<Spell>()
+data GroundedLine { entry: Entry, spell: Spell }
+
+// In the order that they start.
+fn read_grounded_lines(lines: [Entry], flights: Flights) -> List<GroundedLine> {
+  var grounded = List<GroundedLine>()
   for entry in lines {
-    if entry.kind == "grounded" { spells.push(read_spell(entry, flights)) }
+    if entry.kind == "grounded" {
+      grounded.push(GroundedLine { entry, spell: read_spell(entry, flights) })
+    }
   }
 
-  spells
+  grounded.sort_by(line => line.spell.start)
+  refuse_overlaps(grounded)
+  grounded
+}
+
+// A spell can't even start in another's `until` minute, since that one's flights all fly then.
+fn refuse_overlaps(in_order: [GroundedLine]) {
+  for index in 1..in_order.size {
+    earlier = in_order[index - 1]
+    later = in_order[index]
+    if later.spell.start <= earlier.spell.until {
+      fail later.entry.mistake(
+        "line {earlier.entry.line} already grounds flights until {minute_text(earlier.spell.until)}"
+      )
+    }
+  }
 }
 
 fn read_spell(entry: Entry, flights: Flights) -> Spell {
   first = read_delay(entry, flights)
+  if day_of(first.flies) - day_of(first.due) > max_days_grounded {
+    fail entry.mistake(
+      "the 'until' date is more than {max_days_grounded} days after the line's own"
+    )
+  }
+
   Spell { start: first.due, until: first.flies }
 }

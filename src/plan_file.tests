@@ -257,6 +257,39 @@ test "a grounded line is refused for whatever a delay would be" {
   expect refusal("grounded {rest}") == refusal("delay {rest}")
 }
 
+test "flights are grounded until 30 days later at most, whatever the time of day" {
+  time = each("00:00", "09:30", "23:59")
+  expect refusal("grounded 2027-01-11 early: until 2027-02-10 {time}") == "accepted"
+  expect refusal("grounded 2027-01-11 early: until {each("2027-02-11", "9999-12-31")} {time}")
+    == "1: the 'until' date is more than 30 days after the line's own"
+}
+
+test "a grounded line that starts in another's spell, or as it ends, is refused in either order" {
+  time = each("09:30", "09:31", "23:59")
+  earlier = "grounded 2027-01-11 early: until 2027-01-13 {time}"
+  later = "grounded 2027-01-13 early: until 16:00"
+  between =
+    each("", "grounded 2027-03-01 early: until 10:00", "delay 2027-01-13 early: until 10:00")
+  reason = "already grounds flights until Wed 2027-01-13 {time}"
+  expect refusal("{earlier}\n{between}\n{later}") == "3: line 1 {reason}"
+  expect refusal("{later}\n{between}\n{earlier}") == "1: line 3 {reason}"
+}
+
+test "a grounded line may start a minute after another ends" {
+  lines = ["2027-01-12 early: until 10:00", "2027-01-11 late: until 2027-01-12 09:29"]
+  expect late_flights(["grounded {lines[0]}", "grounded {lines[1]}"])
+    == late_flights(["delay {lines[0]}", "delay {lines[1]}"])
+}
+
+test "of several grounded lines that start in another's spell, the soonest is named" {
+  expect refusal("""
+    grounded 2027-01-15 early: until 10:00
+    grounded 2027-01-13 early: until 10:00
+    grounded 2027-01-11 early: until 2027-01-20 10:00
+    """)
+    == "2: line 3 already grounds flights until Wed 2027-01-20 10:00"
+}
+
 expect refusal("flight other: 9:30") == "3: another flight is due at the same minute"
 
 const every_kind_of_line: Text =
