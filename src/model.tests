@@ -32,17 +32,23 @@ pub data Group {
   away: [Few?; 3],
 }
 
+pub data Grounding { date: Date, flight: Flight, hours: HoursLate }
+
 pub data World {
   seats: Few,
   meal_hours: [Hour; 4],
   waking: [(Hour, HoursAwake); 2],  // When each shift wakes, and for how many hours.
   groups: [Group?; 4],
   delays: List<(Date, Flight, HoursLate)>,
+  groundings: [Grounding?; 3],
 }
 
 const days_compared = 24
 const meal_names: [Str; 4] = ["breakfast", "lunch", "dinner", "midnight"]
 const shift_names: [Str; 2] = ["day", "night"]
+
+const flight_lines: Text =
+  List.filled_by(4, flight => "flight f{flight}: {flight * 6}:00\n").join("")
 
 // Hours are counted from the start of 2027.
 fn due_hour(date: Int, flight: Flight) -> Int { (date - 1) * 24 + flight * 6 }
@@ -105,9 +111,42 @@ fn Group.stays_made(self, days: Int) -> List<Stay> { @stays(days).filter(stay =>
 
 fn Group.stays_with_away(self) -> List<Stay> { @stays(31).filter(stay => stay.away > 0) }
 
-fn World.hours_late(self) -> Map<Int, Int> {
+fn until_text(hour: Int) -> Text { "until {date_text(hour / 24 + 1)} {hour % 24}:00" }
+
+fn Grounding.start(self) -> Int { due_hour(@date, @flight) }
+fn Grounding.end(self) -> Int { @start() + @hours }
+
+fn Grounding.starts_during(self, other: Grounding) -> Bool {
+  other.start() <= @start() <= other.end()
+}
+
+fn Grounding.line(self) -> Text { "grounded {flight_text(@start())}: {until_text(@end())}\n" }
+
+// This leaves out those that a plan would be refused for.
+fn World.entered_groundings(self) -> List<Grounding> {
+  var entered = List<Grounding>()
+  for next in @groundings.filter_map(slot => slot) {
+    if not entered.any(other => next.starts_during(other) or other.starts_during(next)) {
+      entered.push(next)
+    }
+  }
+
+  entered
+}
+
+fn World.entered_delays(self) -> Map<Int, Int> {
   var late = Map<Int, Int>()
   for (date, flight, hours) in @delays { late[due_hour(date, flight)] = hours }
+  late
+}
+
+fn World.hours_late(self) -> Map<Int, Int> {
+  var late = Map<Int, Int>()
+  for fog in @entered_groundings() {
+    for due in fog.start()..fog.end() by 6 { late[due] = fog.end() - due }
+  }
+
+  for due, hours in @entered_delays() { late[due] = hours }
   late
 }
 
@@ -133,8 +172,7 @@ fn Group.lines(self, name: Int) -> Text {
 }
 
 pub fn World.plan_text(self) -> Text {
-  var text = "seats: {@seats}\n"
-  for flight in 0..4 { text += "flight f{flight}: {flight * 6}:00\n" }
+  var text = "seats: {@seats}\n{flight_lines}"
   for meal, hour in @meal_hours { text += "meal {meal_names[meal]}: {hour}:00\n" }
   for shift, (wakes, hours) in @waking {
     text += "awake {shift_names[shift]}: {wakes}:00 to {(wakes + hours) % 24}:00\n"
@@ -144,9 +182,9 @@ pub fn World.plan_text(self) -> Text {
     if slot is some(group) { text += group.lines(name) }
   }
 
-  for due, hours in @hours_late() {
-    until = "{date_text((due + hours) / 24 + 1)} {(due + hours) % 24}:00"
-    text += "delay {flight_text(due)}: until {until}\n"
+  for fog in @entered_groundings() { text += fog.line() }
+  for due, hours in @entered_delays() {
+    text += "delay {flight_text(due)}: {until_text(due + hours)}\n"
   }
 
   text
@@ -208,8 +246,7 @@ test "one more change or away is refused exactly when the model has no room for 
   people: Few,
 ) {
   crew = Group { ..group, is_visiting: false, away: [none; 3] }
-  flights = List.filled_by(4, flight => "flight f{flight}: {flight * 6}:00\n").join("")
-  rest = "seats: 1\n{flights}{crew.lines(0)}"
+  rest = "seats: 1\n{flight_lines}{crew.lines(0)}"
   for date in 1..=31 {
     coming = crew.stays(date + 8).filter(stay => stay.outward >= due_hour(date, 0))
     can_change = not coming.is_empty() and not crew.entered_changes().has(date)
@@ -217,6 +254,23 @@ test "one more change or away is refused exactly when the model has no room for 
     expect is_accepted("change {date_text(date)} 0: people {people}\n{rest}") == can_change
     expect is_accepted("away {date_text(date)} 0: people {people}\n{rest}") == can_be_away
   }
+}
+
+test "grounded lines are refused exactly when one starts during another, and that one is named" (
+  slots: [Grounding?; 4],
+) {
+  fogs = slots.filter_map(slot => slot)
+
+  // Each starts during its own spell.
+  is_wrong = fogs.map(fog => fogs.count(other => fog.starts_during(other)) > 1)
+  _ = plan_file.parse(
+    "{fogs.map(fog => fog.line()).join("")}seats: 1\n{flight_lines}"
+  ) catch mistake {
+    expect mistake.line is some(line) and is_wrong[line - 1]
+    return
+  }
+
+  expect not is_wrong.has(true)
 }
 
 fn is_accepted(text: Str) -> Bool {
@@ -254,7 +308,7 @@ test "the combined cycle is the first time that every crew repeats itself" (worl
 }
 
 fn World.rotations(self) -> World {
-  var rotations = World { ..self, delays: [] }
+  var rotations = World { ..self, delays: [], groundings: [none; 3] }
   for edit slot in rotations.groups {
     if slot?.is_visiting == true { slot = none }
   }
@@ -458,7 +512,7 @@ fn Group.missed_at(self, name: Int, due: Int, late: Map<Int, Int>) -> List<Text>
 pub fn World.warnings(self, is_upside_down: Bool) -> List<Text> {
   groups = @groups.filter_map(slot => slot)
   late = @hours_late()
-  var empty = late.keys().filter(due => not groups.any(group => group.flies_at(due)))
+  var empty = @entered_delays().keys().filter(due => not groups.any(group => group.flies_at(due)))
   var names: List<Int> = [0, 1, 2, 3]
   if is_upside_down {
     empty.reverse()
