@@ -6,6 +6,9 @@ import ./delays { Delays }
 import ./multiples { Exactly }
 import ./trip_sizes { Headcount, People, TripSizes, size_settles }
 
+// About this many delays can be looked through in the time that it takes to look up one trip.
+const delays_per_trip = 32
+
 pub type Shift = day | night
 pub type Shifts = List<Shift> where it.size > 0
 
@@ -209,7 +212,25 @@ fn Crew.people_aboard(self, delays: Delays, at: Minute) -> Headcount {
 
   // An earlier trip only lasts until now if its flight home is overdue.
   if last == 0 or @trip(last - 1).departure + delays.longest <= at { return people }
+
+  // Grounded flights make many delays, but none that's long, so it's quicker to go by the trips.
+  if delays.longest < delays.flown.size / delays_per_trip * @rotation_days() * minutes_per_day {
+    return max(people, @people_held_before(last, delays, at))
+  }
+
   max(people, @people_held(delays, at))
+}
+
+// The size of the largest trip before this one that's still aboard.
+fn Crew.people_held_before(self, last: Int, delays: Delays, at: Minute) -> Headcount {
+  var largest: Headcount = 0
+  for number in reverse 0..last {
+    trip = @trip(number)
+    if trip.departure + delays.longest <= at { break }
+    if trip.is_aboard(delays, at) { largest = max(largest, @sizes.on_trip(number)) }
+  }
+
+  largest
 }
 
 // The size of the largest trip that's aboard with its flight home overdue.

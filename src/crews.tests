@@ -145,6 +145,16 @@ test "of the trips that are aboard at once the largest counts, on the latest one
   expect crew.presence(late, minute("2027-02-10 15:00")) == Presence { people, shift: :night }
 }
 
+test "a crew that's held over several trips counts the same, however many others are late" {
+  var crew = drillers()
+  crew.sizes.change(1, 12)
+  var late = delays_of([("2027-01-18 15:00", "2027-04-10 15:00")])
+  for due in 0..each(0, 1000) { late.add(due, due + 1) }
+  expect crew.presence(late, minute(each("2027-03-16 12:00", "2027-04-10 14:59")))
+    == Presence { people: 20, shift: :day }
+  expect crew.presence(late, minute("2027-04-10 15:00")) is none
+}
+
 fn away_from(trips: [Int]) -> Crew {
   var crew = drillers()
   for trip in trips { crew.sizes.leave_off(trip, 20) }

@@ -78,3 +78,22 @@ awk 'BEGIN {
 }' | sort -r >> plan
 timeout 60 "$PROGRAM" plan --from 2000-01-01 --days 500000 > out
 test "$(grep -c '^[A-Z][a-z][a-z] [0-9-]*\(  \*1000000000\)\{3\}  *0$' out)" = 500000
+
+# Nor must a flight in every minute that's grounded for most of each month, which is 466,548 delays.
+cat > plan <<PLAN
+seats: 24
+crew Held: people 24, on 1 day, off 1 day, arrive 2026-12-31 f0
+PLAN
+awk 'BEGIN {
+  for (minute = 0; minute < 1440; minute++) {
+    printf "flight f%d: %d:%02d\n", minute, minute / 60, minute % 60
+  }
+  for (month = 1; month <= 12; month++) {
+    printf "grounded 2027-%02d-01 f0: until 2027-%02d-27 23:59\n", month, month
+  }
+}' >> plan
+timeout 60 "$PROGRAM" plan --from 2027-01-01 --days 31 --ahead 2900000 > out 2> err
+# The crew is held for 27 days, and then makes its trips of January 28 and 30.
+test "$(grep -c '^... 2027-01-..\(  *24\)\{3\}  *0$' out)" = 29
+test "$(grep -c 'will miss the trip' err)" = $((12 * 13))
+test "$(wc -l < err)" -eq $((12 * 13))
