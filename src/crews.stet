@@ -223,8 +223,19 @@ fn Crew.people_aboard(self, delays: Delays, at: Minute) -> Headcount {
 
 // The size of the largest trip before this one that's still aboard.
 fn Crew.people_held_before(self, last: Int, delays: Delays, at: Minute) -> Headcount {
+  proved require @is_planned(last)
+  claim result == 0 or @has_trip_aboard(delays, at, result)
+  claim every earlier: Int {
+    if earlier < last and @is_on_trip(delays, earlier, at) { @sizes.size_of(earlier) <= result }
+  }
+
   var largest: Headcount = 0
   for number in reverse 0..last {
+    invariant largest == 0 or @has_trip_aboard(delays, at, largest)
+    invariant every seen: Int {
+      if number <= seen < last and @is_on_trip(delays, seen, at) { @sizes.size_of(seen) <= largest }
+    }
+
     trip = @trip(number)
     if trip.departure + delays.longest <= at { break }
     if trip.is_aboard(delays, at) { largest = max(largest, @sizes.on_trip(number)) }
