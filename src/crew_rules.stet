@@ -110,6 +110,45 @@ pub spec fn Crew.makes(self, trip: Trip) -> Bool {
   @is_made(number) and @is_trip(trip, number)
 }
 
+pub spec fn Trip.keeps_to(self, timetable: [ClockTime]) -> Bool {
+  is_flight_due(timetable, @arrival) and is_flight_due(timetable, @departure)
+}
+
+// Whether each flight that the crew's line names is one of these.
+pub spec fn Crew.keeps_to(self, timetable: [ClockTime]) -> Bool {
+  timetable.has(@arrives)
+    and timetable.has(@leaves)
+    and if @finish is some(finish) { is_flight_due(timetable, finish) } else { true }
+}
+
+// A crew's count and its shift only change when a flight flies.
+pub proof fn only_a_flight_moves_crew(
+  crew: Crew,
+  delays: Delays,
+  timetable: [ClockTime],
+  at: Minute,
+  later: Minute,
+) {
+  require crew.keeps_to(timetable) and at <= later
+  require every due: Minute {
+    if is_flight_due(timetable, due) { not (at < delays.real_time(due) <= later) }
+  }
+
+  claim crew.presence(delays, later) == crew.presence(delays, at)
+
+  prove every trip: Int { is_flight_due(timetable, crew.due_out(trip)) }
+  prove every trip: Int { is_flight_due(timetable, crew.due_home(trip)) }
+  prove every trip: Int {
+    crew.has_landed(delays, trip, later) == crew.has_landed(delays, trip, at)
+  }
+
+  prove every trip: Int {
+    crew.is_on_trip(delays, trip, later) == crew.is_on_trip(delays, trip, at)
+  }
+
+  prove (crew.presence(delays, later)?.people else 0) == (crew.presence(delays, at)?.people else 0)
+}
+
 // The shift that the rotation alone gives the crew, or none in its time off.
 pub spec fn Crew.scheduled_shift(self, at: Int) -> Shift? {
   trip = @trip_due(at)

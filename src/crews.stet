@@ -2,7 +2,7 @@
 part crew_changes, crew_rules, shortest_cycle
 
 import ./calendar { ClockTime, Day, Days, Minute, day_after, minute_of, minutes_per_day }
-import ./delays { Delays }
+import ./delays { Delays, is_flight_due }
 import ./multiples { Exactly }
 import ./trip_sizes { Headcount, People, TripSizes, size_settles }
 

@@ -4,6 +4,19 @@ import ./calendar { ClockTime, Minute, day_of, minute_of }
 // A time in which flights are grounded, from when the first is due to when they all fly.
 pub data Spell { start: Minute, until: Minute } where start < until
 
+pub spec fn Spell.has(self, at: Int) -> Bool { @start <= at < @until }
+
+// Whether each starts after all those before it have ended.
+pub spec fn are_apart(spells: [Spell]) -> Bool {
+  every later in 0..spells.size {
+    every earlier in 0..later { spells[earlier].until < spells[later].start }
+  }
+}
+
+pub spec fn is_flight_due(timetable: [ClockTime], at: Int) -> Bool {
+  any clock in timetable { clock == at.floor_mod(24 * 60) }
+}
+
 pub type Delays {
   pub readonly flown: Map<Minute, Minute> = Map(),  // When each late flight flies, by its due time.
   pub readonly longest: Int = 0,                    // In minutes.
@@ -35,12 +48,40 @@ pub fn Delays.add(edit self, due: Minute, flies: Minute) {
 // Holds the spell's flights, given the times at which they're due each day. One that's already
 // delayed keeps its own time.
 pub fn Delays.ground(edit self, spell: Spell, timetable: [ClockTime]) {
+  // Just those flights move, and they all fly as the spell ends.
+  claim every at: Minute {
+    @flown.get(at) == (old self).if_grounded(at, spell, timetable)
+  }
+
   for day in day_of(spell.start)..day_of(spell.until) + 1 {
-    for clock in timetable {
+    invariant every at: Minute {
+      if at < day * 24 * 60 {
+        @flown.get(at) == (old self).if_grounded(at, spell, timetable)
+      } else {
+        @flown.get(at) == (old @flown).get(at)
+      }
+    }
+
+    spec before = self
+    for done, clock in timetable {
+      invariant every at: Minute {
+        if at.floor_div(24 * 60) == day {
+          @flown.get(at) == before.if_grounded(at, spell, timetable[..done])
+        } else {
+          @flown.get(at) == before.flown.get(at)
+        }
+      }
+
       due = minute_of(day, clock)
       if spell.start <= due < spell.until and not @flown.has(due) { @add(due, spell.until) }
     }
   }
+}
+
+// When a flight would fly if the spell were grounded, or none if it would be on time.
+spec fn Delays.if_grounded(self, due: Minute, spell: Spell, timetable: [ClockTime]) -> Minute? {
+  if @flown.has(due) { return @flown.get(due) }
+  if spell.has(due) and is_flight_due(timetable, due) { some(spell.until) } else { none }
 }
 
 pub fn Delays.flies(self, due: Minute) -> Minute {

@@ -2,7 +2,7 @@
 import unicode
 import ./calendar { ClockTime, Day, Minute, day_of, day_text, last_day, minute_of, minute_text }
 import ./crews { Crew, Shift, Shifts, Trip, Visitors }
-import ./delays { Spell }
+import ./delays { Spell, are_apart, is_flight_due }
 import ./entries { Entry, Mistake }
 import ./galley { Galley, Meal, Seats, WakingHours }
 import ./plans { Plan }
@@ -45,10 +45,19 @@ fn read_plan(lines: [Entry]) -> Plan {
 
   // No flight is late unless a line says so.
   claim if succeeds {
-    result.delays.flown.size == lines.count(entry => entry.kind == "delay")
+    result.own_delays.size == lines.count(entry => entry.kind == "delay")
+      and every due in result.own_delays { has_delay_line(lines, read_flights(lines), due) }
   }
 
-  // None of those lines, and no delay, is left out.
+  claim if succeeds {
+    read_spells(lines, read_flights(lines)) returns spells
+      and result.is_grounded(spells, read_flights(lines).values())
+  }
+
+  // Everyone travels by the plan's flights, so nobody gets around a `grounded` line.
+  claim if succeeds { result.keeps_to(read_flights(lines).values()) }
+
+  // No crew, visit or delay is left out.
   claim if succeeds {
     every entry in lines {
       is_in_plan(entry, read_flights(lines), read_size_lines(lines), result)
@@ -61,6 +70,9 @@ fn read_plan(lines: [Entry]) -> Plan {
   var plan = Plan { galley: Galley { seats: read_seats(lines) } }
   for done, entry in lines {
     invariant every earlier in lines[..done] { is_in_plan(earlier, flights, size_lines, plan) }
+    invariant every due: Minute { plan.delays.flown.has(due) == plan.own_delays.has(due) }
+    invariant every due in plan.own_delays { has_delay_line(lines, flights, due) }
+    invariant plan.keeps_to(flights.values())
 
     match entry.kind {
       "seats" | "flight" | "change" | "away" => {}  // These were read first.
@@ -73,7 +85,7 @@ fn read_plan(lines: [Entry]) -> Plan {
         plan.delays.add(late.due, late.flies)
         plan.own_delays.push(late.due)
       }
-      "grounded" => {}  // These are applied last, so that a flight's own `delay` line wins.
+      "grounded" => {}  // These are read last.
       else => fail entry.expected(
         "seats, meal, awake, flight, crew, change, away, visitors, delay or grounded",
         entry.kind,
@@ -81,8 +93,7 @@ fn read_plan(lines: [Entry]) -> Plan {
     }
   }
 
-  timetable = flights.values()
-  for line in read_grounded_lines(lines, flights) { plan.delays.ground(line.spell, timetable) }
+  plan.ground(read_spells(lines, flights), flights.values())
   plan
 }
 
@@ -94,6 +105,12 @@ spec fn is_in_plan(entry: Entry, flights: Flights, size_lines: SizeLines, plan: 
     "delay" =>
       read_delay(entry, flights) returns late and plan.delays.flown.get(late.due) == late.flies
     else => true
+  }
+}
+
+spec fn has_delay_line(lines: [Entry], flights: Flights, due: Minute) -> Bool {
+  any entry in lines {
+    entry.kind == "delay" and read_delay(entry, flights) returns late and late.due == due
   }
 }
 
@@ -167,6 +184,8 @@ fn read_name(entry: Entry) -> Text {
 }
 
 fn flight_time(entry: Entry, name: Str, flights: Flights) -> ClockTime {
+  claim if succeeds { flights.values().has(result) }
+
   flights.get(unicode.name_key(name)) else fail entry.mistake("no flight is named '{name}'")
 }
 
@@ -177,6 +196,8 @@ fn read_booking(entry: Entry, text: Str, flights: Flights) -> (Day, ClockTime) {
 }
 
 fn read_due_time(entry: Entry, text: Str, flights: Flights) -> Minute {
+  claim if succeeds { is_flight_due(flights.values(), result) }
+
   (day, clock) = read_booking(entry, text, flights)
   minute_of(day, clock)
 }
@@ -194,6 +215,8 @@ fn read_shifts(entry: Entry, text: Str) -> Shifts {
 }
 
 fn read_crew(entry: Entry, flights: Flights, size_lines: SizeLines) -> Crew {
+  claim if succeeds { result.keeps_to(flights.values()) }
+
   details = entry.details(["people", "on", "off", "arrive", "leave", "shifts", "finish"])
   (first_day, arrives) = read_booking(entry, details.required("arrive"), flights)
   homeward = details.optional("leave")
@@ -307,6 +330,8 @@ fn leave_off(edit crew: Crew, line: SizeLine) {
 }
 
 fn read_visitors(entry: Entry, flights: Flights) -> Visitors {
+  claim if succeeds { result.trip.keeps_to(flights.values()) }
+
   details = entry.details(["people", "arrive", "leave", "shift"])
   trip = Trip {
     arrival: read_due_time(entry, details.required("arrive"), flights),
@@ -342,9 +367,37 @@ fn read_delay(entry: Entry, flights: Flights) -> LateFlight {
 data GroundedLine { entry: Entry, spell: Spell }
 
 // In the order that they start.
-fn read_grounded_lines(lines: [Entry], flights: Flights) -> List<GroundedLine> {
+fn read_spells(lines: [Entry], flights: Flights) -> List<Spell> {
+  // These are the spells of the `grounded` lines, and no others.
+  claim if succeeds {
+    every entry in lines {
+      if entry.kind == "grounded" {
+        read_spell(entry, flights) returns spell and result.has(spell)
+      }
+    }
+  }
+
+  claim if succeeds {
+    every spell in result {
+      any entry in lines {
+        entry.kind == "grounded" and read_spell(entry, flights) returns own and own == spell
+      }
+    }
+  }
+
+  claim if succeeds {
+    result.size == lines.count(entry => entry.kind == "grounded") and are_apart(result)
+  }
+
   var grounded = List<GroundedLine>()
-  for entry in lines {
+  for done, entry in lines {
+    invariant every earlier in lines[..done] {
+      if earlier.kind == "grounded" {
+        read_spell(earlier, flights) returns spell
+          and grounded.has(GroundedLine { entry: earlier, spell })
+      }
+    }
+
     if entry.kind == "grounded" {
       grounded.push(GroundedLine { entry, spell: read_spell(entry, flights) })
     }
@@ -352,11 +405,15 @@ fn read_grounded_lines(lines: [Entry], flights: Flights) -> List<GroundedLine> {
 
   grounded.sort_by(line => line.spell.start)
   refuse_overlaps(grounded)
-  grounded
+  grounded.map(line => line.spell)
 }
 
 // A spell can't even start in another's `until` minute, since that one's flights all fly then.
 fn refuse_overlaps(in_order: [GroundedLine]) {
+  claim succeeds == every j in 0..in_order.size {
+    every i in 0..j { in_order[i].spell.until < in_order[j].spell.start }
+  }
+
   for index in 1..in_order.size {
     earlier = in_order[index - 1]
     later = in_order[index]
@@ -369,6 +426,14 @@ fn refuse_overlaps(in_order: [GroundedLine]) {
 }
 
 fn read_spell(entry: Entry, flights: Flights) -> Spell {
+  // A line is read as a `delay` would be, and only refused besides if it runs over 30 days.
+  claim if read_delay(entry, flights) returns late
+      and late.flies.floor_div(24 * 60) <= late.due.floor_div(24 * 60) + 30 {
+    succeeds and result.start == late.due and result.until == late.flies
+  } else {
+    fails
+  }
+
   first = read_delay(entry, flights)
   if day_of(first.flies) - day_of(first.due) > max_days_grounded {
     fail entry.mistake(

@@ -1,7 +1,9 @@
 // All that the galley manager has entered, and the headcounts that follow from it.
-import ./calendar { Day, Minute, Span, is_rising, minute_of }
+part grounding
+
+import ./calendar { ClockTime, Day, Minute, Span, is_rising, minute_of }
 import ./crews { Crew, Presence, Shift, Trip, Visitors }
-import ./delays { Delays }
+import ./delays { Delays, Spell, are_apart, is_flight_due }
 import ./galley { Galley, Meal }
 import ./trip_sizes { People }
 

@@ -1,0 +1,100 @@
+// What `grounded` lines do to a plan, and what they must never do.
+part of plans
+
+// This comes after the `delay` lines, so that a flight's own line wins.
+pub fn Plan.ground(edit self, spells: [Spell], timetable: [ClockTime]) {
+  proved require every due: Minute { @delays.flown.has(due) == @own_delays.has(due) }
+  claim identical(self, Plan { ..old self, delays: @delays })
+  claim every due, flies in (old @delays).flown { @delays.flown.get(due) == flies }
+  claim @is_grounded(spells, timetable)
+
+  for done, spell in spells {
+    invariant every due, flies in (old @delays).flown { @delays.flown.get(due) == flies }
+    invariant @is_grounded(spells[..done], timetable)
+
+    @delays.ground(spell, timetable)
+  }
+}
+
+// Whether the flights with no `delay` line are late exactly when they're due in a spell, and until
+// that ends.
+pub spec fn Plan.is_grounded(self, spells: [Spell], timetable: [ClockTime]) -> Bool {
+  every due: Minute {
+    @own_delays.has(due)
+      or if @delays.flown.get(due) is some(flies) {
+        any spell in spells { spell.has(due) and flies == spell.until }
+      } else {
+        not is_flight_due(timetable, due) or every spell in spells { not spell.has(due) }
+      }
+  }
+}
+
+// A flight with no `delay` line flies as its spell ends, and on time if it isn't due in one.
+pub proof fn spells_move_only_their_flights(
+  plan: Plan,
+  spells: [Spell],
+  timetable: [ClockTime],
+  due: Minute,
+) {
+  require plan.is_grounded(spells, timetable) and are_apart(spells)
+  require is_flight_due(timetable, due) and not plan.own_delays.has(due)
+  claim every spell in spells {
+    if spell.start <= due < spell.until { plan.delays.flies(due) == spell.until }
+  }
+
+  claim if spells.all(spell => due < spell.start or due >= spell.until) {
+    plan.delays.flies(due) == due
+  }
+}
+
+// While flights are grounded, none flies unless it has its own `delay` line.
+pub proof fn nothing_flies_in_a_spell(
+  plan: Plan,
+  spells: [Spell],
+  timetable: [ClockTime],
+  due: Minute,
+) {
+  require plan.is_grounded(spells, timetable) and are_apart(spells)
+  require is_flight_due(timetable, due)
+  claim every spell in spells {
+    if spell.start <= plan.delays.flies(due) < spell.until { plan.own_delays.has(due) }
+  }
+}
+
+pub spec fn Plan.keeps_to(self, timetable: [ClockTime]) -> Bool {
+  @crews.all(crew => crew.keeps_to(timetable))
+    and @visitors.all(party => party.trip.keeps_to(timetable))
+}
+
+// So in each minute of a spell, everyone is where they were a minute ago, unless such a flight
+// flies.
+pub proof fn nobody_moves_in_a_spell(
+  plan: Plan,
+  spells: [Spell],
+  timetable: [ClockTime],
+  before: Minute,
+  at: Minute,
+) {
+  require plan.is_grounded(spells, timetable) and are_apart(spells) and plan.keeps_to(timetable)
+  require spells.any(spell => spell.start <= at < spell.until) and before == at - 1
+  require every due in plan.own_delays { plan.delays.flies(due) != at }
+  claim every crew in plan.crews {
+    crew.presence(plan.delays, at) == crew.presence(plan.delays, before)
+  }
+
+  claim every party in plan.visitors {
+    party.shift_at(plan.delays, at) == party.shift_at(plan.delays, before)
+  }
+
+  prove every due: Minute {
+    if is_flight_due(timetable, due) { plan.delays.real_time(due) != at }
+  } by {
+    nothing_flies_in_a_spell(plan, spells, timetable, due)
+  }
+
+  prove every crew in plan.crews {
+    crew.presence(plan.delays, at) == crew.presence(plan.delays, before)
+  } by {
+    crews.only_a_flight_moves_crew(crew, plan.delays, timetable, before, at)
+  }
+}
