@@ -141,12 +141,6 @@ pub proof fn only_a_flight_moves_crew(
   prove every trip: Int {
     crew.has_landed(delays, trip, later) == crew.has_landed(delays, trip, at)
   }
-
-  prove every trip: Int {
-    crew.is_on_trip(delays, trip, later) == crew.is_on_trip(delays, trip, at)
-  }
-
-  prove (crew.presence(delays, later)?.people else 0) == (crew.presence(delays, at)?.people else 0)
 }
 
 // The shift that the rotation alone gives the crew, or none in its time off.

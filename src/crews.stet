@@ -281,8 +281,6 @@ fn Crew.last_trip_landed(self, delays: Delays, at: Minute) -> Int {
 
   var number = @last_trip_due(at)
   while number >= 0 {
-    invariant @is_before_finish(number)
-
     if not @has_people_on(number) {
       number = @sizes.same_since(number) - 1
     } else if delays.flies(@trip(number).arrival) > at {

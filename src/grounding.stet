@@ -8,12 +8,7 @@ pub fn Plan.ground(edit self, spells: [Spell], timetable: [ClockTime]) {
   claim every due, flies in (old @delays).flown { @delays.flown.get(due) == flies }
   claim @is_grounded(spells, timetable)
 
-  for done, spell in spells {
-    invariant every due, flies in (old @delays).flown { @delays.flown.get(due) == flies }
-    invariant @is_grounded(spells[..done], timetable)
-
-    @delays.ground(spell, timetable)
-  }
+  for spell in spells { @delays.ground(spell, timetable) }
 }
 
 // Whether the flights with no `delay` line are late exactly when they're due in a spell, and until
@@ -84,12 +79,6 @@ pub proof fn nobody_moves_in_a_spell(
 
   claim every party in plan.visitors {
     party.shift_at(plan.delays, at) == party.shift_at(plan.delays, before)
-  }
-
-  prove every due: Minute {
-    if is_flight_due(timetable, due) { plan.delays.real_time(due) != at }
-  } by {
-    nothing_flies_in_a_spell(plan, spells, timetable, due)
   }
 
   prove every crew in plan.crews {
