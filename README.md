@@ -57,6 +57,7 @@ flight afternoon: 15:00
 crew Drilling: people 22, on 2 weeks, off 21 days, arrive 2027-01-05 morning, leave afternoon, shifts day night
 visitors Auditors: people 9, arrive 2027-01-08 morning, leave 2027-01-11 morning, shift day
 delay 2027-01-11 morning: until 2027-01-12 14:00
+grounded 2027-02-09 morning: until 2027-02-11 08:00
 ```
 
 - **meal** changes a meal's time. Otherwise `breakfast` is at 06:00, `lunch` at 12:00, `dinner` at
@@ -70,6 +71,26 @@ delay 2027-01-11 morning: until 2027-01-12 14:00
 - **visitors** make one trip. They keep the day shift's hours, unless they have `shift night`.
 - **delay** holds up everyone who arrives or leaves by that date's flight. For a delay within the
   day, write just the time, as in `until 14:00`.
+- **grounded** is written like a `delay`, and holds up the later flights too.
+
+## When every flight is grounded
+
+```
+grounded 2027-01-11 morning: until 2027-01-14 08:00
+```
+
+This holds that flight, and every later one that's due before the `until` minute. They all fly in that
+minute, so the report is what a `delay` line for each would give. A flight that has its own `delay`
+line flies when that says, even while the rest are grounded.
+
+A flight that nobody is booked on only gets a warning if it has its own `delay` line. People who
+[miss a whole trip](#when-a-delay-makes-people-miss-their-trip) are still warned about, as when their
+flights out and home are both held.
+
+A plan may have several `grounded` lines, in any order. One is refused if a `delay` line with its
+flight and `until` would be, if its `until` date is more than 30 days after its own, or if its first
+flight is due during another's spell, up to and including that one's `until` minute. If the fog lasts
+longer, change the line's `until`.
 
 ## When a crew finishes, changes size or has people away
 
@@ -139,6 +160,16 @@ Proved, of `finish`, `change` and `away`:
 Only tested are that every such line is applied to its own crew, in the order of their dates so that
 the latest wins, and which lines are refused.
 
+Proved, of `grounded`, in a plan that's accepted:
+- A flight with no `delay` line flies in a `grounded` line's `until` minute if it's due from that
+  line's first flight on and before that minute. If there's no such line, it flies on time.
+- While flights are grounded, none flies unless it has its own `delay` line. Except in a minute when
+  one of those flies, no crew or visitors land or leave, or change in number or shift.
+- No `until` date is more than 30 days after its line's own, and no spell starts during another or
+  in its `until` minute.
+
+Only tested are which line a refusal names, and that empty flights are spared their warnings.
+
 Proved, of the cycles:
 - With flights on time, every crew with no `finish` repeats itself after the combined cycle, once it
   has started and the last trip that was given a size is home. There's no shorter time after which all
@@ -176,8 +207,8 @@ with a slow model's, for generated plans.
 Proved, of a plan that's accepted:
 - Every line that isn't blank or a comment is of a known kind.
 - It has one group for each `crew` or `visitors` line and no others.
-- The flight of each `delay` line flies at the time that was read from it, and no other is late.
-  That no flight is given two delays is checked on every run.
+- The flight of each `delay` line flies at the time that was read from it, and no other is late
+  unless it's grounded. That no flight is given two delays is checked on every run.
 
 Only tested are splitting the text into lines and words, the values that are read from a line, that
 `seats`, `meal`, `awake` and `flight` lines take effect, that a repeated line is refused, and that a
