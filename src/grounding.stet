@@ -56,13 +56,14 @@ pub proof fn nothing_flies_in_a_spell(
   }
 }
 
+// Whether everyone travels by these flights.
 pub spec fn Plan.keeps_to(self, timetable: [ClockTime]) -> Bool {
   @crews.all(crew => crew.keeps_to(timetable))
     and @visitors.all(party => party.trip.keeps_to(timetable))
 }
 
-// So in each minute of a spell, everyone is where they were a minute ago, unless such a flight
-// flies.
+// In each minute of a spell, everyone is where they were a minute ago, unless a flight with its own
+// `delay` line flies then.
 pub proof fn nobody_moves_in_a_spell(
   plan: Plan,
   spells: [Spell],
