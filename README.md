@@ -136,17 +136,25 @@ If the people do come, enter when they'll go home, which has to be after they la
 
 ## What's proved, and what's tested
 
+The proofs start from the names, numbers, dates and times that were read from the plan. Reading those
+correctly is only tested, and so is the wording of what's printed. Arithmetic is checked for overflow
+as the program runs, and the proofs are about the runs where none occurs.
+
+Below, a trip is *made* unless an `away` takes everyone off it or it's due out at or after its crew's
+`finish`. So a trip that's missed because of a delay still counts as made.
+
 Proved, of the counts:
-- A meal's count is the people who are aboard and awake when it's served, and nobody counts twice.
-  A crew counts as the largest of its trips that are aboard.
-- A crew that has landed stays aboard until its flight home really flies. One that has gone home
-  stays ashore until its flight out does, or until its next trip is due if that's sooner.
-- However long a crew is held aboard, its shift only changes when one of its flights out lands, on
-  a trip that's made.
+- A meal's count is the people who are aboard and awake when it's served.
+- Each crew or party of visitors counts once, and a crew counts as the largest of its trips that are
+  aboard. People who are entered on two lines, as for a new rotation, count twice while both are aboard.
+- A crew is aboard from when a trip's flight out really lands until that trip's flight home really
+  leaves, and at no other time.
+- A crew works the shift of the latest trip that's made and whose flight out has landed, even if that
+  trip is missed. So however long it's held aboard, only such a landing changes its shift.
 - Whenever no flight is overdue, every crew is where it would have been with no delays, at the
   same size and on the same shift.
-- A meal gets the fewest sittings that seat everyone, and a date in the range is listed for a second
-  sitting exactly when one of its meals exceeds the seats. The dates are in order, with none twice.
+- A meal gets the fewest sittings that seat everyone. Of the dates that `--ahead` covers, just those
+  with a meal that exceeds the seats are listed for a second sitting, in order and once each.
 
 Proved, of `finish`, `change` and `away`:
 - Applying a `change` sets the size of just the trips that are due out on or after its date, and
@@ -160,49 +168,48 @@ Proved, of `finish`, `change` and `away`:
 Only tested are that every such line is applied to its own crew, in the order of their dates so that
 the latest wins, and which lines are refused.
 
-Proved, of `grounded`, in a plan that's accepted:
-- A flight with no `delay` line flies in a `grounded` line's `until` minute if it's due from that
-  line's first flight on and before that minute. If there's no such line, it flies on time.
-- While flights are grounded, none flies unless it has its own `delay` line. Except in a minute when
-  one of those flies, no crew or visitors land or leave, or change in number or shift.
-- No `until` date is more than 30 days after its line's own, and no spell starts during another or
-  in its `until` minute.
+Proved, of `grounded`, whose *spell* runs from when its first flight is due to its `until` minute:
+- A flight with no `delay` line flies in the `until` minute if it's due during a spell. Otherwise it
+  flies on time.
+- Before the `until` minute, only flights with their own `delay` lines fly during a spell. Except when
+  one of those flies, no crew or visitors land, leave, or change in number or shift.
+- A plan is refused if an `until` date is more than 30 days after its line's own, or if a spell starts
+  during another or in its `until` minute.
 
 Only tested are which line a refusal names, and that empty flights are spared their warnings.
 
 Proved, of the cycles:
 - With flights on time, every crew with no `finish` repeats itself after the combined cycle, once it
-  has started and the last trip that was given a size is home. There's no shorter time after which all
-  their rotations do.
-- The peak counts only the crews, with every flight on time. Its search covers one whole combined
-  cycle after the last start, finish or such trip, unless the calendar ends sooner, and the crews make
-  no larger meal on any later date.
-- The peak's days are exactly the searched days that reach it, in order, with none twice.
+  has started and its `change` and `away` lines have had their effect. No shorter time brings all
+  those crews back to the same day of their rotations and the same shift.
+- The peak counts only the crews, with every flight on time. They make no larger meal on any date
+  from `--from` on.
+- The search for the peak covers one whole combined cycle after the last `arrive`, `finish`, `change`
+  or `away` of a crew has had its effect, unless the calendar ends sooner.
+- The peak's days are exactly the searched days that reach it, in order and once each.
 
 Proved, of missed trips:
-- The trips that are found are exactly those of the plan's crews and visitors whose flight out lands
-  in or after the minute that their flight home leaves. Each has its own group's name, and they're in
-  the order that the flights out were due. A trip that isn't made is never found.
+- Of the trips that are made, the program finds exactly those whose flight out lands in or after the
+  minute that their flight home leaves. Each has its own group's name, and they're in the order that
+  the flights out were due.
 - On every trip that's made, people are either aboard in the minute that their flight out lands, or
-  the trip is found. Visitors whose trip is found are never aboard.
+  the trip is found to be missed. Visitors whose trip is found to be missed are never aboard.
 
-Only tested are that each trip that's found is printed once, the warning's words, the order of the
-groups on one flight, that these lines follow the other warnings, and that they change nothing in the
-report.
+Only tested are that each of those trips gets one warning, the order of the groups on one flight, that
+these warnings follow the others, and that they change nothing in the report.
 
 Proved, of the report's cells and lines:
 - The table has a row for each date, and a column for each meal in the order that they're served.
   Each cell is its meal's count, with a star exactly when that exceeds the seats.
-- The lines of second sittings stand for exactly the dates that need one. The meals picked for each
+- The lines of second sittings cover exactly the dates that need one. The meals picked for each
   date are those that exceed the seats, with their counts, and their sittings if two won't do.
-- The peak's lines stand for its first days, and leave days out only once there are ten lines. The
+- The peak's lines cover its first days, and leave days out only once there are ten lines. The
   meals picked for each date are those that reach the peak.
 
-These proofs stop at the cells and lines. Only tested are how dates and times are spelled, joining
-the meals with commas, lining up the columns, the headings, the sentences that give the cycle, the
-peak and how many more dates it has, turning the options into dates, and the printing itself. So is
-the warning about a delay that holds nobody up. The tests compare every word that the command prints
-with a slow model's, for generated plans.
+Only tested are turning the options into dates, how dates and times are spelled, joining and lining up
+the cells, the headings, the sentences that give the cycle, the peak and how many more dates it has,
+and the printing itself. So is the warning about a delay that holds nobody up. The tests compare every
+word that the command prints with a slow model's, for generated plans.
 
 Proved, of a plan that's accepted:
 - Every line that isn't blank or a comment is of a known kind.
@@ -210,12 +217,10 @@ Proved, of a plan that's accepted:
 - The flight of each `delay` line flies at the time that was read from it, and no other is late
   unless it's grounded. That no flight is given two delays is checked on every run.
 
-Only tested are splitting the text into lines and words, the values that are read from a line, that
-`seats`, `meal`, `awake` and `flight` lines take effect, that a repeated line is refused, and that a
-good plan is accepted. The tests also damage a plan at every position. It then has to be refused, or
-else every line and each character near the damage has to count. And they put each control character
-at every position, where it has to be refused, or mean the same as a line break and as a space.
+Only tested are splitting the text into lines and words, that `seats`, `meal`, `awake` and `flight`
+lines take effect, that a repeated line is refused, and that a good plan is accepted. The tests also
+damage a plan at every position, and put control characters there, to check that no part of it is
+skipped without a refusal.
 
-It's only tested that a count stays quick, however long the delays are and however far off its date.
-
-Arithmetic is checked for overflow at run time, and the proofs are about the runs where none occurs.
+Speed is only tested. A count stays quick however long a delay is and however far off its date, but a
+delay of centuries together with thousands of late or grounded flights slows a very long report.
