@@ -71,3 +71,60 @@ The first four begin with `seats: 20`, `flight m: 09:30` and `flight a: 15:00`.
 
 Also noticed: a `grounded` line that repeats another's first flight is named ahead of one that starts
 sooner during a spell, though NOTES.md says that the soonest is named. Both lines need mending anyway.
+
+## 2027-01-07, a second look at the same code (5c5dd74)
+
+**No new bug found.** Six more cases are listed below for the owner to decide. The review above is
+right that a repeated `grounded` line is named ahead of a sooner overlap, against NOTES.md.
+
+### What was tried
+- 2,000 random plans of 300 days, each compared with its own variants, so with no model: `grounded`
+  written out as `delay` lines, the lines shuffled, other capitals and spaces, a later `--from`, the
+  groups split between two plans and added up, and every date moved to years from 0002 to 9900. All agreed.
+- 20,000 plans with words swapped, or replaced by extreme values. Each gave a report or a one-line
+  refusal, and none panicked.
+- A plan cut short at every byte. It's only accepted where what's left is a good plan, as when
+  `shifts day night` becomes `shifts day`. A plan that's replaced during 500 runs was always read whole.
+- Options that are repeated, misspelled, out of range or before the plan, and odd file names. Names
+  with punctuation, `ß`, Persian and emoji.
+- A report with 3,600 warnings, into a terminal and pipes (also non-blocking) that went unread for 70 s,
+  and with the program stopped and resumed. Nothing was lost. A limit on the file's size gives exit code 3.
+- Rosters of 150 one-person crews. With rotations of whole weeks, 3,000 `away` lines and ten years of
+  fog, one takes 0.2 s.
+- Edits and slips that a manager might make to a plan that's in use, which led to the cases below.
+
+### For the owner to decide
+None of these breaks a written rule, and none gets a warning. The first five begin with:
+
+    seats: 20
+    flight m: 09:30
+    flight a: 15:00
+    crew A: people 22, on 2 weeks, off 2 weeks, arrive 2027-01-05 m
+
+1. **Should a `finish` that takes nobody home get a warning?** The job overruns by two days, so the
+   manager adds `, finish 2027-01-21 a` to the crew's line. The crew still leaves on January 19, as the
+   ticket asks, so seven meals count 0 for its 22 people. A `delay` of its flight home would also keep
+   a relief crew on that flight ashore. What works, though README.md doesn't say so, is
+   `visitors A: people 22, arrive 2027-01-19 m, leave 2027-01-21 a`.
+
+2. **Should an old `change` outrank a newer crew line?** The manager brings the crew's `arrive` and
+   `people` up to date, but leaves `change 2026-11-01 A: people 18` in the plan. Every trip then has 18,
+   as NOTES.md says. The 22 on the crew's line is never used, and no second sitting is listed.
+
+3. **Should an hour of one digit be refused?** With `grounded 2027-01-19 m: until 2027-01-20 2:00`,
+   meant as 2 p.m., the crew leaves at 02:00, so January 20 has breakfast and lunch 0 in place of 22.
+   `flight pm: 3:00` is read in the same way. The report shows no flight's time that would give it away.
+
+4. **Should a `delay` of over 30 days get a warning?** With a wrong year, as in
+   `delay 2027-01-19 m: until 2028-01-20 10:00`, the crew is fed through all its time off for a year,
+   so January 25 has 22 in place of 0. The same slip on a `grounded` line is refused.
+
+5. **Should a `change` that sizes no trip get a warning?** Eight more people come for five days of a
+   trip, and are entered as `change 2027-01-10 A: people 30` and `change 2027-01-15 A: people 22`. No
+   trip is due out between those dates, so January 11 has 22, and no meal ever has 30.
+
+6. **Should `finish 9999-12-31`, meant as "no end yet", cost so much?** One such crew runs the search
+   for the peak to the calendar's end, however short the cycle. A roster of 150 crews goes from 0.2 s to
+   27 s, with the default options. It also takes 27 s with no `finish`, if its crews work 14/14, 14/21,
+   15/14, 15/16, 16/21 and 20/21 days on and off. Then the first date of the peak is in 2397, so that
+   section shows nothing of the coming years.
