@@ -1,9 +1,7 @@
 # Notes
 
 ## Open questions about the spec
-- Should a `grounded` line also spare the warning that people will miss their trip? The ticket spares
-  "the warnings for the flights that a `grounded` line holds". For now that's only those about empty
-  flights, since rule 8 says that nobody loses a trip without a warning.
+None.
 
 ## Rules that must always hold
 1. A meal counts everyone who is aboard and awake when it's served, and nobody else.
@@ -52,14 +50,16 @@
   that there's none, or that it's after 9999-12-31. That may be a trip that another line has everyone
   away from.
 - A `delay` line for a flight that nobody is booked on gets a warning, since its date may be mistyped.
-  An empty flight that a `grounded` line holds gets none.
+  An empty flight that a `grounded` line holds gets none. A `grounded` line doesn't spare the warning
+  of a missed trip.
 - A `grounded` line delays its first flight, and each later one that's due before its `until` minute,
   to that minute. A flight's own `delay` line wins, sooner or later, even for the first flight.
 - A `grounded` line is refused for whatever a `delay` line would be, if its `until` date is more than
   30 days after its own (whatever the times of day), or if its first flight is due during another's
   spell, up to and including the `until` minute. That's so even if that flight has a `delay` line.
-- If several `grounded` lines start during other spells, the one that starts soonest is named. Of two
-  with the same first flight, it's the one further down the plan.
+- A repeated line is refused ahead of any overlap of spells, so of two `grounded` lines with the same
+  first flight, the one further down the plan is named. Otherwise, if several start during other
+  spells, the one that starts soonest is named.
 - A trip is missed when its flight out really lands in or after the minute that its flight home
   really leaves. It's judged by those two flights alone, even if an earlier trip's delay is holding
   the crew aboard. A trip that's cut short, even to one minute, isn't missed.

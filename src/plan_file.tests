@@ -290,6 +290,16 @@ test "of several grounded lines that start in another's spell, the soonest is na
     == "2: line 3 already grounds flights until Wed 2027-01-20 10:00"
 }
 
+test "a repeated line is refused ahead of a sooner overlap" {
+  expect refusal("""
+    grounded 2027-01-11 early: until 2027-01-20 10:00
+    grounded 2027-01-13 early: until 10:00
+    grounded 2027-02-01 early: until 10:00
+    grounded 2027-02-01 early: until 11:00
+    """)
+    == "4: 'grounded 2027-02-01 early' is already on line 3"
+}
+
 expect refusal("flight other: 9:30") == "3: another flight is due at the same minute"
 
 const every_kind_of_line: Text =
