@@ -843,9 +843,13 @@ test "flights with their own delays fly during a spell, and after it" with scena
       Mon 2027-01-25                    breakfast
 
     """
+  stderr = """
+    headcount: warning: the delayed flight of Tue 2027-01-12 09:30 flies Tue 2027-01-12 13:00, while flights are grounded until Wed 2027-01-13 14:00
+
+    """
   with_tool(() => {
     expect run_command("- --from 2027-01-11 --days 4 --ahead 4", input: plan)
-      == CommandResult { stdout }
+      == CommandResult { stdout, stderr }
   })
 }
 
@@ -983,5 +987,87 @@ test "a spell that starts as another ends is refused" with scenarios {
   with_tool(() => {
     expect run_command("- --from 2027-01-10", input: plan)
       == refused(1, "line 5: line 6 already grounds flights until Wed 2027-01-13 09:30")
+  })
+}
+
+// These are whole runs of plans that could leave people aboard unfed.
+
+test "a delayed flight that flies during a spell is warned about, and still flies" with scenarios {
+  plan = """
+    seats: 20
+    flight morning: 09:30
+    flight afternoon: 15:00
+    crew Deck: people 22, on 2 weeks, off 2 weeks, arrive 2027-01-05 morning
+    delay 2027-01-19 morning: until 2027-01-20 14:00
+    grounded 2027-01-20 morning: until 2027-01-23 08:00
+    """
+  stdout = """
+    Meal counts (* is more than the 20 seats)
+    Date            breakfast  lunch  dinner  midnight
+                        06:00  12:00   18:00     23:30
+    Tue 2027-01-19        *22    *22     *22         0
+    Wed 2027-01-20        *22    *22       0         0
+    Thu 2027-01-21          0      0       0         0
+
+    Combined cycle: 28 days
+
+    Second sittings, Tue 2027-01-19 to Thu 2027-01-21
+      Tue 2027-01-19  breakfast 22, lunch 22, dinner 22
+      Wed 2027-01-20  breakfast 22, lunch 22
+
+    Peak of the cycles, Tue 2027-01-19 to Mon 2027-02-15
+      22 diners in 2 sittings, with no visitors or delays, on 15 dates:
+      Tue 2027-01-19                    breakfast
+      Tue 2027-02-02                    lunch, dinner
+      Wed 2027-02-03 to Mon 2027-02-15  breakfast, lunch, dinner
+
+    """
+  stderr = """
+    headcount: warning: the delayed flight of Tue 2027-01-19 09:30 flies Wed 2027-01-20 14:00, while flights are grounded until Sat 2027-01-23 08:00
+
+    """
+  with_tool(() => {
+    expect run_command("- --from 2027-01-19 --days 3 --ahead 3", input: plan)
+      == CommandResult { stdout, stderr }
+  })
+}
+
+test "one that flies a minute before the spell, or in its until minute, isn't" with scenarios {
+  plan = """
+    seats: 20
+    flight morning: 09:30
+    flight afternoon: 15:00
+    crew Deck: people 22, on 2 weeks, off 2 weeks, arrive 2027-01-05 morning
+    crew Marine: people 4, on 2 weeks, off 2 weeks, arrive 2027-01-05 afternoon
+    delay 2027-01-19 morning: until 2027-01-20 09:29
+    delay 2027-01-19 afternoon: until 2027-01-23 08:00
+    grounded 2027-01-20 morning: until 2027-01-23 08:00
+    """
+  stdout = """
+    Meal counts (* is more than the 20 seats)
+    Date            breakfast  lunch  dinner  midnight
+                        06:00  12:00   18:00     23:30
+    Tue 2027-01-19        *26    *26     *26         0
+    Wed 2027-01-20        *26      4       4         0
+    Thu 2027-01-21          4      4       4         0
+    Fri 2027-01-22          4      4       4         0
+    Sat 2027-01-23          4      0       0         0
+
+    Combined cycle: 28 days
+
+    Second sittings, Tue 2027-01-19 to Sat 2027-01-23
+      Tue 2027-01-19  breakfast 26, lunch 26, dinner 26
+      Wed 2027-01-20  breakfast 26
+
+    Peak of the cycles, Tue 2027-01-19 to Mon 2027-02-15
+      26 diners in 2 sittings, with no visitors or delays, on 15 dates:
+      Tue 2027-01-19                    breakfast
+      Tue 2027-02-02                    dinner
+      Wed 2027-02-03 to Mon 2027-02-15  breakfast, lunch, dinner
+
+    """
+  with_tool(() => {
+    expect run_command("- --from 2027-01-19 --days 5 --ahead 5", input: plan)
+      == CommandResult { stdout }
   })
 }
