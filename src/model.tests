@@ -509,6 +509,26 @@ fn Group.missed_at(self, name: Int, due: Int, late: Map<Int, Int>) -> List<Text>
   lines
 }
 
+// The warnings about flights that someone takes while flights are grounded, for whatever reason.
+fn World.flown_in_fog(self) -> List<Text> {
+  groups = @groups.filter_map(slot => slot)
+  late = @hours_late()
+  var lines = List<Text>()
+  for due in 0..days_compared * 24 by 6 {
+    if not groups.any(group => group.flies_at(due)) { continue }
+    flies = due + (late.get(due) else 0)
+    for fog in @entered_groundings() {
+      if flies < fog.start() or flies >= fog.end() { continue }
+      lines.push(
+        "headcount: warning: the delayed flight of {hour_name(due)} flies {hour_name(flies)}, "
+          + "while flights are grounded until {hour_name(fog.end())}"
+      )
+    }
+  }
+
+  lines
+}
+
 pub fn World.warnings(self, is_upside_down: Bool) -> List<Text> {
   groups = @groups.filter_map(slot => slot)
   late = @hours_late()
@@ -532,5 +552,5 @@ pub fn World.warnings(self, is_upside_down: Bool) -> List<Text> {
     }
   }
 
-  lines
+  lines + @flown_in_fog()
 }
