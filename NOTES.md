@@ -16,7 +16,7 @@ None.
 8. Nobody loses a whole trip to a delay, even a `grounded` line's, without a warning that names them
    and the trip.
 9. No trip is called missed if its flight out lands before its flight home leaves.
-10. The warning about a missed trip changes nothing in the report.
+10. No warning changes anything in the report.
 11. A `finish`, `change` or `away` alters no count before the first flight that it applies to is due,
     and never moves another trip or changes which shift it works.
 12. Once a finished crew's flights home have all flown, it's never counted again.
@@ -25,6 +25,7 @@ None.
 15. A `grounded` line moves no flight that's due before its first flight, or in or after its `until`
     minute.
 16. While flights are grounded, nobody lands or leaves, except by a flight with its own `delay` line.
+17. Nobody flies while flights are grounded without a warning that names the flight.
 
 ## Other rules
 - A crew doesn't rotate before the date that's entered for it, so a crew that joins next month isn't
@@ -70,6 +71,8 @@ None.
 - The warnings about missed trips follow those about flights that nobody is booked on, in the order
   that the flights out were due. For one flight, crews come before visitors, each in the order of the
   plan's lines.
+- Next come the warnings about delayed flights that fly during a spell, in the order that they were
+  due. A flight gets one even if all who are booked on it miss their trip.
 - Two lines can't have the same words before the colon, whatever their capitals. So a second visit
   needs a name of its own, and a delay that grows is changed on its line. A crew has at most one
   `change` and one `away` for a date.

@@ -81,7 +81,14 @@ grounded 2027-01-11 morning: until 2027-01-14 08:00
 
 This holds that flight, and every later one that's due before the `until` minute. They all fly in that
 minute, so the report is what a `delay` line for each would give. A flight that has its own `delay`
-line flies when that says, even while the rest are grounded.
+line flies when that says, even while the rest are grounded. Since that line may have been forgotten,
+it gets a warning if anyone is booked on the flight, and it flies from the minute that a spell's first
+flight is due, up to but not including the `until` minute. If the flight is really held too, give its
+line the spell's `until`.
+
+```
+headcount: warning: the delayed flight of Tue 2027-01-19 09:30 flies Wed 2027-01-20 14:00, while flights are grounded until Sat 2027-01-23 08:00
+```
 
 A flight that nobody is booked on only gets a warning if it has its own `delay` line. People who
 [miss a whole trip](#when-a-delay-makes-people-miss-their-trip) are still warned about, as when their

@@ -4,11 +4,32 @@ part of plans
 // This comes after the `delay` lines, so that a flight's own line wins.
 pub fn Plan.ground(edit self, spells: [Spell], timetable: [ClockTime]) {
   proved require every due: Minute { @delays.flown.has(due) == @own_delays.has(due) }
-  claim identical(self, Plan { ..old self, delays: @delays })
+  claim identical(self, Plan { ..old self, delays: @delays, spells: @spells }) and @spells == spells
   claim every due, flies in (old @delays).flown { @delays.flown.get(due) == flies }
   claim @is_grounded(spells, timetable)
 
   for spell in spells { @delays.ground(spell, timetable) }
+  @spells = copy spells
+}
+
+// A flight that flies during a spell, which ends in the minute `until`.
+pub data FlightInSpell { due: Minute, flies: Minute, until: Minute }
+
+// Those that someone is booked on, in the order that they were due. Only a `delay` line makes one.
+pub fn Plan.flights_in_spells(self) -> List<FlightInSpell> {
+  var found = List<FlightInSpell>()
+  for due in @own_delays {
+    flies = @delays.flies(due)
+    spell = @spell_at(flies) else continue
+    if @has_anyone_on(due) { found.push(FlightInSpell { due, flies, until: spell.until }) }
+  }
+
+  found.sorted_by(flight => flight.due)
+}
+
+fn Plan.spell_at(self, at: Minute) -> Spell? {
+  begun = @spells.partition_point(spell => spell.start <= at)
+  if begun > 0 and at < @spells[begun - 1].until { @spells[begun - 1] } else { none }
 }
 
 // Whether the flights with no `delay` line are late exactly when they're due in a spell, and until

@@ -7,6 +7,7 @@ import zone
 import ./calendar { Day, Days, Span }
 import ./entries { Mistake }
 import ./plan_file
+import ./plans { Plan }
 import ./report
 
 const default_days_ahead = 90
@@ -49,22 +50,24 @@ fn read_text(path: Path?) -> Text {
   bytes.into_text() else fail bad_plan(Mistake { line: none, message: "the plan isn't UTF-8 text" })
 }
 
+fn warn(message: Str) { io.print_error("headcount: warning: {message}") }
+
+fn print_warnings(plan: Plan) {
+  for due in plan.empty_delays() {
+    warn("nobody is booked on the delayed flight of {calendar.minute_text(due)}")
+  }
+
+  for missed in plan.missed_trips() { warn(report.missed_trip(plan, missed)) }
+  for flight in plan.flights_in_spells() { warn(report.flight_in_spell(flight)) }
+}
+
 fn run(options: Options) {
   first = options.from?.day_number() else today()
   counted = span_of(first, options.days)
   ahead = span_of(first, options.ahead else max(options.days, default_days_ahead))
   text = read_text(options.plan.path())
   plan = plan_file.parse(text) catch mistake { fail bad_plan(mistake) }
-  for due in plan.empty_delays() {
-    io.print_error(
-      "headcount: warning: nobody is booked on the delayed flight of {calendar.minute_text(due)}"
-    )
-  }
-
-  for missed in plan.missed_trips() {
-    io.print_error("headcount: warning: {report.missed_trip(plan, missed)}")
-  }
-
+  print_warnings(plan)
   sections = [
     report.meal_counts(plan, counted),
     report.combined_cycle(plan),

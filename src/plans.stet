@@ -13,6 +13,7 @@ pub data Plan {
   visitors: List<Visitors> = [],
   delays: Delays = Delays(),
   own_delays: List<Minute> = [],  // The due times of the flights that have their own `delay` lines.
+  spells: List<Spell> = [],       // In the order that they start.
 }
 
 // The number of people who are aboard and awake when a meal is served.
@@ -94,10 +95,11 @@ pub fn Plan.second_sitting_days(self, dates: Span) -> List<Day> {
 
 // The due times of the `delay` lines' flights that carry nobody, whose dates may be mistyped.
 pub fn Plan.empty_delays(self) -> List<Minute> {
-  @own_delays.filter(due => {
-    not @crews.any(crew => crew.is_booked_on(due))
-      and not @visitors.any(party => party.trip.is_booked_on(due))
-  })
+  @own_delays.filter(due => not @has_anyone_on(due))
+}
+
+fn Plan.has_anyone_on(self, due: Minute) -> Bool {
+  @crews.any(crew => crew.is_booked_on(due)) or @visitors.any(party => party.trip.is_booked_on(due))
 }
 
 // These are named as a plan's lines are.

@@ -67,6 +67,24 @@ test "a delay is empty only if nobody arrives or leaves by it" {
   expect plan.empty_delays().size == Int(is_empty)
 }
 
+test "flights that fly during spells are in the order that they were due, each with its own spell" {
+  plan = plan_file.parse("""
+    seats: 40
+    flight early: 09:30
+    crew Wireline: people 6, on 1 day, off 1 day, arrive 2027-01-04 early
+    grounded 2027-01-20 early: until 2027-01-21 08:00
+    grounded 2027-01-10 early: until 2027-01-11 08:00
+    delay 2027-01-07 early: until 2027-01-15 09:30
+    delay 2027-01-06 early: until 2027-01-10 09:30
+    delay 2027-01-05 early: until 2027-01-21 07:59
+    delay 2027-01-03 early: until 2027-01-10 12:00
+    """)
+  expect plan.flights_in_spells().map(flight => (flight.due, flight.until)) == [
+    (minute("2027-01-05 09:30"), minute("2027-01-21 08:00")),
+    (minute("2027-01-06 09:30"), minute("2027-01-11 08:00")),
+  ]
+}
+
 test "missed trips are in the order that they were due, then crews first, then in the plan's order" {
   plan = plan_file.parse("""
     seats: 40

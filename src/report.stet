@@ -1,10 +1,9 @@
-// The sections of the report, and the warning about a missed trip, as the galley manager reads
-// them.
+// The sections of the report, and the warnings, as the galley manager reads them.
 import unicode
 import ./calendar { Day, Span, clock_text, day_of, day_text, minute_text }
 import ./cycles
 import ./galley { Galley, Meal }
-import ./plans { MissedTrip, Plan }
+import ./plans { FlightInSpell, MissedTrip, Plan }
 import ./date_runs { Run, add_day, days_in, list_runs }
 
 const peak_lines_shown = 10
@@ -195,4 +194,9 @@ pub fn missed_trip(plan: Plan, missed: MissedTrip) -> Text {
   leaves = minute_text(plan.delays.flies(missed.trip.departure))
   "{missed.kind.name} {missed.name} will miss the trip of {date}: "
     + "the flight out lands {lands}, and the flight home leaves {leaves}"
+}
+
+pub fn flight_in_spell(flight: FlightInSpell) -> Text {
+  "the delayed flight of {minute_text(flight.due)} flies {minute_text(flight.flies)}, "
+    + "while flights are grounded until {minute_text(flight.until)}"
 }
