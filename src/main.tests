@@ -1071,3 +1071,123 @@ test "one that flies a minute before the spell, or in its until minute, isn't" w
       == CommandResult { stdout }
   })
 }
+
+test "a finish after the last trip is due home is warned about, and keeps nobody on"
+    with scenarios {
+  plan = """
+    seats: 20
+    flight morning: 09:30
+    flight afternoon: 15:00
+    crew Deck: people 22, on 2 weeks, off 2 weeks, arrive 2027-01-05 morning, finish 2027-01-21 afternoon
+    """
+  stdout = """
+    Meal counts (* is more than the 20 seats)
+    Date            breakfast  lunch  dinner  midnight
+                        06:00  12:00   18:00     23:30
+    Mon 2027-01-18        *22    *22     *22         0
+    Tue 2027-01-19        *22      0       0         0
+    Wed 2027-01-20          0      0       0         0
+    Thu 2027-01-21          0      0       0         0
+
+    Combined cycle: none, since every crew finishes
+
+    Second sittings, Mon 2027-01-18 to Thu 2027-01-21
+      Mon 2027-01-18  breakfast 22, lunch 22, dinner 22
+      Tue 2027-01-19  breakfast 22
+
+    Peak of the cycles, Mon 2027-01-18 to Fri 2027-01-22
+      22 diners in 2 sittings, with no visitors or delays, on 2 dates:
+      Mon 2027-01-18  breakfast, lunch, dinner
+      Tue 2027-01-19  breakfast
+
+    """
+  stderr = """
+    headcount: warning: the last trip of crew Deck is due home Tue 2027-01-19 09:30, before its finish on Thu 2027-01-21 15:00
+
+    """
+  with_tool(() => {
+    expect run_command("- --from 2027-01-18 --days 4 --ahead 4", input: plan)
+      == CommandResult { stdout, stderr }
+  })
+}
+
+test "a crew is kept on as visitors, with no warning" with scenarios {
+  plan = """
+    seats: 20
+    flight morning: 09:30
+    flight afternoon: 15:00
+    crew Deck: people 22, on 2 weeks, off 2 weeks, arrive 2027-01-05 morning, finish 2027-01-19 morning
+    visitors Deck overrun: people 22, arrive 2027-01-19 morning, leave 2027-01-21 afternoon
+    """
+  stdout = """
+    Meal counts (* is more than the 20 seats)
+    Date            breakfast  lunch  dinner  midnight
+                        06:00  12:00   18:00     23:30
+    Mon 2027-01-18        *22    *22     *22         0
+    Tue 2027-01-19        *22    *22     *22         0
+    Wed 2027-01-20        *22    *22     *22         0
+    Thu 2027-01-21        *22    *22       0         0
+    Fri 2027-01-22          0      0       0         0
+
+    Combined cycle: none, since every crew finishes
+
+    Second sittings, Mon 2027-01-18 to Fri 2027-01-22
+      Mon 2027-01-18 to Wed 2027-01-20  breakfast 22, lunch 22, dinner 22
+      Thu 2027-01-21                    breakfast 22, lunch 22
+
+    Peak of the cycles, Mon 2027-01-18 to Wed 2027-01-20
+      22 diners in 2 sittings, with no visitors or delays, on 2 dates:
+      Mon 2027-01-18  breakfast, lunch, dinner
+      Tue 2027-01-19  breakfast
+
+    """
+  with_tool(() => {
+    expect run_command("- --from 2027-01-18 --days 5 --ahead 5", input: plan)
+      == CommandResult { stdout }
+  })
+}
+
+test "the four kinds of warning come in order" with scenarios {
+  plan = """
+    seats: 20
+    flight morning: 09:30
+    flight afternoon: 15:00
+    crew Marine: people 4, on 2 weeks, off 2 weeks, arrive 2027-01-05 morning, finish 2027-02-02 morning
+    crew Deck: people 22, on 2 weeks, off 2 weeks, arrive 2027-01-05 morning, finish 2027-01-19 afternoon
+    visitors Medics: people 2, arrive 2027-01-21 morning, leave 2027-01-21 afternoon
+    delay 2027-01-19 morning: until 2027-01-20 09:30
+    delay 2027-01-20 afternoon: until 17:00
+    grounded 2027-01-20 morning: until 2027-01-23 08:00
+    """
+  stdout = """
+    Meal counts (* is more than the 20 seats)
+    Date            breakfast  lunch  dinner  midnight
+                        06:00  12:00   18:00     23:30
+    Tue 2027-01-19        *26    *26     *26         0
+    Wed 2027-01-20        *26      0       0         0
+    Thu 2027-01-21          0      0       0         0
+
+    Combined cycle: none, since every crew finishes
+
+    Second sittings, Tue 2027-01-19 to Thu 2027-01-21
+      Tue 2027-01-19  breakfast 26, lunch 26, dinner 26
+      Wed 2027-01-20  breakfast 26
+
+    Peak of the cycles, Tue 2027-01-19 to Wed 2027-02-03
+      26 diners in 2 sittings, with no visitors or delays, on 1 date:
+      Tue 2027-01-19  breakfast
+
+    """
+  stderr = """
+    headcount: warning: nobody is booked on the delayed flight of Wed 2027-01-20 15:00
+    headcount: warning: visitors Medics will miss the trip of Thu 2027-01-21: the flight out lands Sat 2027-01-23 08:00, and the flight home leaves Sat 2027-01-23 08:00
+    headcount: warning: the delayed flight of Tue 2027-01-19 09:30 flies Wed 2027-01-20 09:30, while flights are grounded until Sat 2027-01-23 08:00
+    headcount: warning: the last trip of crew Marine is due home Tue 2027-01-19 09:30, before its finish on Tue 2027-02-02 09:30
+    headcount: warning: the last trip of crew Deck is due home Tue 2027-01-19 09:30, before its finish on Tue 2027-01-19 15:00
+
+    """
+  with_tool(() => {
+    expect run_command("- --from 2027-01-19 --days 3 --ahead 3", input: plan)
+      == CommandResult { stdout, stderr }
+  })
+}
