@@ -529,6 +529,15 @@ fn World.flown_in_fog(self) -> List<Text> {
   lines
 }
 
+// The warning that the crew's trips are all due home before its finish, if they are.
+fn Group.left_before_finish(self, name: Int) -> Text? {
+  finish = try @finish_hour()
+  home = @stays(31).map(stay => stay.homeward).max() else panic("a crew has a first trip")
+  if home == finish { return none }
+  "headcount: warning: the last trip of crew {name} is due home {hour_name(home)}, "
+    + "before its finish on {hour_name(finish)}"
+}
+
 pub fn World.warnings(self, is_upside_down: Bool) -> List<Text> {
   groups = @groups.filter_map(slot => slot)
   late = @hours_late()
@@ -552,5 +561,12 @@ pub fn World.warnings(self, is_upside_down: Bool) -> List<Text> {
     }
   }
 
-  lines + @flown_in_fog()
+  lines.append(@flown_in_fog())
+  for name in names {
+    if @groups[name] is some(group) and group.left_before_finish(name) is some(line) {
+      lines.push(line)
+    }
+  }
+
+  lines
 }
