@@ -64,8 +64,7 @@ None.
 - A trip is missed when its flight out really lands in or after the minute that its flight home
   really leaves. It's judged by those two flights alone, even if an earlier trip's delay is holding
   the crew aboard. A trip that's cut short, even to one minute, isn't missed.
-- Each missed trip gets one warning, whatever `--from`, `--days` and `--ahead` are, and the exit code
-  is still 0. A plan that's refused gets only its mistake.
+- Each missed trip gets one warning.
 - A warning keeps a name's capitals, but has single spaces between its words. A character that a
   terminal would act on, such as U+202E, is shown by its bytes.
 - The warnings about missed trips follow those about flights that nobody is booked on, in the order
@@ -73,6 +72,10 @@ None.
   plan's lines.
 - Next come the warnings about delayed flights that fly during a spell, in the order that they were
   due. A flight gets one even if all who are booked on it miss their trip.
+- Last come the warnings about a `finish` that's due after its crew's last trip is due home, in the
+  order of the plan's lines.
+- Every warning comes whatever `--from`, `--days` and `--ahead` are, and the exit code is still 0. A
+  plan that's refused gets only its mistake.
 - Two lines can't have the same words before the colon, whatever their capitals. So a second visit
   needs a name of its own, and a delay that grows is changed on its line. A crew has at most one
   `change` and one `away` for a date.

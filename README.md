@@ -124,6 +124,24 @@ lines has had its effect.
 A plan is refused if a `finish` isn't after its crew's first flight out, if a `change` or an `away`
 has no crew or no trip to apply to, or if more people are away than the trip has.
 
+## When a crew stays on
+
+A `finish` never makes a trip longer. If it's due after the crew's last trip is due home, the crew
+still leaves with that trip, and there's a warning. The last trip is the last that's due out before
+the `finish` flight, even if everyone is away from it, and delays play no part.
+
+```
+headcount: warning: the last trip of crew Deck is due home Tue 2027-01-19 09:30, before its finish on Thu 2027-01-21 15:00
+```
+
+To keep the crew on, finish it by that trip's flight home, and enter the extra days as visitors who
+arrive by the same flight. Give them `shift night` if the crew is on nights.
+
+```
+crew Deck: people 22, on 2 weeks, off 2 weeks, arrive 2027-01-05 morning, finish 2027-01-19 morning
+visitors Deck overrun: people 22, arrive 2027-01-19 morning, leave 2027-01-21 afternoon
+```
+
 ## When a delay makes people miss their trip
 
 A trip is missed if its flight out lands in or after the minute that its flight home leaves, with the

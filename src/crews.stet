@@ -140,6 +140,18 @@ pub fn Crew.is_booked_on(self, due: Minute) -> Bool {
   @has_people_on(number) and @trip(number).is_booked_on(due)
 }
 
+// A `finish` flight that's due after the crew's last trip is due home, and so keeps nobody on.
+pub data LateFinish { name: Text, due_home: Minute, finish: Minute }
+
+// This goes by the schedule alone, and the last trip may be one that everyone is away from.
+pub fn Crew.late_finish(self) -> LateFinish? {
+  finish = try @finish
+  last = @last_trip_due(finish)
+  if last < 0 { return none }
+  due_home = @trip(last).departure
+  if due_home < finish { LateFinish { name: @name, due_home, finish } } else { none }
+}
+
 // In minutes. Only the last trip before a finish can be shorter than the rest.
 fn Crew.shortest_stay(self) -> Int {
   claim every number: Int {

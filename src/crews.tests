@@ -173,6 +173,19 @@ test "trips that aren't made don't change the shift of a crew that's held aboard
     == Presence { people: 20, shift: :day }
 }
 
+test "a finish is late from a minute after the last trip is due home, until the next is due out" {
+  expect finishing(each("2027-01-18 14:59", "2027-01-18 15:00", "2027-02-08 09:31")).late_finish()
+    is none
+  expect finishing(each("2027-01-18 15:01", "2027-02-08 09:30")).late_finish()?.due_home
+    == minute("2027-01-18 15:00")
+}
+
+test "a finish is judged by the last trip, even if everyone is away from it" {
+  expect Crew { ..away_from([1]), finish: minute("2027-02-10 15:00") }.late_finish() is none
+  expect Crew { ..away_from([1]), finish: minute("2027-02-23 15:00") }.late_finish()?.due_home
+    == minute("2027-02-22 15:00")
+}
+
 test "a trip that isn't made is never missed, and books nobody" {
   expect away_from([1]).missed_trips(delays_of([("2027-02-08 09:30", "2027-02-23 09:30")])) == []
   expect not away_from([1]).is_booked_on(minute(each("2027-02-08 09:30", "2027-02-22 15:00")))

@@ -59,6 +59,9 @@ fn print_warnings(plan: Plan) {
 
   for missed in plan.missed_trips() { warn(report.missed_trip(plan, missed)) }
   for flight in plan.flights_in_spells() { warn(report.flight_in_spell(flight)) }
+  for crew in plan.crews {
+    if crew.late_finish() is some(late) { warn(report.late_finish(late)) }
+  }
 }
 
 fn run(options: Options) {

@@ -1,6 +1,7 @@
 // The sections of the report, and the warnings, as the galley manager reads them.
 import unicode
 import ./calendar { Day, Span, clock_text, day_of, day_text, minute_text }
+import ./crews { LateFinish }
 import ./cycles
 import ./galley { Galley, Meal }
 import ./plans { FlightInSpell, MissedTrip, Plan }
@@ -199,4 +200,9 @@ pub fn missed_trip(plan: Plan, missed: MissedTrip) -> Text {
 pub fn flight_in_spell(flight: FlightInSpell) -> Text {
   "the delayed flight of {minute_text(flight.due)} flies {minute_text(flight.flies)}, "
     + "while flights are grounded until {minute_text(flight.until)}"
+}
+
+pub fn late_finish(late: LateFinish) -> Text {
+  "the last trip of crew {late.name} is due home {minute_text(late.due_home)}, "
+    + "before its finish on {minute_text(late.finish)}"
 }
