@@ -1191,3 +1191,17 @@ test "the four kinds of warning come in order" with scenarios {
       == CommandResult { stdout, stderr }
   })
 }
+
+test "a change of +3 people is refused" with scenarios {
+  plan = """
+    seats: 20
+    flight morning: 09:30
+    flight afternoon: 15:00
+    crew Deck: people 22, on 2 weeks, off 2 weeks, arrive 2027-01-05 morning
+    change 2027-02-01 Deck: people +3
+    """
+  with_tool(() => {
+    expect run_command("- --from 2027-01-19", input: plan)
+      == refused(1, "line 5: expected a number with no sign, but found '+3'")
+  })
+}
