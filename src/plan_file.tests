@@ -1,13 +1,12 @@
 import ./helpers { clock, drillers, minute }
 
-// What's wrong with a plan that has these lines, and then its seats and a flight.
-fn refusal(lines: Str) -> Text {
-  _ = parse("{lines}\nseats: 40\nflight early: 09:30") catch mistake {
-    return "{mistake.line else 0}: {mistake.message}"
-  }
-
+fn mistake_in(text: Str) -> Text {
+  _ = parse(text) catch mistake { return "{mistake.line else 0}: {mistake.message}" }
   "accepted"
 }
+
+// What's wrong with a plan that has these lines, and then its seats and a flight.
+fn refusal(lines: Str) -> Text { mistake_in("{lines}\nseats: 40\nflight early: 09:30") }
 
 expect parse("seats: 40") == Plan { galley: Galley { seats: 40 } }
 
@@ -315,6 +314,25 @@ test "no kind of line can be repeated, however it's capitalized or spaced" {
   again = each("{line}", line.upper_ascii(), line.replace(" ", "\u{a0}\t"))
   expect read_or_refuse("{every_kind_of_line}{again}") is none
   expect refusal("{line}\n{again}").ends_with("is already on line 1")
+}
+
+// Where each number in that plan begins, including the parts of its dates and times.
+fn number_starts() -> List<Int> {
+  var starts = List<Int>()
+  for at, byte in every_kind_of_line.bytes {
+    if byte.is_digit() and not every_kind_of_line[at - 1].is_digit() { starts.push(at) }
+  }
+
+  starts
+}
+
+fn line_at(at: Int) -> Int { every_kind_of_line[..at].count("\n") + 1 }
+
+test "no number may have a sign, whether before its first digit or in place of it" {
+  at = each(number_starts())
+  sign = each("+", "-", "\u{2212}", "\u{ff0b}")
+  signed = every_kind_of_line[..at] + sign + every_kind_of_line[at + each(0, 1)..]
+  expect mistake_in(signed).starts_with("{line_at(at)}: ")
 }
 
 // Changes one byte of that plan, or cuts it short there.
