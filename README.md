@@ -46,7 +46,8 @@ about a second for every four crews.
 ## The plan
 
 A plan is a text file like [example.plan](example.plan). Its lines may come in any order, and one
-that begins with `#` is a comment. Only `seats` is required.
+that begins with `#` is a comment. Only `seats` is required. A number can't have a sign, so a `change`
+gives the new size, and not `+3`.
 
 ```
 seats: 48

@@ -93,6 +93,13 @@ pub fn Entry.day(self, text: Str) -> Day {
   calendar.parse_day(text) else fail @expected("a date such as 2027-01-31", text)
 }
 
+// This is none for anything but digits, and the caller says which numbers it takes. A plus has its
+// own refusal, since `+3` seems to be in range, and may mean three more.
+pub fn Entry.number(self, text: Str) -> Int? {
+  if text.starts_with("+") { fail @expected("a number with no sign", text) }
+  text.parse_digits(10)
+}
+
 // The unit is required, so that two weeks can't be taken for two days.
 pub fn Entry.days(self, text: Str) -> Days {
   (digits, unit) = text.cut(' ')
@@ -102,7 +109,7 @@ pub fn Entry.days(self, text: Str) -> Days {
     else => fail @expected("a length such as '14 days' or '2 weeks'", text)
   }
 
-  days = digits.to_int()?.checked_mul(days_each)
+  days = @number(digits)?.checked_mul(days_each)
   if days is some(count) and Days.of(count) is some(length) { return length }
   fail @expected("a whole number of days or weeks, from 1 day to 10,000 years", text)
 }

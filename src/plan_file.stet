@@ -133,7 +133,7 @@ fn read_seats(lines: [Entry]) -> Seats {
 
   entry = lines.first_where(entry => entry.kind == "seats")
     else fail Mistake { line: none, message: "the plan needs a line such as 'seats: 40'" }
-  if entry.value.to_int() is some(number) and Seats.of(number) is some(seats) { return seats }
+  if entry.number(entry.value) is some(number) and Seats.of(number) is some(seats) { return seats }
   fail entry.expected("a number of seats, 1 or more", entry.value)
 }
 
@@ -203,7 +203,7 @@ fn read_due_time(entry: Entry, text: Str, flights: Flights) -> Minute {
 }
 
 fn read_people(entry: Entry, text: Str) -> People {
-  if text.to_int() is some(number) and People.of(number) is some(people) { return people }
+  if entry.number(text) is some(number) and People.of(number) is some(people) { return people }
   fail entry.expected("a number of people, from 1 to a billion", text)
 }
 
