@@ -1205,3 +1205,19 @@ test "a change of +3 people is refused" with scenarios {
       == refused(1, "line 5: expected a number with no sign, but found '+3'")
   })
 }
+
+test "a spell that ends at 2:00 is refused" with scenarios {
+  plan = """
+    seats: 20
+    flight morning: 09:30
+    flight afternoon: 15:00
+    crew Deck: people 22, on 2 weeks, off 2 weeks, arrive 2027-01-05 morning
+    grounded 2027-01-19 morning: until 2027-01-20 2:00
+    """
+  with_tool(() => {
+    expect run_command("- --from 2027-01-19", input: plan) == refused(
+      1,
+      "line 5: expected two digits for the hour, on the 24-hour clock, but found '2:00'",
+    )
+  })
+}
