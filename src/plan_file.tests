@@ -307,7 +307,7 @@ const every_kind_of_line: Text =
     + "{auditors}, shift night\n"
     + "change 2027-01-10 Divers: people 8\naway 2027-02-07 Divers: people 2\n"
     + "# Fog\ndelay 2027-01-14 early: until 2027-01-15 14:00\n"
-    + "grounded 2027-01-21 early: until 2027-01-23 08:00\n"
+    + "grounded 2027-01-21 early: until 2027-01-23 08:00\ndelay 2027-02-24 early: until 23:00\n"
 
 test "no kind of line can be repeated, however it's capitalized or spaced" {
   line = each(every_kind_of_line.lines().filter(text => not text.starts_with("#")))
@@ -333,6 +333,13 @@ test "no number may have a sign, whether before its first digit or in place of i
   sign = each("+", "-", "\u{2212}", "\u{ff0b}")
   signed = every_kind_of_line[..at] + sign + every_kind_of_line[at + each(0, 1)..]
   expect mistake_in(signed).starts_with("{line_at(at)}: ")
+}
+
+test "no time may have an hour of one digit, whichever digit it is" {
+  at = each(number_starts().filter(start => every_kind_of_line[start + 2] == ':'))
+  time = "{each(0..10)}{every_kind_of_line[at + 2..at + 5]}"
+  expect mistake_in(every_kind_of_line[..at] + time + every_kind_of_line[at + 5..])
+    == "{line_at(at)}: expected two digits for the hour, on the 24-hour clock, but found '{time}'"
 }
 
 // Changes one byte of that plan, or cuts it short there.
