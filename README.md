@@ -47,7 +47,8 @@ about a second for every four crews.
 
 A plan is a text file like [example.plan](example.plan). Its lines may come in any order, and one
 that begins with `#` is a comment. Only `seats` is required. A number can't have a sign, so a `change`
-gives the new size, and not `+3`.
+gives the new size, and not `+3`. A time is on the 24-hour clock, with two digits for the hour, so
+`2:00` and `9:30` are refused.
 
 ```
 seats: 48

@@ -30,10 +30,10 @@ pub fn day_after(at: Minute) -> Int { at.floor_div(minutes_per_day) + 1 }
 
 pub fn parse_day(text: Str) -> Day? { time.Date.parse(text).map(date => date.day_number()) }
 
-// Reads HH:MM or H:MM.
+// Reads HH:MM.
 pub fn parse_clock(text: Str) -> ClockTime? {
-  if text.size != 4 and text.size != 5 { return none }
-  parsed = try time.TimeOfDay.parse(text.pad_start(5, '0'))
+  if text.size != 5 { return none }
+  parsed = try time.TimeOfDay.parse(text)
   parsed.hour * 60 + parsed.minute
 }
 

@@ -86,6 +86,11 @@ pub fn Entry.expected(self, wanted: Str, found: Str) -> Mistake {
 }
 
 pub fn Entry.clock(self, text: Str) -> ClockTime {
+  // `2:00` may mean 2 p.m.
+  if text.find(':') == 1 and text[0].is_digit() {
+    fail @expected("two digits for the hour, on the 24-hour clock", text)
+  }
+
   calendar.parse_clock(text) else fail @expected("a time from 00:00 to 23:59", text)
 }
 

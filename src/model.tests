@@ -47,8 +47,10 @@ const days_compared = 24
 const meal_names: [Str; 4] = ["breakfast", "lunch", "dinner", "midnight"]
 const shift_names: [Str; 2] = ["day", "night"]
 
+fn hour_text(hour: Int) -> Text { "{(hour % 24).zero_pad(2)}:00" }
+
 const flight_lines: Text =
-  List.filled_by(4, flight => "flight f{flight}: {flight * 6}:00\n").join("")
+  List.filled_by(4, flight => "flight f{flight}: {hour_text(flight * 6)}\n").join("")
 
 // Hours are counted from the start of 2027.
 fn due_hour(date: Int, flight: Flight) -> Int { (date - 1) * 24 + flight * 6 }
@@ -111,7 +113,7 @@ fn Group.stays_made(self, days: Int) -> List<Stay> { @stays(days).filter(stay =>
 
 fn Group.stays_with_away(self) -> List<Stay> { @stays(31).filter(stay => stay.away > 0) }
 
-fn until_text(hour: Int) -> Text { "until {date_text(hour / 24 + 1)} {hour % 24}:00" }
+fn until_text(hour: Int) -> Text { "until {date_text(hour / 24 + 1)} {hour_text(hour)}" }
 
 fn Grounding.start(self) -> Int { due_hour(@date, @flight) }
 fn Grounding.end(self) -> Int { @start() + @hours }
@@ -173,9 +175,9 @@ fn Group.lines(self, name: Int) -> Text {
 
 pub fn World.plan_text(self) -> Text {
   var text = "seats: {@seats}\n{flight_lines}"
-  for meal, hour in @meal_hours { text += "meal {meal_names[meal]}: {hour}:00\n" }
+  for meal, hour in @meal_hours { text += "meal {meal_names[meal]}: {hour_text(hour)}\n" }
   for shift, (wakes, hours) in @waking {
-    text += "awake {shift_names[shift]}: {wakes}:00 to {(wakes + hours) % 24}:00\n"
+    text += "awake {shift_names[shift]}: {hour_text(wakes)} to {hour_text(wakes + hours)}\n"
   }
 
   for name, slot in @groups {
@@ -396,7 +398,7 @@ fn World.count_lines(self, from: Int, days: Int) -> List<Text> {
   var lines: List<Text> = [
     "Meal counts (* is more than the {@seats.with_noun("seat")})",
     "Date {meals.map(meal => meal_names[meal]).join(" ")}",
-    meals.map(meal => "{@meal_hours[meal].zero_pad(2)}:00").join(" "),
+    meals.map(meal => hour_text(@meal_hours[meal])).join(" "),
   ]
   for day, counts in @counts(from + days) {
     cells = meals.map(meal => "{if counts[meal] > @seats { "*" } else { "" }}{counts[meal]}")
@@ -489,7 +491,7 @@ fn Group.flies_at(self, due: Int) -> Bool {
   @stays_made(days_compared).any(stay => due == stay.outward or due == stay.homeward)
 }
 
-fn hour_name(hour: Int) -> Text { "{day_name(hour / 24)} {(hour % 24).zero_pad(2)}:00" }
+fn hour_name(hour: Int) -> Text { "{day_name(hour / 24)} {hour_text(hour)}" }
 
 // The warnings about trips whose flight out is due in this hour, and that leave no hour aboard.
 fn Group.missed_at(self, name: Int, due: Int, late: Map<Int, Int>) -> List<Text> {

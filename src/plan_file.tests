@@ -11,7 +11,7 @@ fn refusal(lines: Str) -> Text { mistake_in("{lines}\nseats: 40\nflight early: 0
 expect parse("seats: 40") == Plan { galley: Galley { seats: 40 } }
 
 test "meal times and waking hours can be changed" {
-  read = parse("meal lunch: 11:30\nawake night: 16:00 to 8:00\nseats: 9").galley
+  read = parse("meal lunch: 11:30\nawake night: 16:00 to 08:00\nseats: 9").galley
   expect read.time_of(:lunch) == clock("11:30")
   expect read.time_of(:dinner) == clock("18:00")
   expect read.waking_hours[1] == WakingHours { wakes: clock("16:00"), sleeps: clock("08:00") }
@@ -57,7 +57,7 @@ test "a mistake in the galley's lines is named" {
   expect refusal("awake swing: 10:00 to 02:00") == "1: expected day or night, but found 'swing'"
   expect refusal("awake day: 05:00")
     == "1: expected hours such as '05:00 to 22:00', but found '05:00'"
-  expect refusal("awake day: 05:00 to 5:00")
+  expect refusal("awake day: 05:00 to 05:00")
     == "1: a shift can't wake and go to sleep at the same time"
 }
 
@@ -202,7 +202,7 @@ test "visitors have to leave after they arrive" {
 }
 
 test "a delay lasts until a time on the same day, or on a later one" {
-  (until, flies) = each(("14:00", "2027-01-18 14:00"), ("2027-01-20 8:00", "2027-01-20 08:00"))
+  (until, flies) = each(("14:00", "2027-01-18 14:00"), ("2027-01-20 08:00", "2027-01-20 08:00"))
   plan = parse("seats: 40\nflight early: 09:30\ndelay 2027-01-18 early: until {until}")
   expect plan.delays.flown == Map.of_pairs([(minute("2027-01-18 09:30"), minute(flies))])
 }
@@ -299,7 +299,7 @@ test "a repeated line is refused ahead of a sooner overlap" {
     == "4: 'grounded 2027-02-01 early' is already on line 3"
 }
 
-expect refusal("flight other: 9:30") == "3: another flight is due at the same minute"
+expect refusal("flight other: 09:30") == "3: another flight is due at the same minute"
 
 const every_kind_of_line: Text =
   "seats: 40\nmeal lunch: 11:30\nawake day: 05:00 to 22:00\nflight early: 09:30\n"

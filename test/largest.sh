@@ -86,7 +86,7 @@ crew Held: people 24, on 1 day, off 1 day, arrive 2026-12-31 f0
 PLAN
 awk 'BEGIN {
   for (minute = 0; minute < 1440; minute++) {
-    printf "flight f%d: %d:%02d\n", minute, minute / 60, minute % 60
+    printf "flight f%d: %02d:%02d\n", minute, minute / 60, minute % 60
   }
   for (month = 1; month <= 12; month++) {
     printf "grounded 2027-%02d-01 f0: until 2027-%02d-27 23:59\n", month, month
