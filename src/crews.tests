@@ -88,6 +88,15 @@ test "a trip is missed even while an earlier one holds the crew aboard" {
   expect missed_trips(late) == [drillers().trip(1)]
 }
 
+test "a missed trip's landing doesn't change the shift of a crew that's held aboard" {
+  late: List<(Str, Str)> = [
+    ("2027-01-18 15:00", "2027-05-01 15:00"),
+    ("2027-02-08 09:30", each("2027-02-22 15:00", "2027-02-23 09:30")),
+  ]
+  expect shift_at(each("2027-02-23 09:30", "2027-03-15 09:30", "2027-04-19 09:29"), late) == :day
+  expect shift_at("2027-04-19 09:30", late) == :night
+}
+
 fn finishing(at: Str) -> Crew { Crew { ..drillers(), finish: minute(at) } }
 
 fn Crew.is_here(self, at: Str, late: [(Str, Str)] = []) -> Bool {

@@ -1221,3 +1221,54 @@ test "a spell that ends at 2:00 is refused" with scenarios {
     )
   })
 }
+
+test "a missed night trip leaves a day crew on days" with scenarios {
+  plan = """
+    seats: 20
+    flight morning: 09:30
+    flight afternoon: 15:00
+    crew Deck: people 22, on 2 days, off 2 days, arrive 2027-01-05 morning, shifts day night
+    delay 2027-01-07 morning: until 2027-01-13 09:00
+    grounded 2027-01-05 morning: until 2027-01-12 08:00
+    """
+  stdout = """
+    Meal counts (* is more than the 20 seats)
+    Date            breakfast  lunch  dinner  midnight
+                        06:00  12:00   18:00     23:30
+    Mon 2027-01-11          0      0       0         0
+    Tue 2027-01-12          0    *22     *22         0
+    Wed 2027-01-13        *22    *22     *22         0
+    Thu 2027-01-14        *22    *22     *22         0
+    Fri 2027-01-15        *22      0       0         0
+    Sat 2027-01-16          0      0       0         0
+    Sun 2027-01-17          0      0     *22       *22
+    Mon 2027-01-18        *22      0     *22       *22
+
+    Combined cycle: 8 days
+
+    Second sittings, Mon 2027-01-11 to Mon 2027-01-18
+      Tue 2027-01-12                    lunch 22, dinner 22
+      Wed 2027-01-13 to Thu 2027-01-14  breakfast 22, lunch 22, dinner 22
+      Fri 2027-01-15                    breakfast 22
+      Sun 2027-01-17                    dinner 22, midnight 22
+      Mon 2027-01-18                    breakfast 22, dinner 22, midnight 22
+
+    Peak of the cycles, Mon 2027-01-11 to Mon 2027-01-18
+      22 diners in 2 sittings, with no visitors or delays, on 6 dates:
+      Mon 2027-01-11  breakfast
+      Wed 2027-01-13  lunch, dinner
+      Thu 2027-01-14  breakfast, lunch, dinner
+      Fri 2027-01-15  breakfast
+      Sun 2027-01-17  dinner, midnight
+      Mon 2027-01-18  breakfast, dinner, midnight
+
+    """
+  stderr = """
+    headcount: warning: crew Deck will miss the trip of Sat 2027-01-09: the flight out lands Tue 2027-01-12 08:00, and the flight home leaves Tue 2027-01-12 08:00
+
+    """
+  with_tool(() => {
+    expect run_command("- --from 2027-01-11 --days 8 --ahead 8", input: plan)
+      == CommandResult { stdout, stderr }
+  })
+}
