@@ -71,8 +71,9 @@ spec fn Crew.is_largest_aboard(self, delays: Delays, at: Int, people: Int) -> Bo
   }
 }
 
+// A trip that's missed never lands, even once its flight out has.
 spec fn Crew.has_landed(self, delays: Delays, trip: Int, at: Int) -> Bool {
-  @is_made(trip) and delays.real_time(@due_out(trip)) <= at
+  @is_made(trip) and not @misses(delays, trip) and delays.real_time(@due_out(trip)) <= at
 }
 
 spec fn Crew.is_last_landed(self, delays: Delays, trip: Int, at: Int) -> Bool {
@@ -183,17 +184,29 @@ pub proof fn late_flight_keeps_crew_ashore(crew: Crew, delays: Delays, trip: Int
   claim crew.presence(delays, at) is none
 }
 
-// However long a crew is held aboard, its shift only changes when a flight out of its own lands.
+// However long a crew is held aboard, its shift only changes when it lands for a trip that isn't
+// missed.
 pub proof fn only_a_landing_changes_shift(crew: Crew, delays: Delays, at: Minute, later: Minute) {
   require at <= later
   require every trip: Int {
-    if crew.is_made(trip) { not (at < delays.real_time(crew.due_out(trip)) <= later) }
+    if crew.is_made(trip) and not crew.misses(delays, trip) {
+      not (at < delays.real_time(crew.due_out(trip)) <= later)
+    }
   }
 
   claim if crew.presence(delays, at) is some(before)
       and crew.presence(delays, later) is some(after) {
     before.shift == after.shift
   }
+}
+
+// A missed trip gives just the counts and the shifts that it would if everyone were away from it.
+pub proof fn missed_trips_count_for_nothing(crew: Crew, sizes: TripSizes, delays: Delays, at: Minute) {
+  require every trip: Int {
+    if not crew.misses(delays, trip) { sizes.size_of(trip) == crew.sizes.size_of(trip) }
+  }
+
+  claim Crew { ..crew, sizes }.presence(delays, at) == crew.presence(delays, at)
 }
 
 // Except while a flight is overdue, a crew is where it would have been with no delays at all, and

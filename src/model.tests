@@ -1,5 +1,6 @@
 // Compares the program with a slow model that follows the spec's words. The model keeps a diary
 // of where each group is, hour by hour, and calls nothing of the program's.
+import random
 import time
 import ./calendar { Span }
 import ./cycles
@@ -197,8 +198,10 @@ fn Group.diary(self, late: Map<Int, Int>, days: Int) -> List<(Int, Int)?> {
   var aboard = List.filled(days * 24, 0), landings = Map<Int, Int>()
   for stay in @stays_made(days) {
     lands = stay.outward + (late.get(stay.outward) else 0)
+    leaves = stay.homeward + (late.get(stay.homeward) else 0)
+    if lands >= leaves { continue }  // It's missed.
     landings[lands] = stay.turn
-    for hour in lands..stay.homeward + (late.get(stay.homeward) else 0) {
+    for hour in lands..leaves {
       if hour < aboard.size { aboard[hour] = max(aboard[hour], stay.people) }
     }
   }
@@ -241,6 +244,37 @@ test "the counts and the second sittings match the model's" (world: World) {
 
   dates = Span { first: new_year, last: new_year + days_compared - 1 }
   expect plan.second_sitting_days(dates).map(day => Int(day)) == crowded
+}
+
+// Few of those worlds hold a crew aboard through a trip that it misses. Here most flights are days
+// late, and the crews' rotations are so short that they often share them.
+test "crews that are held aboard through missed trips have the model's shifts and sizes" (
+  groups: [Group; 2],
+  seed: u64,
+) {
+  crews = groups.map(group => Group {
+    ..group,
+    is_visiting: false,
+    first: group.first % 2 + 1,
+    on: group.on % 2 + 1,
+    off: group.off % 2 + 1,
+  })
+
+  var text = "seats: 1\n{flight_lines}{crews[0].lines(0)}{crews[1].lines(1)}"
+  var late = Map<Int, Int>(), rng = random.new(seed)
+  for due in 0..14 * 24 by 6 {
+    if rng.below(3) == 0 { continue }
+    late[due] = 6 * (1 + rng.below(40))
+    text += "delay {flight_text(due)}: {until_text(due + late[due])}\n"
+  }
+
+  plan = plan_file.parse(text)
+  for name, crew in crews {
+    for hour, entry in crew.diary(late, days_compared) {
+      aboard = plan.crews[name].presence(plan.delays, (new_year * 24 + hour) * 60)
+      expect aboard.map(here => (Int(here.shift), Int(here.people))) == entry
+    }
+  }
 }
 
 test "one more change or away is refused exactly when the model has no room for it" (
