@@ -26,6 +26,7 @@ None.
     minute.
 16. While flights are grounded, nobody lands or leaves, except by a flight with its own `delay` line.
 17. Nobody flies while flights are grounded without a warning that names the flight.
+18. A missed trip never sets a crew's shift, or changes which shift a later trip works.
 
 ## Other rules
 - A crew doesn't rotate before the date that's entered for it, so a crew that joins next month isn't
@@ -37,8 +38,8 @@ None.
 - A crew that's on for 14 days flies home 14 days after the date that it was due to arrive.
 - A meal belongs to the date on which it's served, so a midnight meal at 00:30 is its date's first.
 - Times are the platform's own, with no clock changes. Only today's date comes from the time zone.
-- A crew that's held aboard keeps its shift until its next trip's flight lands, and never goes back
-  to an earlier trip's.
+- A crew works the shift of the latest trip that has landed and isn't missed. So one that's held aboard
+  keeps its shift until a later such trip lands, and never goes back to an earlier trip's.
 - Delayed people wait for their own flight, even if another goes sooner. So a crew that's held aboard
   stays until the delayed flight flies, even if its next trip's flight home, or its `finish` flight,
   leaves first.

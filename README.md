@@ -148,7 +148,8 @@ visitors Deck overrun: people 22, arrive 2027-01-19 morning, leave 2027-01-21 af
 
 A trip is missed if its flight out lands in or after the minute that its flight home leaves, with the
 delays of both taken into account. Nobody is counted for that trip, and it gets a line on standard
-error, whatever dates the report covers. The exit code is still 0.
+error, whatever dates the report covers. The exit code is still 0. The trip still takes its turn in the
+shifts, but a crew that's held aboard from an earlier trip stays on the shift that it was working.
 
 ```
 headcount: warning: visitors Auditors will miss the trip of Fri 2027-01-08: the flight out lands Sat 2027-01-09 11:00, and the flight home leaves Sat 2027-01-09 09:30
@@ -176,8 +177,9 @@ Proved, of the counts:
   aboard. People who are entered on two lines, as for a new rotation, count twice while both are aboard.
 - A crew is aboard from when a trip's flight out really lands until that trip's flight home really
   leaves, and at no other time.
-- A crew works the shift of the latest trip that's made and whose flight out has landed, even if that
-  trip is missed. So however long it's held aboard, only such a landing changes its shift.
+- A crew works the shift of the latest trip that's made, has landed and isn't missed. So however long
+  it's held aboard, only such a landing changes its shift. A missed trip gives the same counts and
+  shifts as one that everyone is away from.
 - Whenever no flight is overdue, every crew is where it would have been with no delays, at the
   same size and on the same shift.
 - A meal gets the fewest sittings that seat everyone. Of the dates that `--ahead` covers, just those

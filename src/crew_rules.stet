@@ -201,7 +201,12 @@ pub proof fn only_a_landing_changes_shift(crew: Crew, delays: Delays, at: Minute
 }
 
 // A missed trip gives just the counts and the shifts that it would if everyone were away from it.
-pub proof fn missed_trips_count_for_nothing(crew: Crew, sizes: TripSizes, delays: Delays, at: Minute) {
+pub proof fn missed_trips_count_for_nothing(
+  crew: Crew,
+  sizes: TripSizes,
+  delays: Delays,
+  at: Minute,
+) {
   require every trip: Int {
     if not crew.misses(delays, trip) { sizes.size_of(trip) == crew.sizes.size_of(trip) }
   }

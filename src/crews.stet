@@ -203,7 +203,7 @@ pub fn Crew.missed_trips(self, delays: Delays) -> List<Trip> {
 }
 
 // This is none if the crew is ashore. A long delay can keep it aboard into its next trip, and it
-// changes shifts when that trip's flight lands.
+// changes shifts when that trip's flight lands, unless the trip is missed.
 pub fn Crew.presence(self, delays: Delays, at: Minute) -> Presence? {
   claim @is_working(delays, at, result?.shift)
   claim @is_largest_aboard(delays, at, result?.people else 0)
@@ -287,7 +287,7 @@ fn Crew.people_held(self, delays: Delays, at: Minute) -> Headcount {
   largest
 }
 
-// The number of the last trip whose flight out has landed, which is negative before the first.
+// The number of the last trip that has landed and isn't missed, which is negative before the first.
 fn Crew.last_trip_landed(self, delays: Delays, at: Minute) -> Int {
   claim @is_last_landed(delays, result, at)
 
@@ -295,11 +295,12 @@ fn Crew.last_trip_landed(self, delays: Delays, at: Minute) -> Int {
   while number >= 0 {
     if not @has_people_on(number) {
       number = @sizes.same_since(number) - 1
-    } else if delays.flies(@trip(number).arrival) > at {
-      number -= 1
-    } else {
-      break
+      continue
     }
+
+    trip = @trip(number)
+    if delays.flies(trip.arrival) <= at and not trip.is_missed(delays) { break }
+    number -= 1
   }
 
   number
