@@ -202,6 +202,13 @@ pub fn Crew.missed_trips(self, delays: Delays) -> List<Trip> {
   missed
 }
 
+// The crew with everyone away from the trips that it misses. It has the same `presence`, which can
+// then pass over a run of those trips at once.
+pub fn Crew.without_missed_trips(self, delays: Delays) -> Crew {
+  missed = Set.of(@missed_trips(delays).map(trip => @last_trip_due(trip.arrival)))
+  Crew { ..self, sizes: @sizes.without(missed) }
+}
+
 // This is none if the crew is ashore. A long delay can keep it aboard into its next trip, and it
 // changes shifts when that trip's flight lands, unless the trip is missed.
 pub fn Crew.presence(self, delays: Delays, at: Minute) -> Presence? {
@@ -220,7 +227,7 @@ fn Crew.people_aboard(self, delays: Delays, at: Minute) -> Headcount {
   last = @last_trip_due(at)
   if last < 0 { return 0 }
   people = if @trip(last).is_aboard(delays, at) { @sizes.on_trip(last) } else { 0 }
-  if people > 0 and @sizes.is_constant() { return people }
+  if @sizes.is_largest(people) { return people }
 
   // An earlier trip only lasts until now if its flight home is overdue.
   if last == 0 or @trip(last - 1).departure + delays.longest <= at { return people }
@@ -280,7 +287,7 @@ fn Crew.people_held(self, delays: Delays, at: Minute) -> Headcount {
 
     if number >= 0 and @trip(number).is_aboard(delays, at) {
       largest = max(largest, @sizes.on_trip(number))
-      if @sizes.is_constant() { return largest }
+      if @sizes.is_largest(largest) { return largest }
     }
   }
 

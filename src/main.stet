@@ -71,10 +71,11 @@ fn run(options: Options) {
   text = read_text(options.plan.path())
   plan = plan_file.parse(text) catch mistake { fail bad_plan(mistake) }
   print_warnings(plan)
+  as_flown = plan.without_missed_trips()
   sections = [
-    report.meal_counts(plan, counted),
+    report.meal_counts(as_flown, counted),
     report.combined_cycle(plan),
-    report.second_sittings(plan, ahead),
+    report.second_sittings(as_flown, ahead),
     report.cycle_peak(plan, first),
   ]
   io.with_stdout(add => add(sections.join("\n"))) catch e {

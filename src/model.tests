@@ -247,7 +247,7 @@ test "the counts and the second sittings match the model's" (world: World) {
 }
 
 // Few of those worlds hold a crew aboard through a trip that it misses. Here most flights are days
-// late, and the crews' rotations are so short that they often share them.
+// late, and the rotations are short.
 test "crews that are held aboard through missed trips have the model's shifts and sizes" (
   groups: [Group; 2],
   seed: u64,
@@ -269,10 +269,13 @@ test "crews that are held aboard through missed trips have the model's shifts an
   }
 
   plan = plan_file.parse(text)
+  as_flown = plan.without_missed_trips()
   for name, crew in crews {
     for hour, entry in crew.diary(late, days_compared) {
-      aboard = plan.crews[name].presence(plan.delays, (new_year * 24 + hour) * 60)
+      at = (new_year * 24 + hour) * 60
+      aboard = plan.crews[name].presence(plan.delays, at)
       expect aboard.map(here => (Int(here.shift), Int(here.people))) == entry
+      expect as_flown.crews[name].presence(plan.delays, at) == aboard
     }
   }
 }

@@ -151,6 +151,12 @@ pub fn Plan.missed_trips(self) -> List<MissedTrip> {
   missed.sorted_by(each => each.trip.arrival)
 }
 
+// A plan with the same `diners`, which are quicker to count when a crew is held aboard through many
+// missed trips. It's no use for the warnings or the peak, which need those trips.
+pub fn Plan.without_missed_trips(self) -> Plan {
+  Plan { ..self, crews: @crews.map(crew => crew.without_missed_trips(@delays)) }
+}
+
 // Whether a group of this kind and name really has this trip.
 spec fn Plan.is_booked(self, missed: MissedTrip) -> Bool {
   match missed.kind {

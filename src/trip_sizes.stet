@@ -11,12 +11,14 @@ data Step { first_trip: Int, people: Headcount }
 pub type TripSizes {
   initial: People,
   steps: List<Step> = [],
+  most: People,  // No trip is larger.
   // The trip of the latest entry, even if it altered nothing.
   pub readonly last_entered: Int? = none,
 }
   claim every later in 0..@steps.size {
     every earlier in 0..later { @steps[earlier].first_trip < @steps[later].first_trip }
   }
+  claim @initial <= @most and every step in @steps { step.people <= @most }
   claim if @last_entered is some(last) {
     last >= 0 and every step in @steps { step.first_trip <= last + 1 }
   } else {
@@ -26,7 +28,7 @@ pub type TripSizes {
 pub fn TripSizes.new(initial: People) -> TripSizes {
   claim every trip: Int { result.size_of(trip) == initial }
 
-  TripSizes { initial }
+  TripSizes { initial, most: initial }
 }
 
 // The number of steps that begin with this trip or an earlier one.
@@ -55,16 +57,17 @@ pub fn TripSizes.same_since(self, trip: Int) -> Int {
   if begun == 0 { 0 } else { @steps[begun - 1].first_trip }
 }
 
-pub fn TripSizes.is_constant(self) -> Bool {
+// If this is true, it's no use looking for a larger trip.
+pub fn TripSizes.is_largest(self, people: Headcount) -> Bool {
   claim if result {
-    every trip: Int { @size_of(trip) == @largest() }
+    people > 0 and every trip: Int { @size_of(trip) <= people }
   }
 
-  @steps.is_empty()
+  people == @most
 }
 
 // Sets the size of this trip and every later one.
-pub fn TripSizes.change(edit self, trip: Int, people: People) {
+pub fn TripSizes.change(edit self, trip: Int, people: Headcount) {
   require trip >= (@last_entered else 0)
   claim every other: Int {
     @size_of(other) == if other >= trip { people } else { (old self).size_of(other) }
@@ -93,12 +96,32 @@ pub fn TripSizes.leave_off(edit self, trip: Int, away: People) {
   @set_from(trip + 1, usual)
 }
 
+// The same sizes, but with nobody on these trips.
+pub fn TripSizes.without(self, trips: Set<Int>) -> TripSizes {
+  claim every trip: Int {
+    result.size_of(trip) == if trips.has(trip) { 0 } else { @size_of(trip) }
+  }
+
+  // These are the only trips that may differ from the one before.
+  var firsts = @steps.map(step => step.first_trip)
+  for trip in trips { firsts.extend([trip, trip + 1]) }
+  firsts.sort()
+
+  var rest = TripSizes(@initial)
+  for first in firsts {
+    rest.change(first, if trips.has(first) { 0 } else { @on_trip(first) })
+  }
+
+  rest
+}
+
 fn TripSizes.set_from(edit self, trip: Int, people: Headcount) {
   proved require @last_entered is some(last) and trip <= last + 1
   claim every other: Int {
     @size_of(other) == if other >= trip { people } else { (old self).size_of(other) }
   }
 
+  @most = max(@most, people)
   @steps.truncate(@steps_until(trip - 1))
   if people != @on_trip(trip) { @steps.push(Step { first_trip: trip, people }) }
 }

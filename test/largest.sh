@@ -97,3 +97,28 @@ timeout 60 "$PROGRAM" plan --from 2027-01-01 --days 31 --ahead 2900000 > out 2> 
 test "$(grep -c '^... 2027-01-..\(  *24\)\{3\}  *0$' out)" = 29
 test "$(grep -c 'will miss the trip' err)" = $((12 * 13))
 test "$(wc -l < err)" -eq $((12 * 13))
+
+# Nor must 73,049 trips in a row that are missed or aren't made, while a crew is held aboard on days.
+cat > plan <<PLAN
+seats: 24
+flight early: 09:30
+crew Held: people 24, on 1 day, off 1 day, arrive 1999-12-30 early, shifts day night, finish 2400-01-01 early
+delay 1999-12-31 early: until 9999-12-31 23:59
+PLAN
+awk 'BEGIN {
+  split("31 28 31 30 31 30 31 31 30 31 30 31", days_in)
+  for (year = 2000; year < 2400; year++) {
+    days_in[2] = 28 + (year % 4 == 0 && (year % 100 != 0 || year == 2000))
+    for (month = 1; month <= 12; month++) {
+      for (day = 1; day <= days_in[month]; day++) {
+        if (++days % 2 == 0) continue
+        date = sprintf("%d-%02d-%02d", year, month, day)
+        if (days % 4 == 3) printf "away %s Held: people 24\n", date
+        else printf "delay %s early: until %d-01-10 09:30\n", date, year + 1
+      }
+    }
+  }
+}' | sort -r >> plan
+timeout 60 "$PROGRAM" plan --from 2000-01-01 --days 500000 > out 2> err
+test "$(grep -c '^[A-Z][a-z][a-z] [0-9-]*\(  *24\)\{3\}  *0$' out)" = 500000
+test "$(grep -c 'will miss the trip' err)" = 36525
