@@ -110,7 +110,8 @@ away 2027-03-16 Drilling: people 3
 ```
 
 - **finish** is the flight by which a crew goes home for good. It makes only the trips that are due
-  out before that flight is. If the last is due home later, it goes home by that flight instead.
+  out before that flight is. If the last is due home later, it goes home by that flight instead. It
+  can't [keep a crew on](#when-a-crew-stays-on).
 - **change** sets the size of each trip that's due out on or after its date, so a trip that's under
   way keeps its size. Where several apply, the latest date wins.
 - **away** leaves that many people off the one trip that's due out on its date. If that's everyone,
@@ -193,6 +194,8 @@ Proved, of `finish`, `change` and `away`:
 - Every trip keeps its flight out and its shift, and its flight home unless the `finish` is sooner.
 - Once a finished crew's flights home have all flown, it's never counted again.
 - A crew is booked on exactly the flights of the trips that it makes.
+- A `finish` is found to be late exactly when all the crew's trips are due home before it, and the
+  time that's given with it is when the last of them is.
 
 Only tested are that every such line is applied to its own crew, in the order of their dates so that
 the latest wins, and which lines are refused.
@@ -202,6 +205,8 @@ Proved, of `grounded`, whose *spell* runs from when its first flight is due to i
   flies on time.
 - Before the `until` minute, only flights with their own `delay` lines fly during a spell. Except when
   one of those flies, no crew or visitors land, leave, or change in number or shift.
+- The program finds exactly the flights that fly during a spell with someone booked on them, each with
+  the time that it flies and that spell's `until`, in the order that they were due.
 - A plan is refused if an `until` date is more than 30 days after its line's own, or if a spell starts
   during another or in its `until` minute.
 
@@ -224,8 +229,9 @@ Proved, of missed trips:
 - On every trip that's made, people are either aboard in the minute that their flight out lands, or
   the trip is found to be missed. Visitors whose trip is found to be missed are never aboard.
 
-Only tested are that each of those trips gets one warning, the order of the groups on one flight, that
-these warnings follow the others, and that they change nothing in the report.
+Only tested are that each missed trip, flight in a spell and late `finish` that's found gets one
+warning, the order of the groups on one flight, the order of the kinds of warning, and that no warning
+changes anything in the report.
 
 Proved, of the report's cells and lines:
 - The table has a row for each date, and a column for each meal in the order that they're served.
@@ -247,9 +253,9 @@ Proved, of a plan that's accepted:
   unless it's grounded. That no flight is given two delays is checked on every run.
 
 Only tested are splitting the text into lines and words, that `seats`, `meal`, `awake` and `flight`
-lines take effect, that a repeated line is refused, and that a good plan is accepted. The tests also
-damage a plan at every position, and put control characters there, to check that no part of it is
-skipped without a refusal.
+lines take effect, that a repeated line, a sign and an hour of one digit are refused, and that a good
+plan is accepted. The tests also damage a plan at every position, and put control characters there, to
+check that no part of it is skipped without a refusal.
 
 Speed is only tested. A count stays quick however long a delay is and however far off its date, but a
 delay of centuries together with thousands of late or grounded flights slows a very long report.

@@ -4,7 +4,19 @@ part of crews
 // Until a finish flight is due, the crew is counted as if it had none, whatever the delays.
 pub proof fn finish_alters_nothing_sooner(crew: Crew, delays: Delays, at: Minute) {
   require crew.finish is some(finish) and at < finish
-  claim crew.presence(delays, at) == Crew { ..crew, finish: none }.presence(delays, at)
+
+  spec endless = Crew { ..crew, finish: none }
+  claim crew.presence(delays, at) == endless.presence(delays, at)
+
+  prove every trip: Int {
+    endless.has_landed(delays, trip, at) == crew.has_landed(delays, trip, at)
+  }
+
+  prove every trip: Int {
+    endless.is_on_trip(delays, trip, at) == crew.is_on_trip(delays, trip, at)
+  }
+
+  prove (endless.presence(delays, at)?.people else 0) == (crew.presence(delays, at)?.people else 0)
 }
 
 // The size of a trip makes no difference until it's due out, even if everyone is away.

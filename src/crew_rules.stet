@@ -105,6 +105,20 @@ pub spec fn Crew.misses(self, delays: Delays, number: Int) -> Bool {
   @is_made(number) and delays.real_time(@due_out(number)) >= delays.real_time(@due_home(number))
 }
 
+// Whether this is `crew`, but with nobody on the trips that it misses.
+pub spec fn Crew.is_without_missed(self, crew: Crew, delays: Delays) -> Bool {
+  identical(self, Crew { ..crew, sizes: @sizes }) and every trip: Int {
+    @sizes.size_of(trip) == if crew.misses(delays, trip) { 0 } else { crew.sizes.size_of(trip) }
+  }
+}
+
+// Whether this is the flight out or home of a trip that's made.
+pub spec fn Crew.travels_by(self, due: Int) -> Bool {
+  any trip: Int {
+    @is_made(trip) and (due == @due_out(trip) or due == @due_home(trip))
+  }
+}
+
 // Whether this is one of the crew's trips.
 pub spec fn Crew.makes(self, trip: Trip) -> Bool {
   number = @trip_due(trip.arrival)
@@ -211,7 +225,18 @@ pub proof fn missed_trips_count_for_nothing(
     if not crew.misses(delays, trip) { sizes.size_of(trip) == crew.sizes.size_of(trip) }
   }
 
-  claim Crew { ..crew, sizes }.presence(delays, at) == crew.presence(delays, at)
+  spec resized = Crew { ..crew, sizes }
+  claim resized.presence(delays, at) == crew.presence(delays, at)
+
+  prove every trip: Int {
+    resized.has_landed(delays, trip, at) == crew.has_landed(delays, trip, at)
+  }
+
+  prove every trip: Int {
+    resized.is_on_trip(delays, trip, at) == crew.is_on_trip(delays, trip, at)
+  }
+
+  prove (resized.presence(delays, at)?.people else 0) == (crew.presence(delays, at)?.people else 0)
 }
 
 // Except while a flight is overdue, a crew is where it would have been with no delays at all, and

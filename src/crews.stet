@@ -132,9 +132,7 @@ pub fn Crew.steady_from(self) -> Int {
 fn Crew.has_people_on(self, number: Int) -> Bool { number >= 0 and @sizes.on_trip(number) > 0 }
 
 pub fn Crew.is_booked_on(self, due: Minute) -> Bool {
-  claim result == any trip: Int {
-    @is_made(trip) and (due == @due_out(trip) or due == @due_home(trip))
-  }
+  claim result == @travels_by(due)
 
   number = @last_trip_due(due)
   @has_people_on(number) and @trip(number).is_booked_on(due)
@@ -145,6 +143,18 @@ pub data LateFinish { name: Text, due_home: Minute, finish: Minute }
 
 // This goes by the schedule alone, and the last trip may be one that everyone is away from.
 pub fn Crew.late_finish(self) -> LateFinish? {
+  // There's a warning unless some trip is due home by the finish flight, and it's of the last trip.
+  claim (result is not none)
+    == (@finish is some(finish) and @is_planned(0) and every trip: Int {
+      if @is_planned(trip) { @full_term(trip) < finish }
+    })
+
+  claim if result is some(late) {
+    late.name == @name and @finish == late.finish and any trip: Int {
+      @is_planned(trip) and not @is_planned(trip + 1) and late.due_home == @full_term(trip)
+    }
+  }
+
   finish = try @finish
   last = @last_trip_due(finish)
   if last < 0 { return none }
@@ -205,6 +215,8 @@ pub fn Crew.missed_trips(self, delays: Delays) -> List<Trip> {
 // The crew with everyone away from the trips that it misses. It has the same `presence`, which can
 // then pass over a run of those trips at once.
 pub fn Crew.without_missed_trips(self, delays: Delays) -> Crew {
+  claim result.is_without_missed(self, delays)
+
   missed = Set.of(@missed_trips(delays).map(trip => @last_trip_due(trip.arrival)))
   Crew { ..self, sizes: @sizes.without(missed) }
 }

@@ -17,6 +17,26 @@ pub data FlightInSpell { due: Minute, flies: Minute, until: Minute }
 
 // Those that someone is booked on, in the order that they were due. Only a `delay` line makes one.
 pub fn Plan.flights_in_spells(self) -> List<FlightInSpell> {
+  proved require are_apart(@spells)
+
+  // Every such flight is there, with its own times.
+  claim every due in @own_delays {
+    every spell in @spells {
+      if spell.has(@delays.real_time(due)) and @carries_anyone(due) {
+        result.has(FlightInSpell { due, flies: @delays.flies(due), until: spell.until })
+      }
+    }
+  }
+
+  // Nothing else is.
+  claim every flight in result {
+    @carries_anyone(flight.due)
+      and flight.flies == @delays.real_time(flight.due)
+      and any spell in @spells { spell.has(flight.flies) and spell.until == flight.until }
+  }
+
+  claim every i in 1..result.size { result[i - 1].due <= result[i].due }
+
   var found = List<FlightInSpell>()
   for due in @own_delays {
     flies = @delays.flies(due)
@@ -28,6 +48,12 @@ pub fn Plan.flights_in_spells(self) -> List<FlightInSpell> {
 }
 
 fn Plan.spell_at(self, at: Minute) -> Spell? {
+  proved require are_apart(@spells)
+  claim if result is some(found) { found.has(at) and @spells.has(found) }
+  claim every spell in @spells {
+    if spell.has(at) { result == spell }
+  }
+
   begun = @spells.partition_point(spell => spell.start <= at)
   if begun > 0 and at < @spells[begun - 1].until { @spells[begun - 1] } else { none }
 }
@@ -75,6 +101,17 @@ pub proof fn nothing_flies_in_a_spell(
   claim every spell in spells {
     if spell.start <= plan.delays.flies(due) < spell.until { plan.own_delays.has(due) }
   }
+}
+
+// Nobody flies while flights are grounded without a warning that names the flight, whether or not
+// it has a `delay` line.
+pub proof fn nobody_flies_unwarned(plan: Plan, timetable: [ClockTime], due: Minute) {
+  require plan.is_grounded(plan.spells, timetable) and are_apart(plan.spells)
+  require is_flight_due(timetable, due) and plan.carries_anyone(due)
+  require plan.spells.any(spell => spell.start <= plan.delays.real_time(due) < spell.until)
+  claim plan.flights_in_spells().any(flight => flight.due == due)
+
+  nothing_flies_in_a_spell(plan, plan.spells, timetable, due)
 }
 
 // Whether everyone travels by these flights.

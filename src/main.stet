@@ -5,6 +5,7 @@ import system
 import time
 import zone
 import ./calendar { Day, Days, Span }
+import ./delays
 import ./entries { Mistake }
 import ./plan_file
 import ./plans { Plan }
@@ -53,6 +54,8 @@ fn read_text(path: Path?) -> Text {
 fn warn(message: Str) { io.print_error("headcount: warning: {message}") }
 
 fn print_warnings(plan: Plan) {
+  proved require delays.are_apart(plan.spells)
+
   for due in plan.empty_delays() {
     warn("nobody is booked on the delayed flight of {calendar.minute_text(due)}")
   }

@@ -51,8 +51,11 @@ fn read_plan(lines: [Entry]) -> Plan {
 
   claim if succeeds {
     read_spells(lines, read_flights(lines)) returns spells
+      and result.spells == spells
       and result.is_grounded(spells, read_flights(lines).values())
   }
+
+  claim if succeeds { are_apart(result.spells) }
 
   // Everyone travels by the plan's flights, so nobody gets around a `grounded` line.
   claim if succeeds { result.keeps_to(read_flights(lines).values()) }

@@ -98,7 +98,15 @@ pub fn Plan.empty_delays(self) -> List<Minute> {
   @own_delays.filter(due => not @has_anyone_on(due))
 }
 
+// What `has_anyone_on` means, for claims.
+pub spec fn Plan.carries_anyone(self, due: Int) -> Bool {
+  @crews.any(crew => crew.travels_by(due))
+    or @visitors.any(party => party.trip.arrival == due or party.trip.departure == due)
+}
+
 fn Plan.has_anyone_on(self, due: Minute) -> Bool {
+  claim result == @carries_anyone(due)
+
   @crews.any(crew => crew.is_booked_on(due)) or @visitors.any(party => party.trip.is_booked_on(due))
 }
 
@@ -154,7 +162,12 @@ pub fn Plan.missed_trips(self) -> List<MissedTrip> {
 // A plan with the same `diners`, which are quicker to count when a crew is held aboard through many
 // missed trips. It's no use for the warnings or the peak, which need those trips.
 pub fn Plan.without_missed_trips(self) -> Plan {
-  Plan { ..self, crews: @crews.map(crew => crew.without_missed_trips(@delays)) }
+  claim identical(result, Plan { ..self, crews: result.crews }) and result.crews.size == @crews.size
+  claim every i, crew in @crews { result.crews[i].is_without_missed(crew, @delays) }
+
+  var as_flown = List<Crew>()
+  for crew in @crews { as_flown.push(crew.without_missed_trips(@delays)) }
+  Plan { ..self, crews: as_flown }
 }
 
 // Whether a group of this kind and name really has this trip.
@@ -191,4 +204,18 @@ pub proof fn warned_visitors_never_come(plan: Plan, party: Visitors, at: Minute)
       .has(MissedTrip { kind: :visitors, name: party.name, trip: party.trip }) {
     party.shift_at(plan.delays, at) is none
   }
+}
+
+// Leaving out the missed trips alters no crew's number or shift, and so no count.
+pub proof fn missed_trips_feed_nobody(plan: Plan, index: Int, at: Minute) {
+  require 0 <= index < plan.crews.size and plan.without_missed_trips() returns _
+
+  spec crew = plan.crews[index]
+  spec as_flown = plan.without_missed_trips().crews[index]
+  claim if as_flown.presence(plan.delays, at) returns aboard {
+    aboard == crew.presence(plan.delays, at)
+  }
+
+  prove identical(as_flown, Crew { ..crew, sizes: as_flown.sizes })
+  crews.missed_trips_count_for_nothing(crew, as_flown.sizes, plan.delays, at)
 }

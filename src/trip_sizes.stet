@@ -107,8 +107,23 @@ pub fn TripSizes.without(self, trips: Set<Int>) -> TripSizes {
   for trip in trips { firsts.extend([trip, trip + 1]) }
   firsts.sort()
 
+  prove every step in @steps { firsts.has(step.first_trip) }
+  prove every trip in trips { firsts.has(trip) and firsts.has(trip + 1) }
+
   var rest = TripSizes(@initial)
-  for first in firsts {
+  for done, first in firsts {
+    invariant every trip: Int {
+      if done == firsts.size or trip < firsts[done] {
+        rest.size_of(trip) == if trips.has(trip) { 0 } else { @size_of(trip) }
+      }
+    }
+
+    prove every trip: Int {
+      if first < trip and (done + 1 == firsts.size or trip < firsts[done + 1]) {
+        not trips.has(first) and not trips.has(trip) and @size_of(trip) == @size_of(first)
+      }
+    }
+
     rest.change(first, if trips.has(first) { 0 } else { @on_trip(first) })
   }
 
