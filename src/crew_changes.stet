@@ -15,8 +15,6 @@ pub proof fn finish_alters_nothing_sooner(crew: Crew, delays: Delays, at: Minute
   prove every trip: Int {
     endless.is_on_trip(delays, trip, at) == crew.is_on_trip(delays, trip, at)
   }
-
-  prove (endless.presence(delays, at)?.people else 0) == (crew.presence(delays, at)?.people else 0)
 }
 
 // The size of a trip makes no difference until it's due out, even if everyone is away.

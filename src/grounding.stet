@@ -111,6 +111,7 @@ pub proof fn nobody_flies_unwarned(plan: Plan, timetable: [ClockTime], due: Minu
   require plan.spells.any(spell => spell.start <= plan.delays.real_time(due) < spell.until)
   claim plan.flights_in_spells().any(flight => flight.due == due)
 
+  // It's enough to look through the `delay` lines.
   nothing_flies_in_a_spell(plan, plan.spells, timetable, due)
 }
 

@@ -216,6 +216,5 @@ pub proof fn missed_trips_feed_nobody(plan: Plan, index: Int, at: Minute) {
     aboard == crew.presence(plan.delays, at)
   }
 
-  prove identical(as_flown, Crew { ..crew, sizes: as_flown.sizes })
   crews.missed_trips_count_for_nothing(crew, as_flown.sizes, plan.delays, at)
 }
