@@ -2,6 +2,8 @@
 import server/scenarios { CommandResult, run_command, start_command }
 import ./model { Request, World }
 
+with scenarios
+
 const small_plan = """
   seats: 20
   flight early: 09:30
@@ -13,11 +15,23 @@ fn with_tool(scene: fn()) {
   scenarios.run(main, autostart: false, files: [("plan", small_plan)], scene)
 }
 
+// Runs the command once, with this plan on standard input.
+fn run_plan(plan: Str, options: Str) -> CommandResult {
+  var printed = CommandResult {}
+  with_tool(() => { printed = run_command("- {options}", input: plan) })
+  printed
+}
+
+// The first three lines of most of the tests' plans.
+fn opening(seats: Int) -> Text {
+  "seats: {seats}\nflight morning: 09:30\nflight afternoon: 15:00\n"
+}
+
 fn refused(exit_code: u8, message: Str) -> CommandResult {
   CommandResult { exit_code, stderr: "headcount: {message}\n" }
 }
 
-test "the whole report" with scenarios {
+test "the whole report" {
   stdout = """
     Meal counts (* is more than the 20 seats)
     Date            breakfast  lunch  dinner  midnight
@@ -62,7 +76,7 @@ test "all that's printed is what the model says, whichever way up the plan is" (
   world: World,
   request: Request,
   is_upside_down: Bool,
-) with scenarios {
+) {
   var lines = world.plan_text().lines().map(line => "{line}")
   if is_upside_down { lines.reverse() }
   with_tool(() => {
@@ -74,7 +88,7 @@ test "all that's printed is what the model says, whichever way up the plan is" (
   })
 }
 
-test "the report begins today, in the user's time zone" with scenarios {
+test "the report begins today, in the user's time zone" {
   with_tool(() => {
     (zone_rule, offset) = each(("EAST-12", 12h), ("WEST12", -12h))
     expect run_command("TZ={zone_rule} plan")
@@ -82,14 +96,14 @@ test "the report begins today, in the user's time zone" with scenarios {
   })
 }
 
-test "second sittings are looked for 90 days ahead, or as far as the counts go" with scenarios {
+test "second sittings are looked for 90 days ahead, or as far as the counts go" {
   with_tool(() => {
     expect run_command("plan --from 2027-01-01").stdout.contains("01-01 to Wed 2027-03-31\n")
     expect run_command("plan --from 2027-01-01 --days 365").stdout.contains("to Fri 2027-12-31\n")
   })
 }
 
-test "a delay that holds nobody up gets a warning, and the same report" with scenarios {
+test "a delay that holds nobody up gets a warning, and the same report" {
   with_tool(() => {
     on_time = run_command("plan --from 2027-01-01")
     stderr = "headcount: warning: nobody is booked on the delayed flight of Sun 2027-01-03 09:30\n"
@@ -111,7 +125,7 @@ const fogbound_warning: Text =
   "headcount: warning: visitors Søren's TEAM will miss the trip of Wed 2027-01-06: "
     + "the flight out lands Thu 2027-01-07 11:00, and the flight home leaves Thu 2027-01-07 09:30\n"
 
-test "a missed trip gets a warning whatever the dates, and the same report" with scenarios {
+test "a missed trip gets a warning whatever the dates, and the same report" {
   with_tool(() => {
     from = each("2026-01-01", "2027-01-06", "2028-01-01")
     options = "--from {from}{each("", " --days 1 --ahead 1")}"
@@ -120,7 +134,7 @@ test "a missed trip gets a warning whatever the dates, and the same report" with
   })
 }
 
-test "a missed trip's warning follows one about an empty flight, even a later one" with scenarios {
+test "a missed trip's warning follows one about an empty flight, even a later one" {
   with_tool(() => {
     expect run_command(
       "-",
@@ -131,7 +145,7 @@ test "a missed trip's warning follows one about an empty flight, even a later on
   })
 }
 
-test "an empty flight that's grounded only gets a warning if it has its own delay" with scenarios {
+test "an empty flight that's grounded only gets a warning if it has its own delay" {
   with_tool(() => {
     on_time = run_command("plan --from 2027-01-01")
     plan = "{small_plan}\ngrounded 2027-01-01 early: until 2027-01-04 09:30"
@@ -144,7 +158,7 @@ test "an empty flight that's grounded only gets a warning if it has its own dela
   })
 }
 
-test "a trip that's lost to a grounded line still gets its warning" with scenarios {
+test "a trip that's lost to a grounded line still gets its warning" {
   with_tool(() => {
     delayed = "{small_plan}\n{fogbound}\ndelay 2027-01-07 early: until 2027-01-07 11:00"
     grounded = "{small_plan}\n{fogbound.replace("delay", "grounded")}"
@@ -154,14 +168,14 @@ test "a trip that's lost to a grounded line still gets its warning" with scenari
   })
 }
 
-test "a plan that's refused gets no warning about a missed trip" with scenarios {
+test "a plan that's refused gets no warning about a missed trip" {
   with_tool(() => {
     expect run_command("-", input: "{small_plan}\n{fogbound}\nmeal lunch: noon")
       == refused(1, "line 8: expected a time from 00:00 to 23:59, but found 'noon'")
   })
 }
 
-test "a bad plan exits with 1, and prints no counts" with scenarios {
+test "a bad plan exits with 1, and prints no counts" {
   with_tool(() => {
     expect run_command("-", input: "{small_plan}\nmeal lunch: noon")
       == refused(1, "line 5: expected a time from 00:00 to 23:59, but found 'noon'")
@@ -170,7 +184,7 @@ test "a bad plan exits with 1, and prints no counts" with scenarios {
   })
 }
 
-test "a bad command line exits with 2" with scenarios {
+test "a bad command line exits with 2" {
   with_tool(() => {
     expect run_command("x") == refused(2, "\"x\": no such file or folder")
     expect run_command("plan --from 9999-12-31 --days 2")
@@ -180,7 +194,7 @@ test "a bad command line exits with 2" with scenarios {
   })
 }
 
-test "a reader that goes away ends the tool with 141" with scenarios {
+test "a reader that goes away ends the tool with 141" {
   with_tool(() => {
     process = start_command("plan")
     process.close_output()
@@ -190,12 +204,8 @@ test "a reader that goes away ends the tool with 141" with scenarios {
 
 // These are whole runs in which a delay takes all of a trip, or nearly all.
 
-test "visitors who land after their flight home has left are warned about, and not counted"
-    with scenarios {
-  plan = """
-    seats: 48
-    flight morning: 09:30
-    flight afternoon: 15:00
+test "visitors who land after their flight home has left are warned about, and not counted" {
+  plan = opening(seats: 48) + """
     crew Core: people 44, on 2 weeks, off 2 weeks, arrive 2027-01-04 morning
     visitors Auditors: people 9, arrive 2027-01-08 morning, leave 2027-01-09 morning
     delay 2027-01-08 morning: until 2027-01-09 11:00
@@ -225,17 +235,11 @@ test "visitors who land after their flight home has left are warned about, and n
     headcount: warning: visitors Auditors will miss the trip of Fri 2027-01-08: the flight out lands Sat 2027-01-09 11:00, and the flight home leaves Sat 2027-01-09 09:30
 
     """
-  with_tool(() => {
-    expect run_command("- --from 2027-01-08 --days 3 --ahead 3", input: plan)
-      == CommandResult { stdout, stderr }
-  })
+  expect run_plan(plan, "--from 2027-01-08 --days 3 --ahead 3") == CommandResult { stdout, stderr }
 }
 
-test "with a later flight home, they're counted, and there's no warning" with scenarios {
-  plan = """
-    seats: 48
-    flight morning: 09:30
-    flight afternoon: 15:00
+test "with a later flight home, they're counted, and there's no warning" {
+  plan = opening(seats: 48) + """
     crew Core: people 44, on 2 weeks, off 2 weeks, arrive 2027-01-04 morning
     visitors Auditors: people 9, arrive 2027-01-08 morning, leave 2027-01-10 morning
     delay 2027-01-08 morning: until 2027-01-09 11:00
@@ -262,13 +266,10 @@ test "with a later flight home, they're counted, and there's no warning" with sc
       Tue 2027-02-02 to Thu 2027-02-04  breakfast, lunch, dinner
 
     """
-  with_tool(() => {
-    expect run_command("- --from 2027-01-08 --days 3 --ahead 3", input: plan)
-      == CommandResult { stdout }
-  })
+  expect run_plan(plan, "--from 2027-01-08 --days 3 --ahead 3") == CommandResult { stdout }
 }
 
-test "landing in the minute that the flight home leaves is too late" with scenarios {
+test "landing in the minute that the flight home leaves is too late" {
   plan = """
     seats: 48
     flight morning: 09:30
@@ -295,13 +296,10 @@ test "landing in the minute that the flight home leaves is too late" with scenar
     headcount: warning: visitors Medics will miss the trip of Fri 2027-01-08: the flight out lands Fri 2027-01-08 12:01, and the flight home leaves Fri 2027-01-08 12:01
 
     """
-  with_tool(() => {
-    expect run_command("- --from 2027-01-08 --days 1 --ahead 1", input: plan)
-      == CommandResult { stdout, stderr }
-  })
+  expect run_plan(plan, "--from 2027-01-08 --days 1 --ahead 1") == CommandResult { stdout, stderr }
 }
 
-test "a trip of one minute isn't missed" with scenarios {
+test "a trip of one minute isn't missed" {
   plan = """
     seats: 48
     flight morning: 09:30
@@ -324,18 +322,11 @@ test "a trip of one minute isn't missed" with scenarios {
       None
 
     """
-  with_tool(() => {
-    expect run_command("- --from 2027-01-08 --days 1 --ahead 1", input: plan)
-      == CommandResult { stdout }
-  })
+  expect run_plan(plan, "--from 2027-01-08 --days 1 --ahead 1") == CommandResult { stdout }
 }
 
-test "a crew misses a later trip, before the report's dates, though its flight home is late too"
-    with scenarios {
-  plan = """
-    seats: 48
-    flight morning: 09:30
-    flight afternoon: 15:00
+test "a crew misses a later trip, before the report's dates, though its flight home is late too" {
+  plan = opening(seats: 48) + """
     crew Wireline: people 6, on 2 days, off 5 days, arrive 2027-01-05 morning, shifts day night
     delay 2027-01-19 morning: until 2027-01-22 10:00
     delay 2027-01-21 morning: until 2027-01-22 08:00
@@ -367,17 +358,11 @@ test "a crew misses a later trip, before the report's dates, though its flight h
     headcount: warning: crew Wireline will miss the trip of Tue 2027-01-19: the flight out lands Fri 2027-01-22 10:00, and the flight home leaves Fri 2027-01-22 08:00
 
     """
-  with_tool(() => {
-    expect run_command("- --from 2027-01-26 --days 3 --ahead 3", input: plan)
-      == CommandResult { stdout, stderr }
-  })
+  expect run_plan(plan, "--from 2027-01-26 --days 3 --ahead 3") == CommandResult { stdout, stderr }
 }
 
-test "a longer delay of its flight home saves the trip" with scenarios {
-  plan = """
-    seats: 48
-    flight morning: 09:30
-    flight afternoon: 15:00
+test "a longer delay of its flight home saves the trip" {
+  plan = opening(seats: 48) + """
     crew Wireline: people 6, on 2 days, off 5 days, arrive 2027-01-05 morning, shifts day night
     delay 2027-01-19 morning: until 2027-01-22 10:00
     delay 2027-01-21 morning: until 2027-01-23 08:00
@@ -405,17 +390,11 @@ test "a longer delay of its flight home saves the trip" with scenarios {
       Wed 2027-02-03  breakfast, lunch, dinner
 
     """
-  with_tool(() => {
-    expect run_command("- --from 2027-01-21 --days 3 --ahead 3", input: plan)
-      == CommandResult { stdout }
-  })
+  expect run_plan(plan, "--from 2027-01-21 --days 3 --ahead 3") == CommandResult { stdout }
 }
 
-test "several missed trips are in the order that they were due, with crews first" with scenarios {
-  plan = """
-    seats: 48
-    flight morning: 09:30
-    flight afternoon: 15:00
+test "several missed trips are in the order that they were due, with crews first" {
+  plan = opening(seats: 48) + """
     crew Core: people 44, on 2 weeks, off 2 weeks, arrive 2027-01-08 morning
     crew Wireline: people 6, on 1 day, off 6 days, arrive 2027-01-08 morning
     visitors Crane Inspectors: people 3, arrive 2027-01-08 morning, leave 2027-01-08 afternoon
@@ -449,19 +428,13 @@ test "several missed trips are in the order that they were due, with crews first
     headcount: warning: visitors Crane Inspectors will miss the trip of Fri 2027-01-08: the flight out lands Sat 2027-01-09 11:00, and the flight home leaves Fri 2027-01-08 15:00
 
     """
-  with_tool(() => {
-    expect run_command("- --from 2027-01-08 --days 2 --ahead 2", input: plan)
-      == CommandResult { stdout, stderr }
-  })
+  expect run_plan(plan, "--from 2027-01-08 --days 2 --ahead 2") == CommandResult { stdout, stderr }
 }
 
 // These are whole runs in which a crew finishes, changes size or has people away.
 
-test "a crew goes home early by its finish flight, and is left out of the cycle" with scenarios {
-  plan = """
-    seats: 48
-    flight morning: 09:30
-    flight afternoon: 15:00
+test "a crew goes home early by its finish flight, and is left out of the cycle" {
+  plan = opening(seats: 48) + """
     crew Core: people 30, on 2 weeks, off 2 weeks, arrive 2027-01-11 morning
     crew Drilling: people 22, on 2 weeks, off 3 weeks, arrive 2027-01-05 morning, finish 2027-02-17 afternoon
     """
@@ -486,17 +459,11 @@ test "a crew goes home early by its finish flight, and is left out of the cycle"
       Wed 2027-02-17                    breakfast, lunch
 
     """
-  with_tool(() => {
-    expect run_command("- --from 2027-02-15 --days 4 --ahead 90", input: plan)
-      == CommandResult { stdout }
-  })
+  expect run_plan(plan, "--from 2027-02-15 --days 4 --ahead 90") == CommandResult { stdout }
 }
 
-test "each change applies from the next trip, and the peak sees them all" with scenarios {
-  plan = """
-    seats: 48
-    flight morning: 09:30
-    flight afternoon: 15:00
+test "each change applies from the next trip, and the peak sees them all" {
+  plan = opening(seats: 48) + """
     crew Core: people 40, on 1 week, off 1 week, arrive 2027-01-04 morning
     change 2027-01-06 Core: people 44
     change 2027-03-01 Core: people 50
@@ -531,17 +498,11 @@ test "each change applies from the next trip, and the peak sees them all" with s
       Mon 2027-03-08                    breakfast
 
     """
-  with_tool(() => {
-    expect run_command("- --from 2027-01-10 --days 10 --ahead 90", input: plan)
-      == CommandResult { stdout }
-  })
+  expect run_plan(plan, "--from 2027-01-10 --days 10 --ahead 90") == CommandResult { stdout }
 }
 
-test "a trip with everyone away takes its turn in the shifts, and books nobody" with scenarios {
-  plan = """
-    seats: 10
-    flight morning: 09:30
-    flight afternoon: 15:00
+test "a trip with everyone away takes its turn in the shifts, and books nobody" {
+  plan = opening(seats: 10) + """
     crew Deck: people 12, on 2 days, off 2 days, arrive 2027-01-04 morning, shifts day night
     away 2027-01-04 Deck: people 3
     away 2027-01-08 Deck: people 12
@@ -584,17 +545,12 @@ test "a trip with everyone away takes its turn in the shifts, and books nobody" 
     headcount: warning: nobody is booked on the delayed flight of Fri 2027-01-08 09:30
 
     """
-  with_tool(() => {
-    expect run_command("- --from 2027-01-04 --days 11 --ahead 11", input: plan)
-      == CommandResult { stdout, stderr }
-  })
+  expect run_plan(plan, "--from 2027-01-04 --days 11 --ahead 11")
+    == CommandResult { stdout, stderr }
 }
 
-test "a crew that's held into a smaller trip counts at the larger size" with scenarios {
-  plan = """
-    seats: 10
-    flight morning: 09:30
-    flight afternoon: 15:00
+test "a crew that's held into a smaller trip counts at the larger size" {
+  plan = opening(seats: 10) + """
     crew Deck: people 12, on 2 days, off 2 days, arrive 2027-01-04 morning, shifts day night
     away 2027-01-08 Deck: people 3
     delay 2027-01-06 morning: until 2027-01-09 14:00
@@ -625,17 +581,11 @@ test "a crew that's held into a smaller trip counts at the larger size" with sce
       Mon 2027-01-18  breakfast
 
     """
-  with_tool(() => {
-    expect run_command("- --from 2027-01-07 --days 4 --ahead 4", input: plan)
-      == CommandResult { stdout }
-  })
+  expect run_plan(plan, "--from 2027-01-07 --days 4 --ahead 4") == CommandResult { stdout }
 }
 
-test "a delayed finish flight holds the crew aboard" with scenarios {
-  plan = """
-    seats: 48
-    flight morning: 09:30
-    flight afternoon: 15:00
+test "a delayed finish flight holds the crew aboard" {
+  plan = opening(seats: 48) + """
     crew Drilling: people 22, on 2 weeks, off 3 weeks, arrive 2027-01-05 morning, finish 2027-01-08 afternoon
     delay 2027-01-08 afternoon: until 2027-01-09 11:00
     """
@@ -659,17 +609,11 @@ test "a delayed finish flight holds the crew aboard" with scenarios {
       Fri 2027-01-08  breakfast, lunch
 
     """
-  with_tool(() => {
-    expect run_command("- --from 2027-01-07 --days 4 --ahead 90", input: plan)
-      == CommandResult { stdout }
-  })
+  expect run_plan(plan, "--from 2027-01-07 --days 4 --ahead 90") == CommandResult { stdout }
 }
 
-test "a shortened trip is missed by its finish flight" with scenarios {
-  plan = """
-    seats: 48
-    flight morning: 09:30
-    flight afternoon: 15:00
+test "a shortened trip is missed by its finish flight" {
+  plan = opening(seats: 48) + """
     crew Drilling: people 22, on 1 week, off 1 week, arrive 2027-01-05 morning, finish 2027-01-20 morning
     delay 2027-01-19 morning: until 2027-01-20 11:00
     """
@@ -696,50 +640,34 @@ test "a shortened trip is missed by its finish flight" with scenarios {
     headcount: warning: crew Drilling will miss the trip of Tue 2027-01-19: the flight out lands Wed 2027-01-20 11:00, and the flight home leaves Wed 2027-01-20 09:30
 
     """
-  with_tool(() => {
-    expect run_command("- --from 2027-01-19 --days 3 --ahead 14", input: plan)
-      == CommandResult { stdout, stderr }
-  })
+  expect run_plan(plan, "--from 2027-01-19 --days 3 --ahead 14") == CommandResult { stdout, stderr }
 }
 
-test "an away on the wrong date is told of the next trip" with scenarios {
-  plan = """
-    seats: 48
-    flight morning: 09:30
-    flight afternoon: 15:00
+test "an away on the wrong date is told of the next trip" {
+  plan = opening(seats: 48) + """
     crew Drilling: people 22, on 2 weeks, off 3 weeks, arrive 2027-01-05 morning
     away 2027-02-08 Drilling: people 3
     """
-  with_tool(() => {
-    expect run_command("- --from 2027-01-07", input: plan) == refused(
-      1,
-      "line 5: crew Drilling has no trip due out on Mon 2027-02-08, and its next is on Tue 2027-02-09",
-    )
-  })
+  expect run_plan(plan, "--from 2027-01-07") == refused(
+    1,
+    "line 5: crew Drilling has no trip due out on Mon 2027-02-08, and its next is on Tue 2027-02-09",
+  )
 }
 
-test "an away can't have more people than a change leaves its trip" with scenarios {
-  plan = """
-    seats: 48
-    flight morning: 09:30
-    flight afternoon: 15:00
+test "an away can't have more people than a change leaves its trip" {
+  plan = opening(seats: 48) + """
     crew Drilling: people 22, on 2 weeks, off 3 weeks, arrive 2027-01-05 morning
     change 2027-02-01 Drilling: people 10
     away 2027-02-09 Drilling: people 11
     """
-  with_tool(() => {
-    expect run_command("- --from 2027-01-07", input: plan)
-      == refused(1, "line 6: 11 people can't be away from a trip of 10")
-  })
+  expect run_plan(plan, "--from 2027-01-07")
+    == refused(1, "line 6: 11 people can't be away from a trip of 10")
 }
 
 // These are whole runs in which flights are grounded.
 
-test "one line grounds three days of flights, with no warning about the empty ones" with scenarios {
-  plan = """
-    seats: 48
-    flight morning: 09:30
-    flight afternoon: 15:00
+test "one line grounds three days of flights, with no warning about the empty ones" {
+  plan = opening(seats: 48) + """
     crew Production A: people 18, on 2 weeks, off 2 weeks, arrive 2026-12-28 morning
     crew Production B: people 20, on 2 weeks, off 2 weeks, arrive 2027-01-11 morning
     crew Deck: people 25, on 2 weeks, off 2 weeks, arrive 2027-01-05 afternoon
@@ -770,17 +698,11 @@ test "one line grounds three days of flights, with no warning about the empty on
       Tue 2027-01-19                    breakfast, lunch
 
     """
-  with_tool(() => {
-    expect run_command("- --from 2027-01-10 --days 6 --ahead 6", input: plan)
-      == CommandResult { stdout }
-  })
+  expect run_plan(plan, "--from 2027-01-10 --days 6 --ahead 6") == CommandResult { stdout }
 }
 
-test "a flight that's due earlier on a grounded line's date isn't held" with scenarios {
-  plan = """
-    seats: 48
-    flight morning: 09:30
-    flight afternoon: 15:00
+test "a flight that's due earlier on a grounded line's date isn't held" {
+  plan = opening(seats: 48) + """
     crew Production A: people 18, on 2 weeks, off 2 weeks, arrive 2026-12-28 morning, leave afternoon
     crew Production B: people 20, on 2 weeks, off 2 weeks, arrive 2027-01-11 morning
     grounded 2027-01-11 afternoon: until 19:00
@@ -803,17 +725,11 @@ test "a flight that's due earlier on a grounded line's date isn't held" with sce
       Mon 2027-01-11  lunch
 
     """
-  with_tool(() => {
-    expect run_command("- --from 2027-01-10 --days 3 --ahead 3", input: plan)
-      == CommandResult { stdout }
-  })
+  expect run_plan(plan, "--from 2027-01-10 --days 3 --ahead 3") == CommandResult { stdout }
 }
 
-test "flights with their own delays fly during a spell, and after it" with scenarios {
-  plan = """
-    seats: 48
-    flight morning: 09:30
-    flight afternoon: 15:00
+test "flights with their own delays fly during a spell, and after it" {
+  plan = opening(seats: 48) + """
     crew Production A: people 18, on 2 weeks, off 2 weeks, arrive 2026-12-28 morning
     crew Production B: people 20, on 2 weeks, off 2 weeks, arrive 2027-01-11 morning
     crew Deck: people 7, on 2 weeks, off 2 weeks, arrive 2027-01-12 morning
@@ -847,17 +763,11 @@ test "flights with their own delays fly during a spell, and after it" with scena
     headcount: warning: the delayed flight of Tue 2027-01-12 09:30 flies Tue 2027-01-12 13:00, while flights are grounded until Wed 2027-01-13 14:00
 
     """
-  with_tool(() => {
-    expect run_command("- --from 2027-01-11 --days 4 --ahead 4", input: plan)
-      == CommandResult { stdout, stderr }
-  })
+  expect run_plan(plan, "--from 2027-01-11 --days 4 --ahead 4") == CommandResult { stdout, stderr }
 }
 
-test "several spells come in any order, and one holds a finish flight" with scenarios {
-  plan = """
-    seats: 48
-    flight morning: 09:30
-    flight afternoon: 15:00
+test "several spells come in any order, and one holds a finish flight" {
+  plan = opening(seats: 48) + """
     crew Drilling: people 22, on 1 week, off 1 week, arrive 2026-12-22 morning, shifts day night, finish 2027-01-08 afternoon
     change 2027-01-01 Drilling: people 26
     crew Production B: people 20, on 2 weeks, off 2 weeks, arrive 2027-01-11 morning
@@ -883,17 +793,11 @@ test "several spells come in any order, and one holds a finish flight" with scen
       Fri 2027-01-08  breakfast
 
     """
-  with_tool(() => {
-    expect run_command("- --from 2027-01-08 --days 4 --ahead 4", input: plan)
-      == CommandResult { stdout }
-  })
+  expect run_plan(plan, "--from 2027-01-08 --days 4 --ahead 4") == CommandResult { stdout }
 }
 
-test "a spell of 30 days with nobody on its flights gets no warning" with scenarios {
-  plan = """
-    seats: 48
-    flight morning: 09:30
-    flight afternoon: 15:00
+test "a spell of 30 days with nobody on its flights gets no warning" {
+  plan = opening(seats: 48) + """
     crew Survey: people 6, on 1 week, off 5 weeks, arrive 2027-01-03 morning
     grounded 2027-01-10 afternoon: until 2027-02-09 23:59
     """
@@ -918,17 +822,11 @@ test "a spell of 30 days with nobody on its flights gets no warning" with scenar
       Mon 2027-02-15 to Fri 2027-02-19  breakfast, lunch, dinner
 
     """
-  with_tool(() => {
-    expect run_command("- --from 2027-01-09 --days 3 --ahead 3", input: plan)
-      == CommandResult { stdout }
-  })
+  expect run_plan(plan, "--from 2027-01-09 --days 3 --ahead 3") == CommandResult { stdout }
 }
 
-test "an empty flight with its own delay is warned about during a spell" with scenarios {
-  plan = """
-    seats: 48
-    flight morning: 09:30
-    flight afternoon: 15:00
+test "an empty flight with its own delay is warned about during a spell" {
+  plan = opening(seats: 48) + """
     crew Production A: people 18, on 2 weeks, off 2 weeks, arrive 2026-12-28 morning
     crew Production B: people 20, on 2 weeks, off 2 weeks, arrive 2027-01-11 morning
     delay 2027-01-12 afternoon: until 17:00
@@ -955,48 +853,32 @@ test "an empty flight with its own delay is warned about during a spell" with sc
 
     """
   stderr = "headcount: warning: nobody is booked on the delayed flight of Tue 2027-01-12 15:00\n"
-  with_tool(() => {
-    expect run_command("- --from 2027-01-11 --days 3 --ahead 3", input: plan)
-      == CommandResult { stdout, stderr }
-  })
+  expect run_plan(plan, "--from 2027-01-11 --days 3 --ahead 3") == CommandResult { stdout, stderr }
 }
 
-test "a spell that ends 31 days later is refused" with scenarios {
-  plan = """
-    seats: 48
-    flight morning: 09:30
-    flight afternoon: 15:00
+test "a spell that ends 31 days later is refused" {
+  plan = opening(seats: 48) + """
     crew Production A: people 18, on 2 weeks, off 2 weeks, arrive 2026-12-28 morning
     grounded 2027-01-11 morning: until 2027-02-11 00:00
     """
-  with_tool(() => {
-    expect run_command("- --from 2027-01-10", input: plan)
-      == refused(1, "line 5: the 'until' date is more than 30 days after the line's own")
-  })
+  expect run_plan(plan, "--from 2027-01-10")
+    == refused(1, "line 5: the 'until' date is more than 30 days after the line's own")
 }
 
-test "a spell that starts as another ends is refused" with scenarios {
-  plan = """
-    seats: 48
-    flight morning: 09:30
-    flight afternoon: 15:00
+test "a spell that starts as another ends is refused" {
+  plan = opening(seats: 48) + """
     crew Production A: people 18, on 2 weeks, off 2 weeks, arrive 2026-12-28 morning
     grounded 2027-01-13 morning: until 16:00
     grounded 2027-01-11 morning: until 2027-01-13 09:30
     """
-  with_tool(() => {
-    expect run_command("- --from 2027-01-10", input: plan)
-      == refused(1, "line 5: line 6 already grounds flights until Wed 2027-01-13 09:30")
-  })
+  expect run_plan(plan, "--from 2027-01-10")
+    == refused(1, "line 5: line 6 already grounds flights until Wed 2027-01-13 09:30")
 }
 
 // These are whole runs of plans that could leave people aboard unfed.
 
-test "a delayed flight that flies during a spell is warned about, and still flies" with scenarios {
-  plan = """
-    seats: 20
-    flight morning: 09:30
-    flight afternoon: 15:00
+test "a delayed flight that flies during a spell is warned about, and still flies" {
+  plan = opening(seats: 20) + """
     crew Deck: people 22, on 2 weeks, off 2 weeks, arrive 2027-01-05 morning
     delay 2027-01-19 morning: until 2027-01-20 14:00
     grounded 2027-01-20 morning: until 2027-01-23 08:00
@@ -1026,17 +908,11 @@ test "a delayed flight that flies during a spell is warned about, and still flie
     headcount: warning: the delayed flight of Tue 2027-01-19 09:30 flies Wed 2027-01-20 14:00, while flights are grounded until Sat 2027-01-23 08:00
 
     """
-  with_tool(() => {
-    expect run_command("- --from 2027-01-19 --days 3 --ahead 3", input: plan)
-      == CommandResult { stdout, stderr }
-  })
+  expect run_plan(plan, "--from 2027-01-19 --days 3 --ahead 3") == CommandResult { stdout, stderr }
 }
 
-test "one that flies a minute before the spell, or in its until minute, isn't" with scenarios {
-  plan = """
-    seats: 20
-    flight morning: 09:30
-    flight afternoon: 15:00
+test "one that flies a minute before the spell, or in its until minute, isn't" {
+  plan = opening(seats: 20) + """
     crew Deck: people 22, on 2 weeks, off 2 weeks, arrive 2027-01-05 morning
     crew Marine: people 4, on 2 weeks, off 2 weeks, arrive 2027-01-05 afternoon
     delay 2027-01-19 morning: until 2027-01-20 09:29
@@ -1066,18 +942,11 @@ test "one that flies a minute before the spell, or in its until minute, isn't" w
       Wed 2027-02-03 to Mon 2027-02-15  breakfast, lunch, dinner
 
     """
-  with_tool(() => {
-    expect run_command("- --from 2027-01-19 --days 5 --ahead 5", input: plan)
-      == CommandResult { stdout }
-  })
+  expect run_plan(plan, "--from 2027-01-19 --days 5 --ahead 5") == CommandResult { stdout }
 }
 
-test "a finish after the last trip is due home is warned about, and keeps nobody on"
-    with scenarios {
-  plan = """
-    seats: 20
-    flight morning: 09:30
-    flight afternoon: 15:00
+test "a finish after the last trip is due home is warned about, and keeps nobody on" {
+  plan = opening(seats: 20) + """
     crew Deck: people 22, on 2 weeks, off 2 weeks, arrive 2027-01-05 morning, finish 2027-01-21 afternoon
     """
   stdout = """
@@ -1105,17 +974,11 @@ test "a finish after the last trip is due home is warned about, and keeps nobody
     headcount: warning: the last trip of crew Deck is due home Tue 2027-01-19 09:30, before its finish on Thu 2027-01-21 15:00
 
     """
-  with_tool(() => {
-    expect run_command("- --from 2027-01-18 --days 4 --ahead 4", input: plan)
-      == CommandResult { stdout, stderr }
-  })
+  expect run_plan(plan, "--from 2027-01-18 --days 4 --ahead 4") == CommandResult { stdout, stderr }
 }
 
-test "a crew is kept on as visitors, with no warning" with scenarios {
-  plan = """
-    seats: 20
-    flight morning: 09:30
-    flight afternoon: 15:00
+test "a crew is kept on as visitors, with no warning" {
+  plan = opening(seats: 20) + """
     crew Deck: people 22, on 2 weeks, off 2 weeks, arrive 2027-01-05 morning, finish 2027-01-19 morning
     visitors Deck overrun: people 22, arrive 2027-01-19 morning, leave 2027-01-21 afternoon
     """
@@ -1141,17 +1004,11 @@ test "a crew is kept on as visitors, with no warning" with scenarios {
       Tue 2027-01-19  breakfast
 
     """
-  with_tool(() => {
-    expect run_command("- --from 2027-01-18 --days 5 --ahead 5", input: plan)
-      == CommandResult { stdout }
-  })
+  expect run_plan(plan, "--from 2027-01-18 --days 5 --ahead 5") == CommandResult { stdout }
 }
 
-test "the four kinds of warning come in order" with scenarios {
-  plan = """
-    seats: 20
-    flight morning: 09:30
-    flight afternoon: 15:00
+test "the four kinds of warning come in order" {
+  plan = opening(seats: 20) + """
     crew Marine: people 4, on 2 weeks, off 2 weeks, arrive 2027-01-05 morning, finish 2027-02-02 morning
     crew Deck: people 22, on 2 weeks, off 2 weeks, arrive 2027-01-05 morning, finish 2027-01-19 afternoon
     visitors Medics: people 2, arrive 2027-01-21 morning, leave 2027-01-21 afternoon
@@ -1186,47 +1043,31 @@ test "the four kinds of warning come in order" with scenarios {
     headcount: warning: the last trip of crew Deck is due home Tue 2027-01-19 09:30, before its finish on Tue 2027-01-19 15:00
 
     """
-  with_tool(() => {
-    expect run_command("- --from 2027-01-19 --days 3 --ahead 3", input: plan)
-      == CommandResult { stdout, stderr }
-  })
+  expect run_plan(plan, "--from 2027-01-19 --days 3 --ahead 3") == CommandResult { stdout, stderr }
 }
 
-test "a change of +3 people is refused" with scenarios {
-  plan = """
-    seats: 20
-    flight morning: 09:30
-    flight afternoon: 15:00
+test "a change of +3 people is refused" {
+  plan = opening(seats: 20) + """
     crew Deck: people 22, on 2 weeks, off 2 weeks, arrive 2027-01-05 morning
     change 2027-02-01 Deck: people +3
     """
-  with_tool(() => {
-    expect run_command("- --from 2027-01-19", input: plan)
-      == refused(1, "line 5: expected a number with no sign, but found '+3'")
-  })
+  expect run_plan(plan, "--from 2027-01-19")
+    == refused(1, "line 5: expected a number with no sign, but found '+3'")
 }
 
-test "a spell that ends at 2:00 is refused" with scenarios {
-  plan = """
-    seats: 20
-    flight morning: 09:30
-    flight afternoon: 15:00
+test "a spell that ends at 2:00 is refused" {
+  plan = opening(seats: 20) + """
     crew Deck: people 22, on 2 weeks, off 2 weeks, arrive 2027-01-05 morning
     grounded 2027-01-19 morning: until 2027-01-20 2:00
     """
-  with_tool(() => {
-    expect run_command("- --from 2027-01-19", input: plan) == refused(
-      1,
-      "line 5: expected two digits for the hour, on the 24-hour clock, but found '2:00'",
-    )
-  })
+  expect run_plan(plan, "--from 2027-01-19") == refused(
+    1,
+    "line 5: expected two digits for the hour, on the 24-hour clock, but found '2:00'",
+  )
 }
 
-test "a missed night trip leaves a day crew on days" with scenarios {
-  plan = """
-    seats: 20
-    flight morning: 09:30
-    flight afternoon: 15:00
+test "a missed night trip leaves a day crew on days" {
+  plan = opening(seats: 20) + """
     crew Deck: people 22, on 2 days, off 2 days, arrive 2027-01-05 morning, shifts day night
     delay 2027-01-07 morning: until 2027-01-13 09:00
     grounded 2027-01-05 morning: until 2027-01-12 08:00
@@ -1267,8 +1108,5 @@ test "a missed night trip leaves a day crew on days" with scenarios {
     headcount: warning: crew Deck will miss the trip of Sat 2027-01-09: the flight out lands Tue 2027-01-12 08:00, and the flight home leaves Tue 2027-01-12 08:00
 
     """
-  with_tool(() => {
-    expect run_command("- --from 2027-01-11 --days 8 --ahead 8", input: plan)
-      == CommandResult { stdout, stderr }
-  })
+  expect run_plan(plan, "--from 2027-01-11 --days 8 --ahead 8") == CommandResult { stdout, stderr }
 }
