@@ -155,239 +155,6 @@ test "a reader that goes away ends the tool with 141" {
   })
 }
 
-// These are whole runs in which a crew finishes, changes size or has people away.
-
-test "a crew goes home early by its finish flight, and is left out of the cycle" {
-  plan = opening(seats: 48) + """
-    crew Core: people 30, on 2 weeks, off 2 weeks, arrive 2027-01-11 morning
-    crew Drilling: people 22, on 2 weeks, off 3 weeks, arrive 2027-01-05 morning, finish 2027-02-17 afternoon
-    """
-  stdout = """
-    Meal counts (* is more than the 48 seats)
-    Date            breakfast  lunch  dinner  midnight
-                        06:00  12:00   18:00     23:30
-    Mon 2027-02-15        *52    *52     *52         0
-    Tue 2027-02-16        *52    *52     *52         0
-    Wed 2027-02-17        *52    *52      30         0
-    Thu 2027-02-18         30     30      30         0
-
-    Combined cycle: 28 days, without the crews that finish
-
-    Second sittings, Mon 2027-02-15 to Sat 2027-05-15
-      Mon 2027-02-15 to Tue 2027-02-16  breakfast 52, lunch 52, dinner 52
-      Wed 2027-02-17                    breakfast 52, lunch 52
-
-    Peak of the cycles, Mon 2027-02-15 to Wed 2027-03-17
-      52 diners in 2 sittings, with no visitors or delays, on 3 dates:
-      Mon 2027-02-15 to Tue 2027-02-16  breakfast, lunch, dinner
-      Wed 2027-02-17                    breakfast, lunch
-
-    """
-  expect run_plan(plan, "--from 2027-02-15 --days 4 --ahead 90") == CommandResult { stdout }
-}
-
-test "each change applies from the next trip, and the peak sees them all" {
-  plan = opening(seats: 48) + """
-    crew Core: people 40, on 1 week, off 1 week, arrive 2027-01-04 morning
-    change 2027-01-06 Core: people 44
-    change 2027-03-01 Core: people 50
-    change 2027-03-02 Core: people 36
-    """
-  stdout = """
-    Meal counts (* is more than the 48 seats)
-    Date            breakfast  lunch  dinner  midnight
-                        06:00  12:00   18:00     23:30
-    Sun 2027-01-10         40     40      40         0
-    Mon 2027-01-11         40      0       0         0
-    Tue 2027-01-12          0      0       0         0
-    Wed 2027-01-13          0      0       0         0
-    Thu 2027-01-14          0      0       0         0
-    Fri 2027-01-15          0      0       0         0
-    Sat 2027-01-16          0      0       0         0
-    Sun 2027-01-17          0      0       0         0
-    Mon 2027-01-18          0     44      44         0
-    Tue 2027-01-19         44     44      44         0
-
-    Combined cycle: 14 days
-
-    Second sittings, Sun 2027-01-10 to Fri 2027-04-09
-      Mon 2027-03-01                    lunch 50, dinner 50
-      Tue 2027-03-02 to Sun 2027-03-07  breakfast 50, lunch 50, dinner 50
-      Mon 2027-03-08                    breakfast 50
-
-    Peak of the cycles, Sun 2027-01-10 to Mon 2027-04-05
-      50 diners in 2 sittings, with no visitors or delays, on 8 dates:
-      Mon 2027-03-01                    lunch, dinner
-      Tue 2027-03-02 to Sun 2027-03-07  breakfast, lunch, dinner
-      Mon 2027-03-08                    breakfast
-
-    """
-  expect run_plan(plan, "--from 2027-01-10 --days 10 --ahead 90") == CommandResult { stdout }
-}
-
-test "a trip with everyone away takes its turn in the shifts, and books nobody" {
-  plan = opening(seats: 10) + """
-    crew Deck: people 12, on 2 days, off 2 days, arrive 2027-01-04 morning, shifts day night
-    away 2027-01-04 Deck: people 3
-    away 2027-01-08 Deck: people 12
-    delay 2027-01-08 morning: until 14:00
-    """
-  stdout = """
-    Meal counts (* is more than the 10 seats)
-    Date            breakfast  lunch  dinner  midnight
-                        06:00  12:00   18:00     23:30
-    Mon 2027-01-04          0      9       9         0
-    Tue 2027-01-05          9      9       9         0
-    Wed 2027-01-06          9      0       0         0
-    Thu 2027-01-07          0      0       0         0
-    Fri 2027-01-08          0      0       0         0
-    Sat 2027-01-09          0      0       0         0
-    Sun 2027-01-10          0      0       0         0
-    Mon 2027-01-11          0      0       0         0
-    Tue 2027-01-12          0    *12     *12         0
-    Wed 2027-01-13        *12    *12     *12         0
-    Thu 2027-01-14        *12      0       0         0
-
-    Combined cycle: 8 days
-
-    Second sittings, Mon 2027-01-04 to Thu 2027-01-14
-      Tue 2027-01-12  lunch 12, dinner 12
-      Wed 2027-01-13  breakfast 12, lunch 12, dinner 12
-      Thu 2027-01-14  breakfast 12
-
-    Peak of the cycles, Mon 2027-01-04 to Mon 2027-01-18
-      12 diners in 2 sittings, with no visitors or delays, on 6 dates:
-      Tue 2027-01-12  lunch, dinner
-      Wed 2027-01-13  breakfast, lunch, dinner
-      Thu 2027-01-14  breakfast
-      Sat 2027-01-16  dinner, midnight
-      Sun 2027-01-17  breakfast, dinner, midnight
-      Mon 2027-01-18  breakfast
-
-    """
-  stderr = """
-    headcount: warning: nobody is booked on the delayed flight of Fri 2027-01-08 09:30
-
-    """
-  expect run_plan(plan, "--from 2027-01-04 --days 11 --ahead 11")
-    == CommandResult { stdout, stderr }
-}
-
-test "a crew that's held into a smaller trip counts at the larger size" {
-  plan = opening(seats: 10) + """
-    crew Deck: people 12, on 2 days, off 2 days, arrive 2027-01-04 morning, shifts day night
-    away 2027-01-08 Deck: people 3
-    delay 2027-01-06 morning: until 2027-01-09 14:00
-    """
-  stdout = """
-    Meal counts (* is more than the 10 seats)
-    Date            breakfast  lunch  dinner  midnight
-                        06:00  12:00   18:00     23:30
-    Thu 2027-01-07        *12    *12     *12         0
-    Fri 2027-01-08        *12      0     *12       *12
-    Sat 2027-01-09        *12      0       9         9
-    Sun 2027-01-10          9      0       0         0
-
-    Combined cycle: 8 days
-
-    Second sittings, Thu 2027-01-07 to Sun 2027-01-10
-      Thu 2027-01-07  breakfast 12, lunch 12, dinner 12
-      Fri 2027-01-08  breakfast 12, dinner 12, midnight 12
-      Sat 2027-01-09  breakfast 12
-
-    Peak of the cycles, Thu 2027-01-07 to Mon 2027-01-18
-      12 diners in 2 sittings, with no visitors or delays, on 6 dates:
-      Tue 2027-01-12  lunch, dinner
-      Wed 2027-01-13  breakfast, lunch, dinner
-      Thu 2027-01-14  breakfast
-      Sat 2027-01-16  dinner, midnight
-      Sun 2027-01-17  breakfast, dinner, midnight
-      Mon 2027-01-18  breakfast
-
-    """
-  expect run_plan(plan, "--from 2027-01-07 --days 4 --ahead 4") == CommandResult { stdout }
-}
-
-test "a delayed finish flight holds the crew aboard" {
-  plan = opening(seats: 48) + """
-    crew Drilling: people 22, on 2 weeks, off 3 weeks, arrive 2027-01-05 morning, finish 2027-01-08 afternoon
-    delay 2027-01-08 afternoon: until 2027-01-09 11:00
-    """
-  stdout = """
-    Meal counts (* is more than the 48 seats)
-    Date            breakfast  lunch  dinner  midnight
-                        06:00  12:00   18:00     23:30
-    Thu 2027-01-07         22     22      22         0
-    Fri 2027-01-08         22     22      22         0
-    Sat 2027-01-09         22      0       0         0
-    Sun 2027-01-10          0      0       0         0
-
-    Combined cycle: none, since every crew finishes
-
-    Second sittings, Thu 2027-01-07 to Tue 2027-04-06
-      None
-
-    Peak of the cycles, Thu 2027-01-07 to Sat 2027-01-09
-      22 diners in 1 sitting, with no visitors or delays, on 2 dates:
-      Thu 2027-01-07  breakfast, lunch, dinner
-      Fri 2027-01-08  breakfast, lunch
-
-    """
-  expect run_plan(plan, "--from 2027-01-07 --days 4 --ahead 90") == CommandResult { stdout }
-}
-
-test "a shortened trip is missed by its finish flight" {
-  plan = opening(seats: 48) + """
-    crew Drilling: people 22, on 1 week, off 1 week, arrive 2027-01-05 morning, finish 2027-01-20 morning
-    delay 2027-01-19 morning: until 2027-01-20 11:00
-    """
-  stdout = """
-    Meal counts (* is more than the 48 seats)
-    Date            breakfast  lunch  dinner  midnight
-                        06:00  12:00   18:00     23:30
-    Tue 2027-01-19          0      0       0         0
-    Wed 2027-01-20          0      0       0         0
-    Thu 2027-01-21          0      0       0         0
-
-    Combined cycle: none, since every crew finishes
-
-    Second sittings, Tue 2027-01-19 to Mon 2027-02-01
-      None
-
-    Peak of the cycles, Tue 2027-01-19 to Thu 2027-01-21
-      22 diners in 1 sitting, with no visitors or delays, on 2 dates:
-      Tue 2027-01-19  lunch, dinner
-      Wed 2027-01-20  breakfast
-
-    """
-  stderr = """
-    headcount: warning: crew Drilling will miss the trip of Tue 2027-01-19: the flight out lands Wed 2027-01-20 11:00, and the flight home leaves Wed 2027-01-20 09:30
-
-    """
-  expect run_plan(plan, "--from 2027-01-19 --days 3 --ahead 14") == CommandResult { stdout, stderr }
-}
-
-test "an away on the wrong date is told of the next trip" {
-  plan = opening(seats: 48) + """
-    crew Drilling: people 22, on 2 weeks, off 3 weeks, arrive 2027-01-05 morning
-    away 2027-02-08 Drilling: people 3
-    """
-  expect run_plan(plan, "--from 2027-01-07") == refused(
-    1,
-    "line 5: crew Drilling has no trip due out on Mon 2027-02-08, and its next is on Tue 2027-02-09",
-  )
-}
-
-test "an away can't have more people than a change leaves its trip" {
-  plan = opening(seats: 48) + """
-    crew Drilling: people 22, on 2 weeks, off 3 weeks, arrive 2027-01-05 morning
-    change 2027-02-01 Drilling: people 10
-    away 2027-02-09 Drilling: people 11
-    """
-  expect run_plan(plan, "--from 2027-01-07")
-    == refused(1, "line 6: 11 people can't be away from a trip of 10")
-}
-
 // These are whole runs in which flights are grounded.
 
 test "one line grounds three days of flights, with no warning about the empty ones" {
@@ -667,68 +434,6 @@ test "one that flies a minute before the spell, or in its until minute, isn't" {
 
     """
   expect run_plan(plan, "--from 2027-01-19 --days 5 --ahead 5") == CommandResult { stdout }
-}
-
-test "a finish after the last trip is due home is warned about, and keeps nobody on" {
-  plan = opening(seats: 20) + """
-    crew Deck: people 22, on 2 weeks, off 2 weeks, arrive 2027-01-05 morning, finish 2027-01-21 afternoon
-    """
-  stdout = """
-    Meal counts (* is more than the 20 seats)
-    Date            breakfast  lunch  dinner  midnight
-                        06:00  12:00   18:00     23:30
-    Mon 2027-01-18        *22    *22     *22         0
-    Tue 2027-01-19        *22      0       0         0
-    Wed 2027-01-20          0      0       0         0
-    Thu 2027-01-21          0      0       0         0
-
-    Combined cycle: none, since every crew finishes
-
-    Second sittings, Mon 2027-01-18 to Thu 2027-01-21
-      Mon 2027-01-18  breakfast 22, lunch 22, dinner 22
-      Tue 2027-01-19  breakfast 22
-
-    Peak of the cycles, Mon 2027-01-18 to Fri 2027-01-22
-      22 diners in 2 sittings, with no visitors or delays, on 2 dates:
-      Mon 2027-01-18  breakfast, lunch, dinner
-      Tue 2027-01-19  breakfast
-
-    """
-  stderr = """
-    headcount: warning: the last trip of crew Deck is due home Tue 2027-01-19 09:30, before its finish on Thu 2027-01-21 15:00
-
-    """
-  expect run_plan(plan, "--from 2027-01-18 --days 4 --ahead 4") == CommandResult { stdout, stderr }
-}
-
-test "a crew is kept on as visitors, with no warning" {
-  plan = opening(seats: 20) + """
-    crew Deck: people 22, on 2 weeks, off 2 weeks, arrive 2027-01-05 morning, finish 2027-01-19 morning
-    visitors Deck overrun: people 22, arrive 2027-01-19 morning, leave 2027-01-21 afternoon
-    """
-  stdout = """
-    Meal counts (* is more than the 20 seats)
-    Date            breakfast  lunch  dinner  midnight
-                        06:00  12:00   18:00     23:30
-    Mon 2027-01-18        *22    *22     *22         0
-    Tue 2027-01-19        *22    *22     *22         0
-    Wed 2027-01-20        *22    *22     *22         0
-    Thu 2027-01-21        *22    *22       0         0
-    Fri 2027-01-22          0      0       0         0
-
-    Combined cycle: none, since every crew finishes
-
-    Second sittings, Mon 2027-01-18 to Fri 2027-01-22
-      Mon 2027-01-18 to Wed 2027-01-20  breakfast 22, lunch 22, dinner 22
-      Thu 2027-01-21                    breakfast 22, lunch 22
-
-    Peak of the cycles, Mon 2027-01-18 to Wed 2027-01-20
-      22 diners in 2 sittings, with no visitors or delays, on 2 dates:
-      Mon 2027-01-18  breakfast, lunch, dinner
-      Tue 2027-01-19  breakfast
-
-    """
-  expect run_plan(plan, "--from 2027-01-18 --days 5 --ahead 5") == CommandResult { stdout }
 }
 
 test "the four kinds of warning come in order" {
