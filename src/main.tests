@@ -73,6 +73,41 @@ test "the whole report" {
   })
 }
 
+test "a midnight meal at 00:30 is its date's first, and a meal may need three sittings" {
+  plan = """
+    seats: 10
+    meal midnight: 00:30
+    awake night: 18:00 to 06:00
+    flight morning: 09:30
+    flight afternoon: 15:00
+    crew Drilling: people 18, on 2 days, off 2 days, arrive 2027-01-05 morning, shifts night
+    visitors Divers: people 3, arrive 2027-01-06 morning, leave 2027-01-07 morning, shift night
+    """
+  stdout = """
+    Meal counts (* is more than the 10 seats)
+    Date            midnight  breakfast  lunch  dinner
+                       00:30      06:00  12:00   18:00
+    Tue 2027-01-05         0          0      0     *18
+    Wed 2027-01-06       *18          0      0     *21
+    Thu 2027-01-07       *21          0      0       0
+
+    Combined cycle: 4 days
+
+    Second sittings, Tue 2027-01-05 to Thu 2027-01-07
+      Tue 2027-01-05  dinner 18
+      Wed 2027-01-06  midnight 18, dinner 21 (3 sittings)
+      Thu 2027-01-07  midnight 21 (3 sittings)
+
+    Peak of the cycles, Tue 2027-01-05 to Fri 2027-01-08
+      18 diners in 2 sittings, with no visitors or delays, on 3 dates:
+      Tue 2027-01-05  dinner
+      Wed 2027-01-06  midnight, dinner
+      Thu 2027-01-07  midnight
+
+    """
+  expect run_plan(plan, "--from 2027-01-05 --days 3 --ahead 3") == CommandResult { stdout }
+}
+
 test "all that's printed is what the model says, whichever way up the plan is" (
   world: World,
   request: Request,
@@ -116,7 +151,7 @@ test "a bad plan exits with 1, and prints no counts" {
 test "a bad command line exits with 2" {
   with_tool(() => {
     expect run_command("x") == refused(2, "\"x\": no such file or folder")
-    expect run_command("plan --from 9999-12-31 --days 2")
+    expect run_command("{each("plan", "-")} --from 9999-12-31 --days 2", input: "seats: 20\n")
       == refused(2, "the report would run past 9999-12-31")
     expect run_command(each("", "plan --days 0", "plan --from 2027-02-30")).exit_code == 2
     expect run_command("TZ=Nowhere/Known plan").exit_code == 2

@@ -153,3 +153,34 @@ test "a crew is kept on as visitors, with no warning" {
     """
   expect run_plan(plan, "--from 2027-01-18 --days 5 --ahead 5") == CommandResult { stdout }
 }
+
+test "a crew that's entered again counts twice while a delay holds the old one aboard" {
+  plan = opening(seats: 30) + """
+    crew Deck: people 22, on 2 weeks, off 2 weeks, arrive 2027-01-05 morning, finish 2027-01-12 morning
+    crew Deck new: people 22, on 2 weeks, off 3 weeks, arrive 2027-01-12 afternoon
+    delay 2027-01-12 morning: until 2027-01-13 14:00
+    """
+  stdout = """
+    Meal counts (* is more than the 30 seats)
+    Date            breakfast  lunch  dinner  midnight
+                        06:00  12:00   18:00     23:30
+    Tue 2027-01-12         22     22     *44         0
+    Wed 2027-01-13        *44    *44      22         0
+    Thu 2027-01-14         22     22      22         0
+
+    Combined cycle: 35 days, without the crews that finish
+
+    Second sittings, Tue 2027-01-12 to Thu 2027-01-14
+      Tue 2027-01-12  dinner 44
+      Wed 2027-01-13  breakfast 44, lunch 44
+
+    Peak of the cycles, Tue 2027-01-12 to Tue 2027-02-16
+      22 diners in 1 sitting, with no visitors or delays, on 16 dates:
+      Tue 2027-01-12                    breakfast, dinner
+      Wed 2027-01-13 to Mon 2027-01-25  breakfast, lunch, dinner
+      Tue 2027-01-26                    breakfast, lunch
+      Tue 2027-02-16                    dinner
+
+    """
+  expect run_plan(plan, "--from 2027-01-12 --days 3 --ahead 3") == CommandResult { stdout }
+}

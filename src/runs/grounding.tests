@@ -293,3 +293,16 @@ test "a spell that starts as another ends is refused" {
   expect run_plan(plan, "--from 2027-01-10")
     == refused(1, "line 5: line 6 already grounds flights until Wed 2027-01-13 09:30")
 }
+
+test "a repeated grounded line is named ahead of a sooner overlap, whatever its capitals" {
+  plan = """
+    seats: 20
+    flight morning: 09:30
+    grounded 2027-01-11 morning: until 2027-01-20 10:00
+    grounded 2027-01-13 morning: until 10:00
+    grounded 2027-02-01 morning: until 10:00
+    grounded 2027-02-01 Morning: until 11:00
+    """
+  expect run_plan(plan, "--from 2027-01-07")
+    == refused(1, "line 6: 'grounded 2027-02-01 Morning' is already on line 5")
+}

@@ -146,3 +146,38 @@ test "an away can't have more people than a change leaves its trip" {
   expect run_plan(plan, "--from 2027-01-07")
     == refused(1, "line 6: 11 people can't be away from a trip of 10")
 }
+
+test "an old change outranks the crew's line, and one that's undone within a trip alters nothing" {
+  plan = opening(seats: 20) + """
+    crew Deck: people 22, on 2 weeks, off 2 weeks, arrive 2027-01-05 morning
+    change 2026-11-01 Deck: people 18
+    change 2027-01-10 Deck: people 30
+    change 2027-01-15 Deck: people 18
+    """
+  stdout = """
+    Meal counts (* is more than the 20 seats)
+    Date            breakfast  lunch  dinner  midnight
+                        06:00  12:00   18:00     23:30
+    Sat 2027-01-09         18     18      18         0
+    Sun 2027-01-10         18     18      18         0
+    Mon 2027-01-11         18     18      18         0
+
+    Combined cycle: 28 days
+
+    Second sittings, Sat 2027-01-09 to Tue 2027-03-09
+      None
+
+    Peak of the cycles, Sat 2027-01-09 to Tue 2027-03-16
+      18 diners in 1 sitting, with no visitors or delays, on 41 dates:
+      Sat 2027-01-09 to Mon 2027-01-18  breakfast, lunch, dinner
+      Tue 2027-01-19                    breakfast
+      Tue 2027-02-02                    lunch, dinner
+      Wed 2027-02-03 to Mon 2027-02-15  breakfast, lunch, dinner
+      Tue 2027-02-16                    breakfast
+      Tue 2027-03-02                    lunch, dinner
+      Wed 2027-03-03 to Mon 2027-03-15  breakfast, lunch, dinner
+      Tue 2027-03-16                    breakfast
+
+    """
+  expect run_plan(plan, "--from 2027-01-09 --days 3 --ahead 60") == CommandResult { stdout }
+}

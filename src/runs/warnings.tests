@@ -42,3 +42,33 @@ test "the four kinds of warning come in order" {
     """
   expect run_plan(plan, "--from 2027-01-19 --days 3 --ahead 3") == CommandResult { stdout, stderr }
 }
+
+test "a flight in a spell is warned about even if all who are booked on it miss their trip" {
+  plan = opening(seats: 20) + """
+    visitors Medics: people 2, arrive 2027-01-08 morning, leave 2027-01-08 afternoon
+    delay 2027-01-08 morning: until 2027-01-09 11:00
+    grounded 2027-01-09 morning: until 2027-01-10 08:00
+    """
+  stdout = """
+    Meal counts (* is more than the 20 seats)
+    Date            breakfast  lunch  dinner  midnight
+                        06:00  12:00   18:00     23:30
+    Fri 2027-01-08          0      0       0         0
+    Sat 2027-01-09          0      0       0         0
+
+    Combined cycle: none, since there are no crews
+
+    Second sittings, Fri 2027-01-08 to Sat 2027-01-09
+      None
+
+    Peak of the cycles, Fri 2027-01-08
+      None
+
+    """
+  stderr = """
+    headcount: warning: visitors Medics will miss the trip of Fri 2027-01-08: the flight out lands Sat 2027-01-09 11:00, and the flight home leaves Fri 2027-01-08 15:00
+    headcount: warning: the delayed flight of Fri 2027-01-08 09:30 flies Sat 2027-01-09 11:00, while flights are grounded until Sun 2027-01-10 08:00
+
+    """
+  expect run_plan(plan, "--from 2027-01-08 --days 2 --ahead 2") == CommandResult { stdout, stderr }
+}
