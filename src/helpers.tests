@@ -1,6 +1,9 @@
-// What the tests share: dates and times as a plan writes them, and a sample crew.
+// What the tests share: dates and times as a plan writes them, a sample crew, and trying a plan.
 import ./calendar { ClockTime, Day, Minute }
 import ./crews { Crew }
+import ./entries { Mistake }
+import ./plan_file
+import ./plans { Plan }
 import ./trip_sizes { TripSizes }
 
 pub fn day(text: Str) -> Day {
@@ -25,5 +28,25 @@ pub fn drillers() -> Crew {
     arrives: clock("09:30"),
     leaves: clock("15:00"),
     shifts: [:day, :night],
+  }
+}
+
+pub type Outcome = accepted(Plan) | refused(Mistake)
+
+pub fn outcome_of(text: Str) -> Outcome {
+  plan = plan_file.parse(text) catch mistake {
+    expect mistake.message != ""
+    return :refused(mistake)
+  }
+
+  :accepted(plan)
+}
+
+pub fn Outcome.is_accepted(self) -> Bool { self is :accepted(_) }
+
+pub fn Outcome.describe(self) -> Text {
+  match self {
+    :accepted(_) => "accepted"
+    :refused(mistake) => "{mistake.line else 0}: {mistake.message}"
   }
 }

@@ -5,6 +5,7 @@ import time
 import ./calendar { Span }
 import ./cycles
 import ./galley { Meal }
+import ./helpers { outcome_of }
 import ./plan_file
 
 // The world is small, so that flights, meals and delays often coincide.
@@ -290,8 +291,10 @@ test "one more change or away is refused exactly when the model has no room for 
     coming = crew.stays(date + 8).filter(stay => stay.outward >= due_hour(date, 0))
     can_change = not coming.is_empty() and not crew.entered_changes().has(date)
     can_be_away = coming.any(stay => stay.outward / 24 + 1 == date and stay.people >= people)
-    expect is_accepted("change {date_text(date)} 0: people {people}\n{rest}") == can_change
-    expect is_accepted("away {date_text(date)} 0: people {people}\n{rest}") == can_be_away
+    expect outcome_of("change {date_text(date)} 0: people {people}\n{rest}").is_accepted()
+      == can_change
+    expect outcome_of("away {date_text(date)} 0: people {people}\n{rest}").is_accepted()
+      == can_be_away
   }
 }
 
@@ -302,19 +305,10 @@ test "grounded lines are refused exactly when one starts during another, and tha
 
   // Each starts during its own spell.
   is_wrong = fogs.map(fog => fogs.count(other => fog.starts_during(other)) > 1)
-  _ = plan_file.parse(
-    "{fogs.map(fog => fog.line()).join("")}seats: 1\n{flight_lines}"
-  ) catch mistake {
-    expect mistake.line is some(line) and is_wrong[line - 1]
-    return
+  match outcome_of("{fogs.map(fog => fog.line()).join("")}seats: 1\n{flight_lines}") {
+    :accepted(_) => expect not is_wrong.has(true)
+    :refused(mistake) => expect mistake.line is some(line) and is_wrong[line - 1]
   }
-
-  expect not is_wrong.has(true)
-}
-
-fn is_accepted(text: Str) -> Bool {
-  _ = plan_file.parse(text) catch _ { return false }
-  true
 }
 
 // Whether a crew's rotation is as it was `days` earlier in every hour, once it has started.

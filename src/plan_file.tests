@@ -1,12 +1,9 @@
-import ./helpers { clock, drillers, minute }
-
-fn mistake_in(text: Str) -> Text {
-  _ = parse(text) catch mistake { return "{mistake.line else 0}: {mistake.message}" }
-  "accepted"
-}
+import ./helpers { clock, drillers, minute, outcome_of }
 
 // What's wrong with a plan that has these lines, and then its seats and a flight.
-fn refusal(lines: Str) -> Text { mistake_in("{lines}\nseats: 40\nflight early: 09:30") }
+fn refusal(lines: Str) -> Text {
+  outcome_of("{lines}\nseats: 40\nflight early: 09:30").describe()
+}
 
 expect parse("seats: 40") == Plan { galley: Galley { seats: 40 } }
 
@@ -312,7 +309,7 @@ const every_kind_of_line: Text =
 test "no kind of line can be repeated, however it's capitalized or spaced" {
   line = each(every_kind_of_line.lines().filter(text => not text.starts_with("#")))
   again = each("{line}", line.upper_ascii(), line.replace(" ", "\u{a0}\t"))
-  expect read_or_refuse("{every_kind_of_line}{again}") is none
+  expect not outcome_of("{every_kind_of_line}{again}").is_accepted()
   expect refusal("{line}\n{again}").ends_with("is already on line 1")
 }
 
@@ -332,13 +329,13 @@ test "no number may have a sign, whether before its first digit or in place of i
   at = each(number_starts())
   sign = each("+", "-", "\u{2212}", "\u{ff0b}")
   signed = every_kind_of_line[..at] + sign + every_kind_of_line[at + each(0, 1)..]
-  expect mistake_in(signed).starts_with("{line_at(at)}: ")
+  expect outcome_of(signed).describe().starts_with("{line_at(at)}: ")
 }
 
 test "no time may have an hour of one digit, whichever digit it is" {
   at = each(number_starts().filter(start => every_kind_of_line[start + 2] == ':'))
   time = "{each(0..10)}{every_kind_of_line[at + 2..at + 5]}"
-  expect mistake_in(every_kind_of_line[..at] + time + every_kind_of_line[at + 5..])
+  expect outcome_of(every_kind_of_line[..at] + time + every_kind_of_line[at + 5..]).describe()
     == "{line_at(at)}: expected two digits for the hour, on the 24-hour clock, but found '{time}'"
 }
 
@@ -349,18 +346,11 @@ fn damaged(index: Int, new_byte: u8?) -> Text {
   bytes.utf8_lossy()
 }
 
-fn read_or_refuse(text: Str) -> Plan? {
-  parse(text) catch mistake {
-    expect mistake.message != ""
-    return none
-  }
-}
-
 // If a plan is read, then each character outside its comments has to count, so spoiling one gives
 // another plan or a refusal. Only those near the damage are tried, and the first of every line.
 // This returns a line as far as its first character that doesn't count, without its spaces.
 fn skipped_part(text: Str, damage: Int) -> Text? {
-  plan = try read_or_refuse(text)
+  :accepted(plan) = outcome_of(text) else return none
   var line = ""
   for (at, char) in unicode.char_indices(text) {
     if char is '\n' | '\r' { line = "" }
@@ -372,7 +362,7 @@ fn skipped_part(text: Str, damage: Int) -> Text? {
     // A flight that nobody takes could have any name, except one with a comma.
     junk = if line.starts_with("flight") { "," } else { "ø" }
     spoiled = text[..at] + junk + text[at + char.utf8_size()..]
-    if read_or_refuse(spoiled) == some(plan) { return line }
+    if outcome_of(spoiled) == :accepted(plan) { return line }
   }
 
   none
@@ -385,7 +375,7 @@ test "a damaged plan is refused, or else none of it is skipped" (position: u16, 
 
 test "the same holds for the likeliest slips, at every position" {
   set_time_limit(120s)
-  expect read_or_refuse(every_kind_of_line) is not none
+  expect outcome_of(every_kind_of_line).is_accepted()
   for index in 0..every_kind_of_line.size {
     expect skipped_part(damaged(index, none), index) == none
     for byte in "x1 ,:#\n\r".bytes { expect skipped_part(damaged(index, byte), index) == none }
@@ -414,9 +404,9 @@ test "a plan that's accepted means the same, however an editor shows its charact
     for after in [every_kind_of_line[at..], every_kind_of_line[at + 1..]] {
       before = every_kind_of_line[..at]
       for char in unclear {
-        plan = read_or_refuse("{before}{char}{after}") else continue
-        expect read_or_refuse("{before}\n{after}") == some(plan)
-        expect read_or_refuse("{before} {after}") == some(plan)
+        :accepted(plan) = outcome_of("{before}{char}{after}") else continue
+        expect outcome_of("{before}\n{after}") == :accepted(plan)
+        expect outcome_of("{before} {after}") == :accepted(plan)
       }
     }
   }
