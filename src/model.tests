@@ -154,6 +154,9 @@ fn World.hours_late(self) -> Map<Int, Int> {
   late
 }
 
+// When the flight that's due in this hour really flies.
+fn real_hour(due: Int, late: Map<Int, Int>) -> Int { due + (late.get(due) else 0) }
+
 fn Group.lines(self, name: Int) -> Text {
   shifts = @nights[..@trips_in_turn].map(is_night => shift_names[Int(is_night)])
   shared = "{name}: people {@people}, arrive {date_text(@first)} f{@outward}"
@@ -198,8 +201,8 @@ pub fn World.plan_text(self) -> Text {
 fn Group.diary(self, late: Map<Int, Int>, days: Int) -> List<(Int, Int)?> {
   var aboard = List.filled(days * 24, 0), landings = Map<Int, Int>()
   for stay in @stays_made(days) {
-    lands = stay.outward + (late.get(stay.outward) else 0)
-    leaves = stay.homeward + (late.get(stay.homeward) else 0)
+    lands = real_hour(stay.outward, late)
+    leaves = real_hour(stay.homeward, late)
     if lands >= leaves { continue }  // It's missed.
     landings[lands] = stay.turn
     for hour in lands..leaves {
@@ -529,8 +532,8 @@ fn Group.missed_at(self, name: Int, due: Int, late: Map<Int, Int>) -> List<Text>
   var lines = List<Text>()
   for stay in @stays_made(days_compared) {
     if stay.outward != due { continue }
-    lands = due + (late.get(due) else 0)
-    leaves = stay.homeward + (late.get(stay.homeward) else 0)
+    lands = real_hour(due, late)
+    leaves = real_hour(stay.homeward, late)
     if lands < leaves { continue }
     who = "{if @is_visiting { "visitors" } else { "crew" }} {name}"
     lines.push(
@@ -549,7 +552,7 @@ fn World.flown_in_fog(self) -> List<Text> {
   var lines = List<Text>()
   for due in 0..days_compared * 24 by 6 {
     if not groups.any(group => group.flies_at(due)) { continue }
-    flies = due + (late.get(due) else 0)
+    flies = real_hour(due, late)
     for fog in @entered_groundings() {
       if flies < fog.start() or flies >= fog.end() { continue }
       lines.push(
