@@ -1,7 +1,9 @@
 // These tests run the real main on a simulated machine. So do those in runs/, which has a file for
 // each subject, and uses the helpers here.
 import server/scenarios { CommandResult, run_command, start_command }
-import ./model { Request, World }
+import ./model/output { Request, report_lines, warning_lines }
+import ./model/worlds { World }
+import ./model/writing { plan_text }
 
 with scenarios
 
@@ -113,14 +115,14 @@ test "all that's printed is what the model says, whichever way up the plan is" (
   request: Request,
   is_upside_down: Bool,
 ) {
-  var lines = world.plan_text().lines().map(line => "{line}")
+  var lines = plan_text(world).lines().map(line => "{line}")
   if is_upside_down { lines.reverse() }
   with_tool(() => {
     printed = run_command("- {request.options()}", input: lines.join("\n"))
     expect printed.exit_code == 0
     expect printed.stdout.lines().map(line => line.words().list().join(" "))
-      == world.report(request)
-    expect printed.stderr.lines().map(line => "{line}") == world.warnings(is_upside_down)
+      == report_lines(world, request)
+    expect printed.stderr.lines().map(line => "{line}") == warning_lines(world, is_upside_down)
   })
 }
 
