@@ -1,8 +1,23 @@
 #!/bin/sh
-# Runs the built program on the longest report, the largest numbers and a cycle that outlasts the
-# calendar.
+# Runs the built program on the largest plans and reports, and on those that could make it slow.
 set -eu
 
+# Prints every other date from 2000 to 2399, and its number. January 1, 2000 is day 1.
+every_other_day() {
+  awk 'BEGIN {
+    split("31 28 31 30 31 30 31 31 30 31 30 31", days_in)
+    for (year = 2000; year < 2400; year++) {
+      days_in[2] = 28 + (year % 4 == 0 && (year % 100 != 0 || year == 2000))
+      for (month = 1; month <= 12; month++) {
+        for (day = 1; day <= days_in[month]; day++) {
+          if (++days % 2 == 1) printf "%d-%02d-%02d %d\n", year, month, day, days
+        }
+      }
+    }
+  }'
+}
+
+# The longest report has to be right, even with the largest numbers.
 cat > plan <<PLAN
 seats: 9223372036854775807
 flight early: 09:30
@@ -56,30 +71,23 @@ test "$(grep -c 'will miss the trip' err)" = $((1 + 50 * 8000))
 head -n 1 err | grep -q 'visitors V will miss the trip of Sat 0000-01-01: .* Fri 9999-12-31 23:59, and'
 tail -n 1 err | grep -q 'crew 50 will miss the trip of ... 9999-'
 
-# Nor must many changes, or a long run of trips that aren't made while a crew is held aboard.
+# The counts stay quick with many changes, and with a long run of trips that aren't made while a crew
+# is held aboard.
 cat > plan <<PLAN
 seats: 20
 flight early: 09:30
 crew Held: people 1000000000, on 1 day, off 1 day, arrive 1999-12-30 early, finish 2400-01-01 early
 delay 1999-12-31 early: until 9999-12-31 23:59
 PLAN
-awk 'BEGIN {
-  split("31 28 31 30 31 30 31 31 30 31 30 31", days_in)
-  for (year = 2000; year < 2400; year++) {
-    days_in[2] = 28 + (year % 4 == 0 && (year % 100 != 0 || year == 2000))
-    for (month = 1; month <= 12; month++) {
-      for (day = 1; day <= days_in[month]; day++) {
-        if (++days % 2 == 0) continue
-        printf "away %d-%02d-%02d Held: people %d\n", year, month, day, days
-        printf "change %d-%02d-%02d Held: people %d\n", year, month, day, days
-      }
-    }
-  }
+every_other_day | awk '{
+  printf "away %s Held: people %d\n", $1, $2
+  printf "change %s Held: people %d\n", $1, $2
 }' | sort -r >> plan
 timeout 60 "$PROGRAM" plan --from 2000-01-01 --days 500000 > out
 test "$(grep -c '^[A-Z][a-z][a-z] [0-9-]*\(  \*1000000000\)\{3\}  *0$' out)" = 500000
 
-# Nor must a flight in every minute that's grounded for most of each month, which is 466,548 delays.
+# The counts stay quick when a flight in every minute is grounded for most of each month, which makes
+# 466,548 delays.
 cat > plan <<PLAN
 seats: 24
 crew Held: people 24, on 1 day, off 1 day, arrive 2026-12-31 f0
@@ -98,26 +106,17 @@ test "$(grep -c '^... 2027-01-..\(  *24\)\{3\}  *0$' out)" = 29
 test "$(grep -c 'will miss the trip' err)" = $((12 * 13))
 test "$(wc -l < err)" -eq $((12 * 13))
 
-# Nor must 73,049 trips in a row that are missed or aren't made, while a crew is held aboard on days.
+# The counts stay quick when 73,049 trips in a row are missed or aren't made, while a crew is held
+# aboard on days.
 cat > plan <<PLAN
 seats: 24
 flight early: 09:30
 crew Held: people 24, on 1 day, off 1 day, arrive 1999-12-30 early, shifts day night, finish 2400-01-01 early
 delay 1999-12-31 early: until 9999-12-31 23:59
 PLAN
-awk 'BEGIN {
-  split("31 28 31 30 31 30 31 31 30 31 30 31", days_in)
-  for (year = 2000; year < 2400; year++) {
-    days_in[2] = 28 + (year % 4 == 0 && (year % 100 != 0 || year == 2000))
-    for (month = 1; month <= 12; month++) {
-      for (day = 1; day <= days_in[month]; day++) {
-        if (++days % 2 == 0) continue
-        date = sprintf("%d-%02d-%02d", year, month, day)
-        if (days % 4 == 3) printf "away %s Held: people 24\n", date
-        else printf "delay %s early: until %d-01-10 09:30\n", date, year + 1
-      }
-    }
-  }
+every_other_day | awk '{
+  if ($2 % 4 == 3) printf "away %s Held: people 24\n", $1
+  else printf "delay %s early: until %d-01-10 09:30\n", $1, substr($1, 1, 4) + 1
 }' | sort -r >> plan
 timeout 60 "$PROGRAM" plan --from 2000-01-01 --days 500000 > out 2> err
 test "$(grep -c '^[A-Z][a-z][a-z] [0-9-]*\(  *24\)\{3\}  *0$' out)" = 500000
