@@ -212,8 +212,9 @@ pub fn Crew.missed_trips(self, delays: Delays) -> List<Trip> {
   missed
 }
 
-// The crew with everyone away from the trips that it misses. It has the same `presence`, which can
-// then pass over a run of those trips at once.
+// The crew with everyone away from the trips that it misses. This is only for speed: `presence`
+// gives the same answers, but can pass over a run of those trips at once. Use the result for
+// nothing else, since it has a different schedule and `steady_from`.
 pub fn Crew.without_missed_trips(self, delays: Delays) -> Crew {
   claim result.is_without_missed(self, delays)
 
@@ -307,6 +308,7 @@ fn Crew.people_held(self, delays: Delays, at: Minute) -> Headcount {
 }
 
 // The number of the last trip that has landed and isn't missed, which is negative before the first.
+// This is the rule that a missed trip never sets a shift, with or without `without_missed_trips`.
 fn Crew.last_trip_landed(self, delays: Delays, at: Minute) -> Int {
   claim @is_last_landed(delays, result, at)
 

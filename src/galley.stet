@@ -1,6 +1,8 @@
 // When the meals are served, who is awake for them, and how many sittings they take.
-import ./calendar { ClockTime }
-import ./crews { Shift }
+import ./calendar { ClockTime, Minute }
+import ./crews { Crew, Presence, Shift }
+import ./delays { Delays }
+import ./trip_sizes { People }
 
 pub type Meal = breakfast | lunch | dinner | midnight
 pub type Seats = Int where it >= 1
@@ -32,6 +34,27 @@ pub fn Galley.time_of(self, meal: Meal) -> ClockTime { @meal_times[Int(meal)] }
 
 pub fn Galley.is_awake(self, shift: Shift, meal: Meal) -> Bool {
   @waking_hours[Int(shift)].has(@time_of(meal))
+}
+
+pub spec fn Galley.is_fed(self, shift: Shift?, meal: Meal) -> Bool {
+  shift is some(worked) and @waking_hours[Int(worked)].has(@meal_times[Int(meal)])
+}
+
+pub spec fn Galley.number_fed(self, presence: Presence?, meal: Meal) -> Int {
+  if presence is some(aboard) and @is_fed(aboard.shift, meal) { aboard.people } else { 0 }
+}
+
+// People who are ashore have no shift.
+pub fn Galley.eating(self, people: People, shift: Shift?, meal: Meal) -> Int {
+  if shift is some(worked) and @is_awake(worked, meal) { people } else { 0 }
+}
+
+pub fn Galley.crew_eating(self, crew: Crew, delays: Delays, at: Minute, meal: Meal) -> Int {
+  claim result == @number_fed(crew.presence(delays, at), meal)
+  claim 0 <= result <= crew.sizes.largest()
+
+  aboard = crew.presence(delays, at) else return 0
+  @eating(aboard.people, aboard.shift, meal)
 }
 
 pub fn Galley.meals_in_order(self) -> List<Meal> {

@@ -7,6 +7,7 @@ import zone
 import ./calendar { Day, Days, Span }
 import ./delays
 import ./entries { Mistake }
+import ./meal_counts { MealCounts }
 import ./plan_file
 import ./plans { Plan }
 import ./report
@@ -74,11 +75,11 @@ fn run(options: Options) {
   text = read_text(options.plan.path())
   plan = plan_file.parse(text) catch mistake { fail bad_plan(mistake) }
   print_warnings(plan)
-  as_flown = plan.without_missed_trips()
+  counts = MealCounts(plan)
   sections = [
-    report.meal_counts(as_flown, counted),
+    report.meal_table(counts, counted),
     report.combined_cycle(plan),
-    report.second_sittings(as_flown, ahead),
+    report.second_sittings(counts, ahead),
     report.cycle_peak(plan, first),
   ]
   io.with_stdout(add => add(sections.join("\n"))) catch e {

@@ -1,11 +1,10 @@
-// All that the galley manager has entered, and the headcounts that follow from it.
+// All that the galley manager has entered, and the meals that its rotations alone make.
 part grounding
 
-import ./calendar { ClockTime, Day, Minute, Span, is_rising, minute_of }
-import ./crews { Crew, Presence, Shift, Trip, Visitors }
+import ./calendar { ClockTime, Day, Minute, minute_of }
+import ./crews { Crew, Trip, Visitors }
 import ./delays { Delays, Spell, are_apart, is_flight_due }
 import ./galley { Galley, Meal }
-import ./trip_sizes { People }
 
 pub data Plan {
   galley: Galley,
@@ -16,30 +15,14 @@ pub data Plan {
   spells: List<Spell> = [],       // In the order that they start.
 }
 
-// The number of people who are aboard and awake when a meal is served.
-pub fn Plan.diners(self, day: Day, meal: Meal) -> Int {
-  spec served = minute_of(day, @galley.meal_times[Int(meal)])
-  spec crew_diners = @crews.sum(crew => @number_fed(crew.presence(@delays, served), meal))
-  spec visitors_fed = @visitors.filter(party => @is_fed(party.shift_at(@delays, served), meal))
-  claim result == crew_diners + visitors_fed.sum(party => party.people)
-
-  // Nobody is counted twice, however the delays make trips overlap.
-  claim 0
-    <= result
-    <= @crews.sum(crew => crew.sizes.largest()) + @visitors.sum(party => party.people)
-
-  at = minute_of(day, @galley.time_of(meal))
-  @crews.sum(crew => @crew_eating(crew, @delays, at, meal))
-    + @visitors.sum(party => @eating(party.people, party.shift_at(@delays, at), meal))
-}
-
-// The same, with no visitors, and every flight on time.
+// The number of people who'd be aboard and awake for a meal with no visitors, and every flight on
+// time.
 pub fn Plan.rotation_diners(self, day: Day, meal: Meal) -> Int {
   claim result == @scheduled_diners(day, meal)
 
   at = minute_of(day, @galley.time_of(meal))
   on_time = Delays()
-  @crews.sum(crew => @crew_eating(crew, on_time, at, meal))
+  @crews.sum(crew => @galley.crew_eating(crew, on_time, at, meal))
 }
 
 // What the crews' schedules alone make a meal. The plan's visitors and delays play no part.
@@ -47,50 +30,11 @@ pub spec fn Plan.scheduled_diners(self, day: Int, meal: Meal) -> Int {
   claim result >= 0
 
   served = day * 24 * 60 + @galley.meal_times[Int(meal)]
-  @crews.sum(crew => if @is_fed(crew.scheduled_shift(served), meal) {
+  @crews.sum(crew => if @galley.is_fed(crew.scheduled_shift(served), meal) {
     crew.scheduled_people(served)
   } else {
     0
   })
-}
-
-spec fn Plan.is_fed(self, shift: Shift?, meal: Meal) -> Bool {
-  shift is some(worked) and @galley.waking_hours[Int(worked)].has(@galley.meal_times[Int(meal)])
-}
-
-spec fn Plan.number_fed(self, presence: Presence?, meal: Meal) -> Int {
-  if presence is some(aboard) and @is_fed(aboard.shift, meal) { aboard.people } else { 0 }
-}
-
-// People who are ashore have no shift.
-fn Plan.eating(self, people: People, shift: Shift?, meal: Meal) -> Int {
-  if shift is some(worked) and @galley.is_awake(worked, meal) { people } else { 0 }
-}
-
-fn Plan.crew_eating(self, crew: Crew, delays: Delays, at: Minute, meal: Meal) -> Int {
-  claim result == @number_fed(crew.presence(delays, at), meal)
-  claim 0 <= result <= crew.sizes.largest()
-
-  aboard = crew.presence(delays, at) else return 0
-  @eating(aboard.people, aboard.shift, meal)
-}
-
-pub fn Plan.second_sitting_days(self, dates: Span) -> List<Day> {
-  // A date is listed exactly when one of its meals exceeds the seats.
-  claim every day: Day {
-    result.has(day)
-      == (dates.first <= day <= dates.last
-        and any meal in Meal.all { @diners(day, meal) > @galley.seats })
-  }
-
-  claim is_rising(result)
-
-  var found = List<Day>()
-  for day in dates.first..dates.last + 1 {
-    if Meal.all.any(meal => @galley.sittings(@diners(day, meal)) > 1) { found.push(day) }
-  }
-
-  found
 }
 
 // The due times of the `delay` lines' flights that carry nobody, whose dates may be mistyped.
@@ -159,17 +103,6 @@ pub fn Plan.missed_trips(self) -> List<MissedTrip> {
   missed.sorted_by(each => each.trip.arrival)
 }
 
-// A plan with the same `diners`, which are quicker to count when a crew is held aboard through many
-// missed trips. It's no use for the warnings or the peak, which need those trips.
-pub fn Plan.without_missed_trips(self) -> Plan {
-  claim identical(result, Plan { ..self, crews: result.crews }) and result.crews.size == @crews.size
-  claim every i, crew in @crews { result.crews[i].is_without_missed(crew, @delays) }
-
-  var as_flown = List<Crew>()
-  for crew in @crews { as_flown.push(crew.without_missed_trips(@delays)) }
-  Plan { ..self, crews: as_flown }
-}
-
 // Whether a group of this kind and name really has this trip.
 spec fn Plan.is_booked(self, missed: MissedTrip) -> Bool {
   match missed.kind {
@@ -204,17 +137,4 @@ pub proof fn warned_visitors_never_come(plan: Plan, party: Visitors, at: Minute)
       .has(MissedTrip { kind: :visitors, name: party.name, trip: party.trip }) {
     party.shift_at(plan.delays, at) is none
   }
-}
-
-// Leaving out the missed trips alters no crew's number or shift, and so no count.
-pub proof fn missed_trips_feed_nobody(plan: Plan, index: Int, at: Minute) {
-  require 0 <= index < plan.crews.size and plan.without_missed_trips() returns _
-
-  spec crew = plan.crews[index]
-  spec as_flown = plan.without_missed_trips().crews[index]
-  claim if as_flown.presence(plan.delays, at) returns aboard {
-    aboard == crew.presence(plan.delays, at)
-  }
-
-  crews.missed_trips_count_for_nothing(crew, as_flown.sizes, plan.delays, at)
 }

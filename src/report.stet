@@ -4,55 +4,56 @@ import ./calendar { Day, Span, clock_text, day_of, day_text, minute_text }
 import ./crews { LateFinish }
 import ./cycles
 import ./galley { Galley, Meal }
+import ./meal_counts { MealCounts }
 import ./plans { FlightInSpell, MissedTrip, Plan }
 import ./date_runs { Run, add_day, days_in, list_runs }
 
 const peak_lines_shown = 10
 
-pub fn meal_counts(plan: Plan, dates: Span) -> Text {
-  "Meal counts (* is more than the {plan.galley.seats.with_noun("seat")})\n"
-    + unicode.format_table(count_rows(plan, dates), [:left, :right, :right, :right, :right])
+pub fn meal_table(counts: MealCounts, dates: Span) -> Text {
+  "Meal counts (* is more than the {counts.galley.seats.with_noun("seat")})\n"
+    + unicode.format_table(count_rows(counts, dates), [:left, :right, :right, :right, :right])
 }
 
-fn count_rows(plan: Plan, dates: Span) -> List<List<Text>> {
+fn count_rows(counts: MealCounts, dates: Span) -> List<List<Text>> {
   // Two rows of headings give each column's meal and its time, and then each date has one row.
-  spec columns = plan.galley.meals_in_order()
+  spec columns = counts.galley.meals_in_order()
   claim result.size == 2 + (dates.last - dates.first + 1)
   claim result[0].size == 5 and result[1].size == 5
   claim every column, meal in columns {
     result[0][column + 1] == meal.name
-      and result[1][column + 1] == clock_text(plan.galley.time_of(meal))
+      and result[1][column + 1] == clock_text(counts.galley.time_of(meal))
   }
 
   claim every day: Day {
     if dates.first <= day <= dates.last {
-      result[2 + day - dates.first] == count_row(plan, columns, day)
+      result[2 + day - dates.first] == count_row(counts, columns, day)
     }
   }
 
-  meals = plan.galley.meals_in_order()
+  meals = counts.galley.meals_in_order()
   var rows: List<List<Text>> = [["Date"], [""]]
   for meal in meals {
     rows[0].push(meal.name)
-    rows[1].push(clock_text(plan.galley.time_of(meal)))
+    rows[1].push(clock_text(counts.galley.time_of(meal)))
   }
 
-  for day in dates.first..dates.last + 1 { rows.push(count_row(plan, meals, day)) }
+  for day in dates.first..dates.last + 1 { rows.push(count_row(counts, meals, day)) }
   rows
 }
 
-fn count_row(plan: Plan, meals: [Meal], day: Day) -> List<Text> {
+fn count_row(counts: MealCounts, meals: [Meal], day: Day) -> List<Text> {
   // Each cell is its meal's count, with a star exactly when that exceeds the seats.
   claim result.size == 1 + meals.size and result[0] == day_text(day)
   claim every column, meal in meals {
-    diners = plan.diners(day, meal)
-    result[column + 1] == if diners > plan.galley.seats { "*{diners}" } else { "{diners}" }
+    diners = counts.diners(day, meal)
+    result[column + 1] == if diners > counts.galley.seats { "*{diners}" } else { "{diners}" }
   }
 
   var row: List<Text> = [day_text(day)]
   for meal in meals {
-    diners = plan.diners(day, meal)
-    row.push(if plan.galley.sittings(diners) > 1 { "*{diners}" } else { "{diners}" })
+    diners = counts.diners(day, meal)
+    row.push(if counts.galley.sittings(diners) > 1 { "*{diners}" } else { "{diners}" })
   }
 
   row
@@ -67,39 +68,42 @@ pub fn combined_cycle(plan: Plan) -> Text {
   "Combined cycle: {days} days{left_out}\n"
 }
 
-pub fn second_sittings(plan: Plan, dates: Span) -> Text {
-  "Second sittings, {dates.describe()}\n" + list_runs(crowded_runs(plan, dates))
+pub fn second_sittings(counts: MealCounts, dates: Span) -> Text {
+  "Second sittings, {dates.describe()}\n" + list_runs(crowded_runs(counts, dates))
 }
 
-fn crowded_runs(plan: Plan, dates: Span) -> List<Run> {
+fn crowded_runs(counts: MealCounts, dates: Span) -> List<Run> {
   // The lines stand for just the dates that need a second sitting, each with its own meals.
-  claim days_in(result) == plan.second_sitting_days(dates)
+  claim days_in(result) == counts.second_sitting_days(dates)
   claim every run in result {
     every day: Day {
-      if run.has(day) { run.note == crowded_meals(plan, day) }
+      if run.has(day) { run.note == crowded_meals(counts, day) }
     }
   }
 
   var runs = List<Run>()
-  for day in plan.second_sitting_days(dates) { add_day(edit runs, day, crowded_meals(plan, day)) }
+  for day in counts.second_sitting_days(dates) {
+    add_day(edit runs, day, crowded_meals(counts, day))
+  }
+
   runs
 }
 
-fn crowded_meals(plan: Plan, day: Day) -> Text { crowded_notes(plan, day).join(", ") }
+fn crowded_meals(counts: MealCounts, day: Day) -> Text { crowded_notes(counts, day).join(", ") }
 
-fn crowded_notes(plan: Plan, day: Day) -> List<Text> {
+fn crowded_notes(counts: MealCounts, day: Day) -> List<Text> {
   // Just the meals that exceed the seats are named, each with its own count.
   spec crowded =
-    plan.galley.meals_in_order().filter(meal => plan.diners(day, meal) > plan.galley.seats)
+    counts.galley.meals_in_order().filter(meal => counts.diners(day, meal) > counts.galley.seats)
   claim result.size == crowded.size
   claim every i, meal in crowded {
-    result[i] == crowded_note(plan.galley, meal, plan.diners(day, meal))
+    result[i] == crowded_note(counts.galley, meal, counts.diners(day, meal))
   }
 
   var notes = List<Text>()
-  for meal in plan.galley.meals_in_order() {
-    diners = plan.diners(day, meal)
-    if plan.galley.sittings(diners) > 1 { notes.push(crowded_note(plan.galley, meal, diners)) }
+  for meal in counts.galley.meals_in_order() {
+    diners = counts.diners(day, meal)
+    if counts.galley.sittings(diners) > 1 { notes.push(crowded_note(counts.galley, meal, diners)) }
   }
 
   notes

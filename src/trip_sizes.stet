@@ -96,7 +96,8 @@ pub fn TripSizes.leave_off(edit self, trip: Int, away: People) {
   @set_from(trip + 1, usual)
 }
 
-// The same sizes, but with nobody on these trips.
+// The same sizes, but with nobody on these trips. They're entered afresh, so the result's
+// `last_entered` may be sooner or later than this one's, and says nothing about the plan's lines.
 pub fn TripSizes.without(self, trips: Set<Int>) -> TripSizes {
   claim every trip: Int {
     result.size_of(trip) == if trips.has(trip) { 0 } else { @size_of(trip) }

@@ -4,20 +4,22 @@ import ../calendar { Span }
 import ../cycles
 import ../galley { Meal }
 import ../helpers { outcome_of }
+import ../meal_counts { MealCounts }
 import ../plan_file
 import ./worlds { Few, Grounding, Group, World, days_compared, due_hour, new_year }
 import ./writing { date_text, delay_line, flight_lines, grounded_line, group_lines, plan_text }
 
 test "the counts and the second sittings match the model's" (world: World) {
   plan = plan_file.parse(plan_text(world))
+  counted = MealCounts(plan)
   var crowded = List<Int>()
   for offset, counts in world.counts(days_compared) {
-    expect Meal.all.map(meal => plan.diners(new_year + offset, meal)) == counts
+    expect Meal.all.map(meal => counted.diners(new_year + offset, meal)) == counts
     if counts.any(count => count > world.seats) { crowded.push(new_year + offset) }
   }
 
   dates = Span { first: new_year, last: new_year + days_compared - 1 }
-  expect plan.second_sitting_days(dates).map(day => Int(day)) == crowded
+  expect counted.second_sitting_days(dates).map(day => Int(day)) == crowded
 }
 
 // Few of those worlds hold a crew aboard through a trip that it misses. Here most flights are days
@@ -43,13 +45,13 @@ test "crews that are held aboard through missed trips have the model's shifts an
   }
 
   plan = plan_file.parse(text)
-  as_flown = plan.without_missed_trips()
   for name, crew in crews {
+    as_flown = plan.crews[name].without_missed_trips(plan.delays)
     for hour, entry in crew.diary(late, days_compared) {
       at = (new_year * 24 + hour) * 60
       aboard = plan.crews[name].presence(plan.delays, at)
       expect aboard.map(here => (Int(here.shift), Int(here.people))) == entry
-      expect as_flown.crews[name].presence(plan.delays, at) == aboard
+      expect as_flown.presence(plan.delays, at) == aboard
     }
   }
 }
