@@ -1,27 +1,14 @@
 // What `grounded` lines do to a plan, and what they must never do.
 part of plans
 
-// This comes after the `delay` lines, so that a flight's own line wins.
-pub fn Plan.ground(edit self, spells: [Spell], timetable: [ClockTime]) {
-  proved require every due: Minute { @delays.flown.has(due) == @own_delays.has(due) }
-  claim identical(self, Plan { ..old self, delays: @delays, spells: @spells }) and @spells == spells
-  claim every due, flies in (old @delays).flown { @delays.flown.get(due) == flies }
-  claim @is_grounded(spells, timetable)
-
-  for spell in spells { @delays.ground(spell, timetable) }
-  @spells = copy spells
-}
-
 // A flight that flies during a spell, which ends in the minute `until`.
 pub data FlightInSpell { due: Minute, flies: Minute, until: Minute }
 
 // Those that someone is booked on, in the order that they were due. Only a `delay` line makes one.
 pub fn Plan.flights_in_spells(self) -> List<FlightInSpell> {
-  proved require are_apart(@spells)
-
   // Every such flight is there, with its own times.
-  claim every due in @own_delays {
-    every spell in @spells {
+  claim every due in @delays.own {
+    every spell in @delays.spells {
       if spell.has(@delays.real_time(due)) and @carries_anyone(due) {
         result.has(FlightInSpell { due, flies: @delays.flies(due), until: spell.until })
       }
@@ -32,87 +19,53 @@ pub fn Plan.flights_in_spells(self) -> List<FlightInSpell> {
   claim every flight in result {
     @carries_anyone(flight.due)
       and flight.flies == @delays.real_time(flight.due)
-      and any spell in @spells { spell.has(flight.flies) and spell.until == flight.until }
+      and any spell in @delays.spells { spell.has(flight.flies) and spell.until == flight.until }
   }
 
   claim every i in 1..result.size { result[i - 1].due <= result[i].due }
 
   var found = List<FlightInSpell>()
-  for due in @own_delays {
+  for due in @delays.own {
     flies = @delays.flies(due)
-    spell = @spell_at(flies) else continue
+    spell = @delays.spell_at(flies) else continue
     if @has_anyone_on(due) { found.push(FlightInSpell { due, flies, until: spell.until }) }
   }
 
   found.sorted_by(flight => flight.due)
 }
 
-fn Plan.spell_at(self, at: Minute) -> Spell? {
-  proved require are_apart(@spells)
-  claim if result is some(found) { found.has(at) and @spells.has(found) }
-  claim every spell in @spells {
-    if spell.has(at) { result == spell }
-  }
-
-  begun = @spells.partition_point(spell => spell.start <= at)
-  if begun > 0 and at < @spells[begun - 1].until { @spells[begun - 1] } else { none }
-}
-
-// Whether the flights with no `delay` line are late exactly when they're due in a spell, and until
-// that ends.
-pub spec fn Plan.is_grounded(self, spells: [Spell], timetable: [ClockTime]) -> Bool {
-  every due: Minute {
-    @own_delays.has(due)
-      or if @delays.flown.get(due) is some(flies) {
-        any spell in spells { spell.has(due) and flies == spell.until }
-      } else {
-        not is_flight_due(timetable, due) or every spell in spells { not spell.has(due) }
-      }
-  }
-}
-
 // A flight with no `delay` line flies as its spell ends, and on time if it isn't due in one.
-pub proof fn spells_move_only_their_flights(
-  plan: Plan,
-  spells: [Spell],
-  timetable: [ClockTime],
-  due: Minute,
-) {
-  require plan.is_grounded(spells, timetable) and are_apart(spells)
-  require is_flight_due(timetable, due) and not plan.own_delays.has(due)
-  claim every spell in spells {
-    if spell.start <= due < spell.until { plan.delays.flies(due) == spell.until }
+pub proof fn spells_move_only_their_flights(delays: Delays, timetable: [ClockTime], due: Minute) {
+  require delays.is_grounded(timetable)
+  require is_flight_due(timetable, due) and not delays.own.has(due)
+  claim every spell in delays.spells {
+    if spell.start <= due < spell.until { delays.flies(due) == spell.until }
   }
 
-  claim if spells.all(spell => due < spell.start or due >= spell.until) {
-    plan.delays.flies(due) == due
+  claim if delays.spells.all(spell => due < spell.start or due >= spell.until) {
+    delays.flies(due) == due
   }
 }
 
 // While flights are grounded, none flies unless it has its own `delay` line.
-pub proof fn nothing_flies_in_a_spell(
-  plan: Plan,
-  spells: [Spell],
-  timetable: [ClockTime],
-  due: Minute,
-) {
-  require plan.is_grounded(spells, timetable) and are_apart(spells)
+pub proof fn nothing_flies_in_a_spell(delays: Delays, timetable: [ClockTime], due: Minute) {
+  require delays.is_grounded(timetable)
   require is_flight_due(timetable, due)
-  claim every spell in spells {
-    if spell.start <= plan.delays.flies(due) < spell.until { plan.own_delays.has(due) }
+  claim every spell in delays.spells {
+    if spell.start <= delays.flies(due) < spell.until { delays.own.has(due) }
   }
 }
 
 // Nobody flies while flights are grounded without a warning that names the flight, whether or not
 // it has a `delay` line.
 pub proof fn nobody_flies_unwarned(plan: Plan, timetable: [ClockTime], due: Minute) {
-  require plan.is_grounded(plan.spells, timetable) and are_apart(plan.spells)
+  require plan.delays.is_grounded(timetable)
   require is_flight_due(timetable, due) and plan.carries_anyone(due)
-  require plan.spells.any(spell => spell.start <= plan.delays.real_time(due) < spell.until)
+  require plan.delays.spells.any(spell => spell.start <= plan.delays.real_time(due) < spell.until)
   claim plan.flights_in_spells().any(flight => flight.due == due)
 
   // It's enough to look through the `delay` lines.
-  nothing_flies_in_a_spell(plan, plan.spells, timetable, due)
+  nothing_flies_in_a_spell(plan.delays, timetable, due)
 }
 
 // Whether everyone travels by these flights.
@@ -125,14 +78,13 @@ pub spec fn Plan.keeps_to(self, timetable: [ClockTime]) -> Bool {
 // `delay` line flies then.
 pub proof fn nobody_moves_in_a_spell(
   plan: Plan,
-  spells: [Spell],
   timetable: [ClockTime],
   before: Minute,
   at: Minute,
 ) {
-  require plan.is_grounded(spells, timetable) and are_apart(spells) and plan.keeps_to(timetable)
-  require spells.any(spell => spell.start <= at < spell.until) and before == at - 1
-  require every due in plan.own_delays { plan.delays.flies(due) != at }
+  require plan.delays.is_grounded(timetable) and plan.keeps_to(timetable)
+  require plan.delays.spells.any(spell => spell.start <= at < spell.until) and before == at - 1
+  require every due in plan.delays.own { plan.delays.flies(due) != at }
   claim every crew in plan.crews {
     crew.presence(plan.delays, at) == crew.presence(plan.delays, before)
   }

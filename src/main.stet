@@ -5,7 +5,6 @@ import system
 import time
 import zone
 import ./calendar { Day, Days, Span }
-import ./delays
 import ./entries { Mistake }
 import ./meal_counts { MealCounts }
 import ./plan_file
@@ -55,8 +54,6 @@ fn read_text(path: Path?) -> Text {
 fn warn(message: Str) { io.print_error("headcount: warning: {message}") }
 
 fn print_warnings(plan: Plan) {
-  proved require delays.are_apart(plan.spells)
-
   for due in plan.empty_delays() {
     warn("nobody is booked on the delayed flight of {calendar.minute_text(due)}")
   }

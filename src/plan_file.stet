@@ -45,17 +45,15 @@ fn read_plan(lines: [Entry]) -> Plan {
 
   // No flight is late unless a line says so.
   claim if succeeds {
-    result.own_delays.size == lines.count(entry => entry.kind == "delay")
-      and every due in result.own_delays { has_delay_line(lines, read_flights(lines), due) }
+    result.delays.own.size == lines.count(entry => entry.kind == "delay")
+      and every due in result.delays.own { has_delay_line(lines, read_flights(lines), due) }
   }
 
   claim if succeeds {
     read_spells(lines, read_flights(lines)) returns spells
-      and result.spells == spells
-      and result.is_grounded(spells, read_flights(lines).values())
+      and result.delays.spells == spells
+      and result.delays.is_grounded(read_flights(lines).values())
   }
-
-  claim if succeeds { are_apart(result.spells) }
 
   // Everyone travels by the plan's flights, so nobody gets around a `grounded` line.
   claim if succeeds { result.keeps_to(read_flights(lines).values()) }
@@ -73,8 +71,7 @@ fn read_plan(lines: [Entry]) -> Plan {
   var plan = Plan { galley: Galley { seats: read_seats(lines) } }
   for done, entry in lines {
     invariant every earlier in lines[..done] { is_in_plan(earlier, flights, size_lines, plan) }
-    invariant every due: Minute { plan.delays.flown.has(due) == plan.own_delays.has(due) }
-    invariant every due in plan.own_delays { has_delay_line(lines, flights, due) }
+    invariant every due in plan.delays.own { has_delay_line(lines, flights, due) }
     invariant plan.keeps_to(flights.values())
 
     match entry.kind {
@@ -86,7 +83,6 @@ fn read_plan(lines: [Entry]) -> Plan {
       "delay" => {
         late = read_delay(entry, flights)
         plan.delays.add(late.due, late.flies)
-        plan.own_delays.push(late.due)
       }
       "grounded" => {}  // These are read last.
       else => fail entry.expected(
@@ -96,7 +92,7 @@ fn read_plan(lines: [Entry]) -> Plan {
     }
   }
 
-  plan.ground(read_spells(lines, flights), flights.values())
+  plan.delays.ground(read_spells(lines, flights), flights.values())
   plan
 }
 

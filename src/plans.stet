@@ -3,7 +3,7 @@ part grounding
 
 import ./calendar { ClockTime, Day, Minute, minute_of }
 import ./crews { Crew, Trip, Visitors }
-import ./delays { Delays, Spell, are_apart, is_flight_due }
+import ./delays { Delays, is_flight_due }
 import ./galley { Galley, Meal }
 
 pub data Plan {
@@ -11,8 +11,6 @@ pub data Plan {
   crews: List<Crew> = [],
   visitors: List<Visitors> = [],
   delays: Delays = Delays(),
-  own_delays: List<Minute> = [],  // The due times of the flights that have their own `delay` lines.
-  spells: List<Spell> = [],       // In the order that they start.
 }
 
 // The number of people who'd be aboard and awake for a meal with no visitors, and every flight on
@@ -39,7 +37,7 @@ pub spec fn Plan.scheduled_diners(self, day: Int, meal: Meal) -> Int {
 
 // The due times of the `delay` lines' flights that carry nobody, whose dates may be mistyped.
 pub fn Plan.empty_delays(self) -> List<Minute> {
-  @own_delays.filter(due => not @has_anyone_on(due))
+  @delays.own.filter(due => not @has_anyone_on(due))
 }
 
 // What `has_anyone_on` means, for claims.
