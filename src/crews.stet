@@ -138,20 +138,17 @@ pub fn Crew.is_booked_on(self, due: Minute) -> Bool {
   @has_people_on(number) and @trip(number).is_booked_on(due)
 }
 
-// A `finish` flight that's due after the crew's last trip is due home, and so keeps nobody on.
-pub data LateFinish { name: Text, due_home: Minute, finish: Minute }
-
-// This goes by the schedule alone, and the last trip may be one that everyone is away from.
-pub fn Crew.late_finish(self) -> LateFinish? {
-  // There's a warning unless some trip is due home by the finish flight, and it's of the last trip.
+// When the last trip is due home, if that's before the `finish` flight is due. This goes by the
+// schedule alone, and the last trip may be one that everyone is away from.
+pub fn Crew.home_before_finish(self) -> Minute? {
   claim (result is not none)
     == (@finish is some(finish) and @is_planned(0) and every trip: Int {
       if @is_planned(trip) { @full_term(trip) < finish }
     })
 
-  claim if result is some(late) {
-    late.name == @name and @finish == late.finish and any trip: Int {
-      @is_planned(trip) and not @is_planned(trip + 1) and late.due_home == @full_term(trip)
+  claim if result is some(home) {
+    any trip: Int {
+      @is_planned(trip) and not @is_planned(trip + 1) and home == @full_term(trip)
     }
   }
 
@@ -159,7 +156,7 @@ pub fn Crew.late_finish(self) -> LateFinish? {
   last = @last_trip_due(finish)
   if last < 0 { return none }
   due_home = @trip(last).departure
-  if due_home < finish { LateFinish { name: @name, due_home, finish } } else { none }
+  if due_home < finish { due_home } else { none }
 }
 
 // In minutes. Only the last trip before a finish can be shorter than the rest.

@@ -183,15 +183,16 @@ test "trips that aren't made don't change the shift of a crew that's held aboard
 }
 
 test "a finish is late from a minute after the last trip is due home, until the next is due out" {
-  expect finishing(each("2027-01-18 14:59", "2027-01-18 15:00", "2027-02-08 09:31")).late_finish()
+  expect finishing(each("2027-01-18 14:59", "2027-01-18 15:00", "2027-02-08 09:31"))
+      .home_before_finish()
     is none
-  expect finishing(each("2027-01-18 15:01", "2027-02-08 09:30")).late_finish()?.due_home
+  expect finishing(each("2027-01-18 15:01", "2027-02-08 09:30")).home_before_finish()
     == minute("2027-01-18 15:00")
 }
 
 test "a finish is judged by the last trip, even if everyone is away from it" {
-  expect Crew { ..away_from([1]), finish: minute("2027-02-10 15:00") }.late_finish() is none
-  expect Crew { ..away_from([1]), finish: minute("2027-02-23 15:00") }.late_finish()?.due_home
+  expect Crew { ..away_from([1]), finish: minute("2027-02-10 15:00") }.home_before_finish() is none
+  expect Crew { ..away_from([1]), finish: minute("2027-02-23 15:00") }.home_before_finish()
     == minute("2027-02-22 15:00")
 }
 

@@ -1,39 +1,6 @@
 // What `grounded` lines do to a plan, and what they must never do.
 part of plans
 
-// A flight that flies during a spell, which ends in the minute `until`.
-pub data FlightInSpell { due: Minute, flies: Minute, until: Minute }
-
-// Those that someone is booked on, in the order that they were due. Only a `delay` line makes one.
-pub fn Plan.flights_in_spells(self) -> List<FlightInSpell> {
-  // Every such flight is there, with its own times.
-  claim every due in @delays.own {
-    every spell in @delays.spells {
-      if spell.has(@delays.real_time(due)) and @carries_anyone(due) {
-        result.has(FlightInSpell { due, flies: @delays.flies(due), until: spell.until })
-      }
-    }
-  }
-
-  // Nothing else is.
-  claim every flight in result {
-    @carries_anyone(flight.due)
-      and flight.flies == @delays.real_time(flight.due)
-      and any spell in @delays.spells { spell.has(flight.flies) and spell.until == flight.until }
-  }
-
-  claim every i in 1..result.size { result[i - 1].due <= result[i].due }
-
-  var found = List<FlightInSpell>()
-  for due in @delays.own {
-    flies = @delays.flies(due)
-    spell = @delays.spell_at(flies) else continue
-    if @has_anyone_on(due) { found.push(FlightInSpell { due, flies, until: spell.until }) }
-  }
-
-  found.sorted_by(flight => flight.due)
-}
-
 // A flight with no `delay` line flies as its spell ends, and on time if it isn't due in one.
 pub proof fn spells_move_only_their_flights(delays: Delays, timetable: [ClockTime], due: Minute) {
   require delays.is_grounded(timetable)
@@ -54,18 +21,6 @@ pub proof fn nothing_flies_in_a_spell(delays: Delays, timetable: [ClockTime], du
   claim every spell in delays.spells {
     if spell.start <= delays.flies(due) < spell.until { delays.own.has(due) }
   }
-}
-
-// Nobody flies while flights are grounded without a warning that names the flight, whether or not
-// it has a `delay` line.
-pub proof fn nobody_flies_unwarned(plan: Plan, timetable: [ClockTime], due: Minute) {
-  require plan.delays.is_grounded(timetable)
-  require is_flight_due(timetable, due) and plan.carries_anyone(due)
-  require plan.delays.spells.any(spell => spell.start <= plan.delays.real_time(due) < spell.until)
-  claim plan.flights_in_spells().any(flight => flight.due == due)
-
-  // It's enough to look through the `delay` lines.
-  nothing_flies_in_a_spell(plan.delays, timetable, due)
 }
 
 // Whether everyone travels by these flights.

@@ -8,8 +8,8 @@ import ./calendar { Day, Days, Span }
 import ./entries { Mistake }
 import ./meal_counts { MealCounts }
 import ./plan_file
-import ./plans { Plan }
 import ./report
+import ./warnings
 
 const default_days_ahead = 90
 
@@ -53,25 +53,13 @@ fn read_text(path: Path?) -> Text {
 
 fn warn(message: Str) { io.print_error("headcount: warning: {message}") }
 
-fn print_warnings(plan: Plan) {
-  for due in plan.empty_delays() {
-    warn("nobody is booked on the delayed flight of {calendar.minute_text(due)}")
-  }
-
-  for missed in plan.missed_trips() { warn(report.missed_trip(plan, missed)) }
-  for flight in plan.flights_in_spells() { warn(report.flight_in_spell(flight)) }
-  for crew in plan.crews {
-    if crew.late_finish() is some(late) { warn(report.late_finish(late)) }
-  }
-}
-
 fn run(options: Options) {
   first = options.from?.day_number() else today()
   counted = span_of(first, options.days)
   ahead = span_of(first, options.ahead else max(options.days, default_days_ahead))
   text = read_text(options.plan.path())
   plan = plan_file.parse(text) catch mistake { fail bad_plan(mistake) }
-  print_warnings(plan)
+  warnings.for_each(plan, warn)
   counts = MealCounts(plan)
   sections = [
     report.meal_table(counts, counted),

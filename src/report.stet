@@ -1,11 +1,10 @@
-// The sections of the report, and the warnings, as the galley manager reads them.
+// The sections of the report, as the galley manager reads them.
 import unicode
-import ./calendar { Day, Span, clock_text, day_of, day_text, minute_text }
-import ./crews { LateFinish }
+import ./calendar { Day, Span, clock_text, day_text }
 import ./cycles
 import ./galley { Galley, Meal }
 import ./meal_counts { MealCounts }
-import ./plans { FlightInSpell, MissedTrip, Plan }
+import ./plans { Plan }
 import ./date_runs { Run, add_day, days_in, list_runs }
 
 const peak_lines_shown = 10
@@ -191,22 +190,4 @@ fn peak_meals(plan: Plan, day: Day, diners: Int) -> List<Meal> {
   }
 
   plan.galley.meals_in_order().filter(meal => plan.rotation_diners(day, meal) == diners)
-}
-
-pub fn missed_trip(plan: Plan, missed: MissedTrip) -> Text {
-  date = day_text(day_of(missed.trip.arrival))
-  lands = minute_text(plan.delays.flies(missed.trip.arrival))
-  leaves = minute_text(plan.delays.flies(missed.trip.departure))
-  "{missed.kind.name} {missed.name} will miss the trip of {date}: "
-    + "the flight out lands {lands}, and the flight home leaves {leaves}"
-}
-
-pub fn flight_in_spell(flight: FlightInSpell) -> Text {
-  "the delayed flight of {minute_text(flight.due)} flies {minute_text(flight.flies)}, "
-    + "while flights are grounded until {minute_text(flight.until)}"
-}
-
-pub fn late_finish(late: LateFinish) -> Text {
-  "the last trip of crew {late.name} is due home {minute_text(late.due_home)}, "
-    + "before its finish on {minute_text(late.finish)}"
 }

@@ -17,7 +17,7 @@ test "a delay is empty only if nobody arrives or leaves by it" {
     visitors Auditors: people 3, arrive 2027-01-06 early, leave 2027-01-07 early
     delay {date} early: until 14:00
     """)
-  expect plan.empty_delays().size == Int(is_empty)
+  expect empty_delays(plan).size == Int(is_empty)
 }
 
 test "flights that fly during spells are in the order that they were due, each with its own spell" {
@@ -32,7 +32,7 @@ test "flights that fly during spells are in the order that they were due, each w
     delay 2027-01-05 early: until 2027-01-21 07:59
     delay 2027-01-03 early: until 2027-01-10 12:00
     """)
-  expect plan.flights_in_spells().map(flight => (flight.due, flight.until)) == [
+  expect flights_in_spells(plan).map(flight => (flight.due, flight.until)) == [
     (minute("2027-01-05 09:30"), minute("2027-01-21 08:00")),
     (minute("2027-01-06 09:30"), minute("2027-01-11 08:00")),
   ]
@@ -53,7 +53,7 @@ test "missed trips are in the order that they were due, then crews first, then i
     delay 2027-01-04 late: until 2027-01-11 12:00
     delay 2027-01-04 early: until 2027-01-12 12:00
     """)
-  expect plan.missed_trips().map(missed => (missed.kind, missed.name, missed.trip.arrival)) == [
+  expect missed_trips(plan).map(missed => (missed.kind, missed.name, missed.trip.arrival)) == [
     (:crew, "Wireline", minute("2027-01-04 09:30")),
     (:visitors, "Medics", minute("2027-01-04 15:00")),
     (:crew, "Wireline", minute("2027-01-06 09:30")),
