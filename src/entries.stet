@@ -1,6 +1,8 @@
 // The form that every line of a plan has, `KIND NAME: VALUE`, and the values that it may hold.
 import unicode
 import ./calendar { ClockTime, Day, Days }
+import ./crews { Shift }
+import ./trip_sizes { People }
 
 // What's wrong with a plan, and on which line, unless the trouble is that a line is missing.
 pub data Mistake { line: Int?, message: Text }
@@ -85,6 +87,15 @@ pub fn Entry.expected(self, wanted: Str, found: Str) -> Mistake {
   @mistake("expected {wanted}, but found {if found.is_empty() { "nothing" } else { "'{found}'" }}")
 }
 
+pub fn Entry.required_name(self) -> Text {
+  if @name.is_empty() { fail @expected("a name before the colon", "") }
+  @name
+}
+
+pub fn Entry.shift(self, text: Str) -> Shift {
+  Shift.from_name(text) else fail @expected("day or night", text)
+}
+
 pub fn Entry.clock(self, text: Str) -> ClockTime {
   // `2:00` may mean 2 p.m.
   if text.find(':') == 1 and text[0].is_digit() {
@@ -103,6 +114,11 @@ pub fn Entry.day(self, text: Str) -> Day {
 pub fn Entry.number(self, text: Str) -> Int? {
   if text.starts_with("+") { fail @expected("a number with no sign", text) }
   text.parse_digits(10)
+}
+
+pub fn Entry.people(self, text: Str) -> People {
+  if @number(text) is some(number) and People.of(number) is some(people) { return people }
+  fail @expected("a number of people, from 1 to a billion", text)
 }
 
 // The unit is required, so that two weeks can't be taken for two days.

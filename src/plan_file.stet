@@ -1,17 +1,16 @@
 // Reads the text of a plan. README.md describes its lines.
 import unicode
-import ./calendar { ClockTime, Day, Minute, day_of, day_text, last_day, minute_of, minute_text }
+import ./calendar { Day, Minute, day_of, day_text, last_day, minute_of, minute_text }
 import ./crews { Crew, Shift, Shifts, Trip, Visitors }
-import ./delays { Spell, are_apart, is_flight_due }
-import ./entries { Entry, Mistake }
-import ./galley { Galley, Meal, Seats, WakingHours }
+import ./delays { Spell, are_apart }
+import ./entries { Entry }
+import ./galley { Galley }
+import ./lines/flight_lines { Flights, flight_time, read_booking, read_due_time, read_flights }
+import ./lines/galley_lines { read_seats, set_meal_time, set_waking_hours }
 import ./plans { Plan }
 import ./trip_sizes { People, TripSizes }
 
 const max_days_grounded = 30  // Any more is taken for a typing mistake.
-
-// The time at which each helicopter is due every day, by its name in lower case.
-type Flights = Map<Text, ClockTime>
 
 // A `change` or an `away` line.
 data SizeLine { entry: Entry, is_away: Bool, day: Day, people: People }
@@ -125,90 +124,9 @@ fn refuse_repeats(lines: [Entry]) {
   }
 }
 
-fn read_seats(lines: [Entry]) -> Seats {
-  if lines.first_where(entry => entry.kind == "seats" and entry.name != "") is some(named) {
-    fail named.expected("a colon after 'seats'", named.name)
-  }
-
-  entry = lines.first_where(entry => entry.kind == "seats")
-    else fail Mistake { line: none, message: "the plan needs a line such as 'seats: 40'" }
-  if entry.number(entry.value) is some(number) and Seats.of(number) is some(seats) { return seats }
-  fail entry.expected("a number of seats, 1 or more", entry.value)
-}
-
-fn set_meal_time(edit galley: Galley, entry: Entry) {
-  meal = Meal.from_name(entry.name.lower_ascii())
-    else fail entry.expected("breakfast, lunch, dinner or midnight", entry.name)
-  galley.meal_times[Int(meal)] = entry.clock(entry.value)
-}
-
-fn set_waking_hours(edit galley: Galley, entry: Entry) {
-  shift = read_shift(entry, entry.name.lower_ascii())
-  (start, some(end)) = entry.value.cut_text(" to ")
-    else fail entry.expected("hours such as '05:00 to 22:00'", entry.value)
-  wakes = entry.clock(start)
-  sleeps = entry.clock(end)
-  if wakes == sleeps {
-    fail entry.mistake("a shift can't wake and go to sleep at the same time")
-  }
-
-  galley.waking_hours[Int(shift)] = WakingHours { wakes, sleeps }
-}
-
-fn read_shift(entry: Entry, text: Str) -> Shift {
-  Shift.from_name(text) else fail entry.expected("day or night", text)
-}
-
-fn read_flights(lines: [Entry]) -> Flights {
-  var flights = Flights()
-  for entry in lines {
-    if entry.kind != "flight" { continue }
-    if entry.name.contains(",") { fail entry.mistake("a flight's name can't have a comma") }
-    due = entry.clock(entry.value)
-
-    // Delays are kept by their due times, so one of these couldn't be late without the other.
-    if flights.values().has(due) {
-      fail entry.mistake("another flight is due at the same minute")
-    }
-
-    flights[unicode.name_key(read_name(entry))] = due
-  }
-
-  flights
-}
-
-fn read_name(entry: Entry) -> Text {
-  if entry.name.is_empty() { fail entry.expected("a name before the colon", "") }
-  entry.name
-}
-
-fn flight_time(entry: Entry, name: Str, flights: Flights) -> ClockTime {
-  claim if succeeds { flights.values().has(result) }
-
-  flights.get(unicode.name_key(name)) else fail entry.mistake("no flight is named '{name}'")
-}
-
-// Reads a date and a flight, such as `2027-01-04 morning`.
-fn read_booking(entry: Entry, text: Str, flights: Flights) -> (Day, ClockTime) {
-  (date, some(name)) = text.cut(' ') else fail entry.expected("a date and a flight's name", text)
-  (entry.day(date), flight_time(entry, name, flights))
-}
-
-fn read_due_time(entry: Entry, text: Str, flights: Flights) -> Minute {
-  claim if succeeds { is_flight_due(flights.values(), result) }
-
-  (day, clock) = read_booking(entry, text, flights)
-  minute_of(day, clock)
-}
-
-fn read_people(entry: Entry, text: Str) -> People {
-  if entry.number(text) is some(number) and People.of(number) is some(people) { return people }
-  fail entry.expected("a number of people, from 1 to a billion", text)
-}
-
 fn read_shifts(entry: Entry, text: Str) -> Shifts {
   var shifts = List<Shift>()
-  for word in text.words() { shifts.push(read_shift(entry, word)) }
+  for word in text.words() { shifts.push(entry.shift(word)) }
   if shifts.is_empty() { fail entry.expected("day or night", text) }
   shifts
 }
@@ -225,8 +143,8 @@ fn read_crew(entry: Entry, flights: Flights, size_lines: SizeLines) -> Crew {
   }
 
   var crew = Crew {
-    name: read_name(entry),
-    sizes: TripSizes(read_people(entry, details.required("people"))),
+    name: entry.required_name(),
+    sizes: TripSizes(entry.people(details.required("people"))),
     first_day,
     days_on: entry.days(details.required("on")),
     days_off: entry.days(details.required("off")),
@@ -258,7 +176,7 @@ fn read_size_lines(lines: [Entry]) -> SizeLines {
     day = entry.day(date)
     number = entry.value.strip_prefix("people ")
       else fail entry.expected("'people' and a number", entry.value)
-    people = read_people(entry, number)
+    people = entry.people(number)
     edit own_lines =
       by_crew.get(unicode.name_key(name)) else fail entry.mistake("no crew is named '{name}'")
     own_lines.push(SizeLine { entry, is_away: entry.kind == "away", day, people })
@@ -335,14 +253,14 @@ fn read_visitors(entry: Entry, flights: Flights) -> Visitors {
   trip = Trip {
     arrival: read_due_time(entry, details.required("arrive"), flights),
     departure: read_due_time(entry, details.required("leave"), flights),
-    shift: read_shift(entry, details.optional("shift") else "day"),
+    shift: entry.shift(details.optional("shift") else "day"),
   }
 
   if trip.departure <= trip.arrival {
     fail entry.mistake("visitors have to leave after they arrive")
   }
 
-  Visitors { name: read_name(entry), people: read_people(entry, details.required("people")), trip }
+  Visitors { name: entry.required_name(), people: entry.people(details.required("people")), trip }
 }
 
 data LateFlight { due: Minute, flies: Minute } where due < flies

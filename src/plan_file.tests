@@ -1,3 +1,5 @@
+import ./entries { Mistake }
+import ./galley { WakingHours }
 import ./helpers { clock, drillers, minute, outcome_of }
 
 // What's wrong with a plan that has these lines, and then its seats and a flight.
