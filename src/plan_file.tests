@@ -1,3 +1,4 @@
+import ./crews { Shift, Trip, Visitors }
 import ./entries { Mistake }
 import ./galley { WakingHours }
 import ./helpers { clock, drillers, minute, outcome_of }
