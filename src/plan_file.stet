@@ -10,6 +10,10 @@ import ./lines/group_lines { read_crew, read_visitors }
 import ./lines/size_lines { SizeLines, read_size_lines }
 import ./plans { Plan }
 
+const kinds: [Str; 10] = [
+  "seats", "meal", "awake", "flight", "crew", "change", "away", "visitors", "delay", "grounded",
+]
+
 pub fn parse(text: Str) -> Plan {
   // What's claimed of `read_plan` holds for all of the text's entries.
   claim if succeeds {
@@ -19,6 +23,8 @@ pub fn parse(text: Str) -> Plan {
   read_plan(entries.split(text))
 }
 
+// This reads the lines that others depend on, then the rest from the top down, and the `grounded`
+// lines last. That order decides which of several mistakes a refusal names.
 fn read_plan(lines: [Entry]) -> Plan {
   // A plan is only accepted if each of its lines is of a known kind.
   claim if succeeds {
@@ -66,7 +72,6 @@ fn read_plan(lines: [Entry]) -> Plan {
     invariant plan.keeps_to(flights.values())
 
     match entry.kind {
-      "seats" | "flight" | "change" | "away" => {}  // These were read first.
       "meal" => set_meal_time(edit plan.galley, entry)
       "awake" => set_waking_hours(edit plan.galley, entry)
       "crew" => plan.crews.push(read_crew(entry, flights, size_lines))
@@ -75,11 +80,7 @@ fn read_plan(lines: [Entry]) -> Plan {
         late = read_delay(entry, flights)
         plan.delays.add(late.due, late.flies)
       }
-      "grounded" => {}  // These are read last.
-      else => fail entry.expected(
-        "seats, meal, awake, flight, crew, change, away, visitors, delay or grounded",
-        entry.kind,
-      )
+      else => refuse_unknown_kind(entry)
     }
   }
 
@@ -114,4 +115,10 @@ fn refuse_repeats(lines: [Entry]) {
       fail entry.mistake("'{heading.trim()}' is already on line {first}")
     }
   }
+}
+
+fn refuse_unknown_kind(entry: Entry) {
+  if kinds.has(entry.kind) { return }
+  last = kinds.size - 1
+  fail entry.expected("{kinds[..last].join(", ")} or {kinds[last]}", entry.kind)
 }

@@ -50,7 +50,9 @@ test "a plan has to give its seats, once" {
 
 test "a mistake in the galley's lines is named" {
   expect refusal("\n# Note\nseats 40") == "3: expected a colon, as in 'seats: 40'"
-  expect refusal("menu: fish").ends_with("but found 'menu'")
+  expect refusal("menu: fish")
+    == "1: expected seats, meal, awake, flight, crew, change, away, visitors, delay or grounded, "
+      + "but found 'menu'"
   expect refusal("meal tea: 16:00")
     == "1: expected breakfast, lunch, dinner or midnight, but found 'tea'"
   expect refusal("meal lunch:") == "1: expected a time from 00:00 to 23:59, but found nothing"
@@ -297,6 +299,19 @@ test "a repeated line is refused ahead of a sooner overlap" {
     grounded 2027-02-01 early: until 11:00
     """)
     == "4: 'grounded 2027-02-01 early' is already on line 3"
+}
+
+test "of two mistakes, the one in the kind of line that's read sooner is named" {
+  in_order = [
+    "flight late: noon",
+    "change 2027-01-21 Nobody: people 2",
+    "seats aft: 30",
+    each("menu: fish", "meal tea: 16:00", "crew A: men 3", "delay today: until 10:00"),
+    "grounded today: until 10:00",
+  ]
+  at = each(1..in_order.size)
+  expect refusal("{in_order[at - 1]}\n{in_order[at]}").starts_with("1: ")
+  expect refusal("{in_order[at]}\n{in_order[at - 1]}").starts_with("2: ")
 }
 
 expect refusal("flight other: 09:30") == "3: another flight is due at the same minute"
