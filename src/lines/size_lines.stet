@@ -2,11 +2,16 @@
 import unicode
 import ../calendar { Day, day_of, day_text, last_day, minute_of }
 import ../crews { Crew }
-import ../entries { Entry }
+import ../entries { Entry, Mistake }
 import ../trip_sizes { People }
 
-// A `change` or an `away` line.
-pub type SizeLine { entry: Entry, is_away: Bool, day: Day, people: People }
+// An `away` is taken from its trip's size, so it follows a `change` of the same date.
+table SizeKind | order_in_day: Int {
+  change       | 0
+  away         | 1
+}
+
+pub type SizeLine { entry: Entry, kind: SizeKind, day: Day, people: People }
 
 // Each crew's lines in the order that they apply, by its name in lower case.
 pub type SizeLines = Map<Text, List<SizeLine>>
@@ -18,7 +23,7 @@ pub fn read_size_lines(lines: [Entry]) -> SizeLines {
   }
 
   for entry in lines {
-    if entry.kind is not "change" | "away" { continue }
+    kind = SizeKind.from_name(entry.kind) else continue
     (date, some(name)) =
       entry.name.cut(' ') else fail entry.expected("a date and a crew's name", entry.name)
     day = entry.day(date)
@@ -27,11 +32,13 @@ pub fn read_size_lines(lines: [Entry]) -> SizeLines {
     people = entry.people(number)
     edit own_lines =
       by_crew.get(unicode.name_key(name)) else fail entry.mistake("no crew is named '{name}'")
-    own_lines.push(SizeLine { entry, is_away: entry.kind == "away", day, people })
+    own_lines.push(SizeLine { entry, kind, day, people })
   }
 
-  // An `away` is taken from its trip's size, so it follows a `change` of the same date.
-  for _, edit own_lines in by_crew { own_lines.sort_by(line => (line.day, line.is_away)) }
+  for _, edit own_lines in by_crew {
+    own_lines.sort_by(line => (line.day, line.kind.order_in_day))
+  }
+
   by_crew
 }
 
@@ -40,7 +47,10 @@ pub fn apply_size_lines(edit crew: Crew, by_crew: SizeLines) {
 
   own_lines = by_crew.get(unicode.name_key(crew.name)) else return
   for line in own_lines {
-    if line.is_away { leave_off(edit crew, line) } else { change_size(edit crew, line) }
+    match line.kind {
+      :change => change_size(edit crew, line)
+      :away => leave_off(edit crew, line)
+    }
   }
 }
 
@@ -60,10 +70,10 @@ fn change_size(edit crew: Crew, line: SizeLine) {
     }
   }
 
-  trip = crew.next_trip(line.day) else fail line.entry.mistake(
+  number = crew.next_trip(line.day) else fail line.entry.mistake(
     "crew {crew.name} finishes with no trip due out on or after {day_text(line.day)}"
   )
-  crew.sizes.change(trip, line.people)
+  crew.sizes.change(number, line.people)
 }
 
 fn leave_off(edit crew: Crew, line: SizeLine) {
@@ -81,24 +91,26 @@ fn leave_off(edit crew: Crew, line: SizeLine) {
     }
   }
 
-  no_trip = "crew {crew.name} has no trip due out on {day_text(line.day)}"
-  trip = crew.next_trip(line.day) else fail line.entry.mistake("{no_trip}, or after it")
-  due = crew.trip(trip).arrival
-  if due != minute_of(line.day, crew.arrives) {
-    next = if due < minute_of(last_day + 1, 0) {
-      "on {day_text(day_of(due))}"
-    } else {
-      "after 9999-12-31"
-    }
-
-    fail line.entry.mistake("{no_trip}, and its next is {next}")
+  number = crew.next_trip(line.day) else fail no_trip_that_day(crew, line)
+  if crew.trip(number).arrival != minute_of(line.day, crew.arrives) {
+    fail no_trip_that_day(crew, line)
   }
 
-  people = crew.sizes.on_trip(trip)
+  people = crew.sizes.on_trip(number)
   if line.people > people {
     fail line.entry.mistake("{line.people} people can't be away from a trip of {people}")
   }
 
-  crew.sizes.leave_off(trip, line.people)
-  prove crew.is_planned(trip) and crew.day_out(trip) == line.day
+  crew.sizes.leave_off(number, line.people)
+  prove crew.is_planned(number) and crew.day_out(number) == line.day
+}
+
+// This gives the date of the crew's next trip, which may be the one that was meant.
+fn no_trip_that_day(crew: Crew, line: SizeLine) -> Mistake {
+  no_trip = "crew {crew.name} has no trip due out on {day_text(line.day)}"
+  number = crew.next_trip(line.day) else return line.entry.mistake("{no_trip}, or after it")
+  due = crew.trip(number).arrival
+  is_in_calendar = due < minute_of(last_day + 1, 0)
+  next = if is_in_calendar { "on {day_text(day_of(due))}" } else { "after 9999-12-31" }
+  line.entry.mistake("{no_trip}, and its next is {next}")
 }
