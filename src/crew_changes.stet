@@ -9,7 +9,7 @@ pub proof fn finish_alters_nothing_sooner(crew: Crew, delays: Delays, at: Minute
   claim crew.presence(delays, at) == endless.presence(delays, at)
 
   prove every trip: Int {
-    endless.has_landed(delays, trip, at) == crew.has_landed(delays, trip, at)
+    endless.has_come_aboard(delays, trip, at) == crew.has_come_aboard(delays, trip, at)
   }
 
   prove every trip: Int {
@@ -29,7 +29,7 @@ pub proof fn size_alters_nothing_sooner(crew: Crew, sizes: TripSizes, delays: De
   claim resized.presence(delays, at) == crew.presence(delays, at)
 
   prove every trip: Int {
-    resized.has_landed(delays, trip, at) == crew.has_landed(delays, trip, at)
+    resized.has_come_aboard(delays, trip, at) == crew.has_come_aboard(delays, trip, at)
   }
 
   prove every trip: Int {

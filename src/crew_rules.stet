@@ -71,27 +71,28 @@ spec fn Crew.is_largest_aboard(self, delays: Delays, at: Int, people: Int) -> Bo
   }
 }
 
-// A trip that's missed never lands, even once its flight out has.
-spec fn Crew.has_landed(self, delays: Delays, trip: Int, at: Int) -> Bool {
+// Nobody comes aboard for a trip that's missed, even once its flight out has landed.
+spec fn Crew.has_come_aboard(self, delays: Delays, trip: Int, at: Int) -> Bool {
   @is_made(trip) and not @misses(delays, trip) and delays.real_time(@due_out(trip)) <= at
 }
 
-spec fn Crew.is_last_landed(self, delays: Delays, trip: Int, at: Int) -> Bool {
-  (trip < 0 or @has_landed(delays, trip, at)) and every later: Int {
-    if later > trip { not @has_landed(delays, later, at) }
+spec fn Crew.is_last_to_come_aboard(self, delays: Delays, trip: Int, at: Int) -> Bool {
+  (trip < 0 or @has_come_aboard(delays, trip, at)) and every later: Int {
+    if later > trip { not @has_come_aboard(delays, later, at) }
   }
 }
 
-// Whether `shift` is that of the last trip to have landed, or none if no trip has the crew aboard.
+// Whether `shift` is that of the last trip to come aboard, or none if no trip has the crew aboard.
 spec fn Crew.is_working(self, delays: Delays, at: Int, shift: Shift?) -> Bool {
   worked = shift else return @is_ashore(delays, at)
   not @is_ashore(delays, at) and any trip: Int {
-    trip >= 0 and @is_last_landed(delays, trip, at) and worked == @shift_on(trip)
+    trip >= 0 and @is_last_to_come_aboard(delays, trip, at) and worked == @shift_on(trip)
   }
 }
 
-// The number of the last trip that's due to have begun.
-spec fn Crew.trip_due(self, at: Int) -> Int {
+// Which turn of the rotation a time falls in, as if the crew never finished. Each turn has the
+// number of the trip that begins it.
+spec fn Crew.rotation_at(self, at: Int) -> Int {
   claim @due_out(result) <= at < @due_out(result + 1)
 
   (at - @due_out(0)).floor_div((@days_on + @days_off) * 24 * 60)
@@ -121,7 +122,7 @@ pub spec fn Crew.travels_by(self, due: Int) -> Bool {
 
 // Whether this is one of the crew's trips.
 pub spec fn Crew.makes(self, trip: Trip) -> Bool {
-  number = @trip_due(trip.arrival)
+  number = @rotation_at(trip.arrival)
   @is_made(number) and @is_trip(trip, number)
 }
 
@@ -154,13 +155,13 @@ pub proof fn only_a_flight_moves_crew(
   prove every trip: Int { is_flight_due(timetable, crew.due_out(trip)) }
   prove every trip: Int { is_flight_due(timetable, crew.due_home(trip)) }
   prove every trip: Int {
-    crew.has_landed(delays, trip, later) == crew.has_landed(delays, trip, at)
+    crew.has_come_aboard(delays, trip, later) == crew.has_come_aboard(delays, trip, at)
   }
 }
 
 // The shift that the rotation alone gives the crew, or none in its time off.
 pub spec fn Crew.scheduled_shift(self, at: Int) -> Shift? {
-  trip = @trip_due(at)
+  trip = @rotation_at(at)
   if trip >= 0 and at < @full_term(trip) { some(@shift_on(trip)) } else { none }
 }
 
@@ -168,7 +169,7 @@ pub spec fn Crew.scheduled_shift(self, at: Int) -> Shift? {
 pub spec fn Crew.scheduled_people(self, at: Int) -> Int {
   claim result >= 0
 
-  trip = @trip_due(at)
+  trip = @rotation_at(at)
   if @is_made(trip) and at < @due_home(trip) { @sizes.size_of(trip) } else { 0 }
 }
 
@@ -229,7 +230,7 @@ pub proof fn missed_trips_count_for_nothing(
   claim resized.presence(delays, at) == crew.presence(delays, at)
 
   prove every trip: Int {
-    resized.has_landed(delays, trip, at) == crew.has_landed(delays, trip, at)
+    resized.has_come_aboard(delays, trip, at) == crew.has_come_aboard(delays, trip, at)
   }
 
   prove every trip: Int {
@@ -268,11 +269,11 @@ pub proof fn schedule_repeats(crew: Crew, at: Int, days: Int) {
   repeat = shortest_repeat(crew.shifts)
   cycles = days / crew.cycle_length()
   trips = cycles * repeat
-  trip = crew.trip_due(at)
+  trip = crew.rotation_at(at)
 
   // The later time is the same point of a later trip, which has the same shift.
   prove crew.full_term(trip + trips) == crew.full_term(trip) + days * 24 * 60
-  prove crew.trip_due(at + days * 24 * 60) == trip + trips
+  prove crew.rotation_at(at + days * 24 * 60) == trip + trips
 
   // A steady crew is home from the last trip that was given a size, and later ones are all alike.
   if trip > (crew.sizes.last_entered else -1) { size_settles(crew.sizes, trip, trip + trips) }

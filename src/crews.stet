@@ -97,8 +97,9 @@ pub fn Crew.trip(self, number: Int) -> Trip {
   }
 }
 
-// The number of the last trip that's due to have begun, which is negative before the first.
-fn Crew.last_trip_due(self, at: Minute) -> Int {
+// The last trip that's due out by this time and before any `finish`. Its number is negative before
+// the first.
+fn Crew.latest_trip_number(self, at: Minute) -> Int {
   claim @is_due(result, at) and not @is_due(result + 1, at)
 
   until = if @finish is some(finish) { min(at, finish - 1) } else { at }
@@ -106,7 +107,7 @@ fn Crew.last_trip_due(self, at: Minute) -> Int {
 }
 
 // The number of the first trip that's due out on or after this day, unless the crew finishes first.
-pub fn Crew.next_trip(self, day: Day) -> Int? {
+pub fn Crew.next_trip_number(self, day: Day) -> Int? {
   claim if result is some(next) { @is_planned(next) }
   claim every trip: Int {
     if @is_planned(trip) {
@@ -134,7 +135,7 @@ fn Crew.has_people_on(self, number: Int) -> Bool { number >= 0 and @sizes.on_tri
 pub fn Crew.is_booked_on(self, due: Minute) -> Bool {
   claim result == @travels_by(due)
 
-  number = @last_trip_due(due)
+  number = @latest_trip_number(due)
   @has_people_on(number) and @trip(number).is_booked_on(due)
 }
 
@@ -153,7 +154,7 @@ pub fn Crew.home_before_finish(self) -> Minute? {
   }
 
   finish = try @finish
-  last = @last_trip_due(finish)
+  last = @latest_trip_number(finish)
   if last < 0 { return none }
   due_home = @trip(last).departure
   if due_home < finish { due_home } else { none }
@@ -165,7 +166,7 @@ fn Crew.shortest_stay(self) -> Int {
     if @is_planned(number) { result <= @due_home(number) - @due_out(number) }
   }
 
-  trip = @trip(if @finish is some(finish) { max(@last_trip_due(finish), 0) } else { 0 })
+  trip = @trip(if @finish is some(finish) { max(@latest_trip_number(finish), 0) } else { 0 })
   trip.departure - trip.arrival
 }
 
@@ -200,7 +201,7 @@ pub fn Crew.missed_trips(self, delays: Delays) -> List<Trip> {
     invariant every trip in missed { not _rest.has(trip.arrival) }
 
     if flies - due < stay { continue }
-    number = @last_trip_due(due)
+    number = @latest_trip_number(due)
     if not @has_people_on(number) { continue }
     trip = @trip(number)
     if trip.arrival == due and trip.is_missed(delays) { missed.push(trip) }
@@ -215,7 +216,7 @@ pub fn Crew.missed_trips(self, delays: Delays) -> List<Trip> {
 pub fn Crew.without_missed_trips(self, delays: Delays) -> Crew {
   claim result.is_without_missed(self, delays)
 
-  missed = Set.of(@missed_trips(delays).map(trip => @last_trip_due(trip.arrival)))
+  missed = Set.of(@missed_trips(delays).map(trip => @latest_trip_number(trip.arrival)))
   Crew { ..self, sizes: @sizes.without(missed) }
 }
 
@@ -227,14 +228,14 @@ pub fn Crew.presence(self, delays: Delays, at: Minute) -> Presence? {
 
   people = @people_aboard(delays, at)
   if people == 0 { return none }
-  Presence { people, shift: @trip(@last_trip_landed(delays, at)).shift }
+  Presence { people, shift: @trip(@working_trip_number(delays, at)).shift }
 }
 
 // Trips that are aboard at once have the same people, so this is the size of the largest.
 fn Crew.people_aboard(self, delays: Delays, at: Minute) -> Headcount {
   claim @is_largest_aboard(delays, at, result)
 
-  last = @last_trip_due(at)
+  last = @latest_trip_number(at)
   if last < 0 { return 0 }
   people = if @trip(last).is_aboard(delays, at) { @sizes.on_trip(last) } else { 0 }
   if @sizes.is_largest(people) { return people }
@@ -242,16 +243,26 @@ fn Crew.people_aboard(self, delays: Delays, at: Minute) -> Headcount {
   // An earlier trip only lasts until now if its flight home is overdue.
   if last == 0 or @trip(last - 1).departure + delays.longest <= at { return people }
 
-  // Grounded flights make many delays, but none that's long, so it's quicker to go by the trips.
-  if delays.longest < delays.flown.size / delays_per_trip * @rotation_days() * minutes_per_day {
-    return max(people, @people_held_before(last, delays, at))
+  // Either search gives the same count.
+  held = if @is_quicker_by_trips(delays) {
+    @largest_held_by_trips(last, delays, at)
+  } else {
+    @largest_held_by_delays(delays, at)
   }
 
-  max(people, @people_held(delays, at))
+  max(people, held)
 }
 
-// The size of the largest trip before this one that's still aboard.
-fn Crew.people_held_before(self, last: Int, delays: Delays, at: Minute) -> Headcount {
+// One search looks through all the delays, and the other through the trips as far back as the
+// longest delay. Grounded flights make many delays but none that's long, which suits the second.
+fn Crew.is_quicker_by_trips(self, delays: Delays) -> Bool {
+  trips_for_same_cost = delays.flown.size / delays_per_trip
+  minutes_covered = trips_for_same_cost * @rotation_days() * minutes_per_day
+  delays.longest < minutes_covered
+}
+
+// The size of the largest trip that's held aboard, found by going back through those before `last`.
+fn Crew.largest_held_by_trips(self, last: Int, delays: Delays, at: Minute) -> Headcount {
   proved require @is_planned(last)
   claim result == 0 or @has_trip_aboard(delays, at, result)
   claim every earlier: Int {
@@ -273,8 +284,8 @@ fn Crew.people_held_before(self, last: Int, delays: Delays, at: Minute) -> Headc
   largest
 }
 
-// The size of the largest trip that's aboard with its flight home overdue.
-fn Crew.people_held(self, delays: Delays, at: Minute) -> Headcount {
+// The size of the largest trip that's held aboard, found by looking through the overdue flights.
+fn Crew.largest_held_by_delays(self, delays: Delays, at: Minute) -> Headcount {
   claim result == 0 or @has_trip_aboard(delays, at, result)
   claim every trip: Int {
     if @is_held(delays, trip, at) { @sizes.size_of(trip) <= result }
@@ -290,7 +301,7 @@ fn Crew.people_held(self, delays: Delays, at: Minute) -> Headcount {
     }
 
     if not (due <= at < flies) { continue }
-    number = @last_trip_due(due)
+    number = @latest_trip_number(due)
     prove every trip: Int {
       if @is_planned(trip) and @due_home(trip) == due { trip == number }
     }
@@ -304,12 +315,13 @@ fn Crew.people_held(self, delays: Delays, at: Minute) -> Headcount {
   largest
 }
 
-// The number of the last trip that has landed and isn't missed, which is negative before the first.
-// This is the rule that a missed trip never sets a shift, with or without `without_missed_trips`.
-fn Crew.last_trip_landed(self, delays: Delays, at: Minute) -> Int {
-  claim @is_last_landed(delays, result, at)
+// The trip whose shift the crew works: the last that has landed and isn't missed. Its number is
+// negative before the first. The rule that a missed trip never sets a shift is here, and
+// `without_missed_trips` only makes this search quicker.
+fn Crew.working_trip_number(self, delays: Delays, at: Minute) -> Int {
+  claim @is_last_to_come_aboard(delays, result, at)
 
-  var number = @last_trip_due(at)
+  var number = @latest_trip_number(at)
   while number >= 0 {
     if not @has_people_on(number) {
       number = @sizes.same_since(number) - 1

@@ -17,7 +17,7 @@ pub proof fn only_cycles_repeat(crew: Crew, since: Int, days: Int) {
 
   trips = days / crew.rotation_days()
   repeat = shortest_repeat(crew.shifts)
-  rounds = max(crew.trip_due(since), 0) + 1
+  rounds = max(crew.rotation_at(since), 0) + 1
   first_trip = rounds * crew.shifts.size
 
   // Follow one round of the shifts, which begins after `since`.
@@ -46,14 +46,14 @@ proof fn landing_repeats(crew: Crew, since: Int, days: Int, trip: Int) {
   landing = Exactly { value: crew.due_out(trip) }
   before = Exactly { value: landing.value - 1 }
   later = landing.value + days * 24 * 60
-  prove crew.trip_due(landing.value) == trip
-  prove crew.trip_due(before.value) == trip - 1
+  prove crew.rotation_at(landing.value) == trip
+  prove crew.rotation_at(before.value) == trip - 1
   prove crew.scheduled_shift(later) == some(crew.shift_on(trip))
-  prove crew.trip_due(later - 1) != crew.trip_due(later)
+  prove crew.rotation_at(later - 1) != crew.rotation_at(later)
 
   // A new trip begins in that very minute.
-  prove crew.due_out(crew.trip_due(later)) == later
-  prove days == (crew.trip_due(later) - trip) * crew.rotation_days()
+  prove crew.due_out(crew.rotation_at(later)) == later
+  prove days == (crew.rotation_at(later) - trip) * crew.rotation_days()
 }
 
 proof fn shortest_repeat_holds(crew: Crew) {

@@ -70,7 +70,7 @@ fn change_size(edit crew: Crew, line: SizeLine) {
     }
   }
 
-  number = crew.next_trip(line.day) else fail line.entry.mistake(
+  number = crew.next_trip_number(line.day) else fail line.entry.mistake(
     "crew {crew.name} finishes with no trip due out on or after {day_text(line.day)}"
   )
   crew.sizes.change(number, line.people)
@@ -91,7 +91,7 @@ fn leave_off(edit crew: Crew, line: SizeLine) {
     }
   }
 
-  number = crew.next_trip(line.day) else fail no_trip_that_day(crew, line)
+  number = crew.next_trip_number(line.day) else fail no_trip_that_day(crew, line)
   if crew.trip(number).arrival != minute_of(line.day, crew.arrives) {
     fail no_trip_that_day(crew, line)
   }
@@ -108,7 +108,7 @@ fn leave_off(edit crew: Crew, line: SizeLine) {
 // This gives the date of the crew's next trip, which may be the one that was meant.
 fn no_trip_that_day(crew: Crew, line: SizeLine) -> Mistake {
   no_trip = "crew {crew.name} has no trip due out on {day_text(line.day)}"
-  number = crew.next_trip(line.day) else return line.entry.mistake("{no_trip}, or after it")
+  number = crew.next_trip_number(line.day) else return line.entry.mistake("{no_trip}, or after it")
   due = crew.trip(number).arrival
   is_in_calendar = due < minute_of(last_day + 1, 0)
   next = if is_in_calendar { "on {day_text(day_of(due))}" } else { "after 9999-12-31" }
