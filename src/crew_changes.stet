@@ -8,32 +8,32 @@ pub proof fn finish_alters_nothing_sooner(crew: Crew, delays: Delays, at: Minute
   spec endless = Crew { ..crew, finish: none }
   claim crew.presence(delays, at) == endless.presence(delays, at)
 
-  prove every trip: Int {
-    endless.has_come_aboard(delays, trip, at) == crew.has_come_aboard(delays, trip, at)
+  prove every number: Int {
+    endless.has_come_aboard(delays, number, at) == crew.has_come_aboard(delays, number, at)
   }
 
-  prove every trip: Int {
-    endless.is_on_trip(delays, trip, at) == crew.is_on_trip(delays, trip, at)
+  prove every number: Int {
+    endless.is_on_trip(delays, number, at) == crew.is_on_trip(delays, number, at)
   }
 }
 
 // The size of a trip makes no difference until it's due out, even if everyone is away.
 pub proof fn size_alters_nothing_sooner(crew: Crew, sizes: TripSizes, delays: Delays, at: Minute) {
-  require every trip: Int {
-    if crew.is_planned(trip) and crew.due_out(trip) <= at {
-      sizes.size_of(trip) == crew.sizes.size_of(trip)
+  require every number: Int {
+    if crew.is_planned(number) and crew.due_out(number) <= at {
+      sizes.size_of(number) == crew.sizes.size_of(number)
     }
   }
 
   spec resized = Crew { ..crew, sizes }
   claim resized.presence(delays, at) == crew.presence(delays, at)
 
-  prove every trip: Int {
-    resized.has_come_aboard(delays, trip, at) == crew.has_come_aboard(delays, trip, at)
+  prove every number: Int {
+    resized.has_come_aboard(delays, number, at) == crew.has_come_aboard(delays, number, at)
   }
 
-  prove every trip: Int {
-    resized.is_on_trip(delays, trip, at) == crew.is_on_trip(delays, trip, at)
+  prove every number: Int {
+    resized.is_on_trip(delays, number, at) == crew.is_on_trip(delays, number, at)
   }
 
   prove (resized.presence(delays, at)?.people else 0) == (crew.presence(delays, at)?.people else 0)
@@ -52,8 +52,8 @@ pub proof fn no_trip_moves(crew: Crew, sizes: TripSizes, finish: Minute?, number
 
 // Once a finished crew's flights home have all flown, it's never counted again.
 pub proof fn finished_crew_is_gone(crew: Crew, delays: Delays, at: Minute) {
-  require every trip: Int {
-    if crew.is_made(trip) { delays.real_time(crew.due_home(trip)) <= at }
+  require every number: Int {
+    if crew.is_made(number) { delays.real_time(crew.due_home(number)) <= at }
   }
 
   claim crew.presence(delays, at) is none

@@ -1,43 +1,48 @@
 // What it means for a crew to be aboard, in the spec's terms, and what follows for delays.
 part of crews
 
-pub spec fn Crew.day_out(self, trip: Int) -> Int { @first_day + trip * (@days_on + @days_off) }
+pub spec fn Crew.day_out(self, number: Int) -> Int { @first_day + number * (@days_on + @days_off) }
 
-spec fn Crew.due_out(self, trip: Int) -> Int {
-  (@first_day + trip * (@days_on + @days_off)) * 24 * 60 + @arrives
+spec fn Crew.due_out(self, number: Int) -> Int {
+  (@first_day + number * (@days_on + @days_off)) * 24 * 60 + @arrives
 }
 
 // When a trip is due home if no `finish` shortens it.
-spec fn Crew.full_term(self, trip: Int) -> Int {
-  (@first_day + trip * (@days_on + @days_off) + @days_on) * 24 * 60 + @leaves
+spec fn Crew.full_term(self, number: Int) -> Int {
+  (@first_day + number * (@days_on + @days_off) + @days_on) * 24 * 60 + @leaves
 }
 
-spec fn Crew.due_home(self, trip: Int) -> Int {
-  if @finish is some(finish) and @full_term(trip) > finish { finish } else { @full_term(trip) }
+spec fn Crew.due_home(self, number: Int) -> Int {
+  if @finish is some(finish) and @full_term(number) > finish { finish } else { @full_term(number) }
 }
 
-spec fn Crew.is_before_finish(self, trip: Int) -> Bool {
-  if @finish is some(finish) { @due_out(trip) < finish } else { true }
+spec fn Crew.is_before_finish(self, number: Int) -> Bool {
+  if @finish is some(finish) { @due_out(number) < finish } else { true }
 }
 
-spec fn Crew.is_due(self, trip: Int, at: Int) -> Bool {
-  @is_before_finish(trip) and @due_out(trip) <= at
+spec fn Crew.is_due(self, number: Int, at: Int) -> Bool {
+  @is_before_finish(number) and @due_out(number) <= at
 }
 
 // Whether the crew has this trip, even if everyone is away from it.
-pub spec fn Crew.is_planned(self, trip: Int) -> Bool { trip >= 0 and @is_before_finish(trip) }
+pub spec fn Crew.is_planned(self, number: Int) -> Bool { number >= 0 and @is_before_finish(number) }
 
-pub spec fn Crew.is_made(self, trip: Int) -> Bool { @is_planned(trip) and @sizes.size_of(trip) > 0 }
+pub spec fn Crew.is_made(self, number: Int) -> Bool {
+  @is_planned(number) and @sizes.size_of(number) > 0
+}
 
 // What `steady_from` means, for claims.
 pub spec fn Crew.steady_day(self) -> Int {
   var day: Int = @first_day
   if @finish is some(finish) { day = max(day, finish.floor_div(24 * 60) + 1) }
-  if @sizes.last_entered is some(trip) { day = max(day, @due_home(trip).floor_div(24 * 60) + 1) }
+  if @sizes.last_entered is some(number) {
+    day = max(day, @due_home(number).floor_div(24 * 60) + 1)
+  }
+
   day
 }
 
-spec fn Crew.shift_on(self, trip: Int) -> Shift { @shifts[trip.floor_mod(@shifts.size)] }
+spec fn Crew.shift_on(self, number: Int) -> Shift { @shifts[number.floor_mod(@shifts.size)] }
 
 // What `cycle_days` means, for claims.
 pub spec fn Crew.cycle_length(self) -> Int {
@@ -46,47 +51,48 @@ pub spec fn Crew.cycle_length(self) -> Int {
   (@days_on + @days_off) * shortest_repeat(@shifts)
 }
 
-spec fn Crew.is_on_trip(self, delays: Delays, trip: Int, at: Int) -> Bool {
-  @is_made(trip) and delays.real_time(@due_out(trip)) <= at < delays.real_time(@due_home(trip))
+spec fn Crew.is_on_trip(self, delays: Delays, number: Int, at: Int) -> Bool {
+  @is_made(number)
+    and delays.real_time(@due_out(number)) <= at < delays.real_time(@due_home(number))
 }
 
 spec fn Crew.is_ashore(self, delays: Delays, at: Int) -> Bool {
-  every trip: Int { not @is_on_trip(delays, trip, at) }
+  every number: Int { not @is_on_trip(delays, number, at) }
 }
 
-spec fn Crew.is_held(self, delays: Delays, trip: Int, at: Int) -> Bool {
-  @is_on_trip(delays, trip, at) and @due_home(trip) <= at
+spec fn Crew.is_held(self, delays: Delays, number: Int, at: Int) -> Bool {
+  @is_on_trip(delays, number, at) and @due_home(number) <= at
 }
 
 spec fn Crew.has_trip_aboard(self, delays: Delays, at: Int, people: Int) -> Bool {
-  any trip: Int {
-    @is_on_trip(delays, trip, at) and @sizes.size_of(trip) == people
+  any number: Int {
+    @is_on_trip(delays, number, at) and @sizes.size_of(number) == people
   }
 }
 
 // Whether `people` is the size of the largest trip that's aboard, or 0 if none is.
 spec fn Crew.is_largest_aboard(self, delays: Delays, at: Int, people: Int) -> Bool {
-  (people == 0 or @has_trip_aboard(delays, at, people)) and every trip: Int {
-    if @is_on_trip(delays, trip, at) { @sizes.size_of(trip) <= people }
+  (people == 0 or @has_trip_aboard(delays, at, people)) and every number: Int {
+    if @is_on_trip(delays, number, at) { @sizes.size_of(number) <= people }
   }
 }
 
 // Nobody comes aboard for a trip that's missed, even once its flight out has landed.
-spec fn Crew.has_come_aboard(self, delays: Delays, trip: Int, at: Int) -> Bool {
-  @is_made(trip) and not @misses(delays, trip) and delays.real_time(@due_out(trip)) <= at
+spec fn Crew.has_come_aboard(self, delays: Delays, number: Int, at: Int) -> Bool {
+  @is_made(number) and not @misses(delays, number) and delays.real_time(@due_out(number)) <= at
 }
 
-spec fn Crew.is_last_to_come_aboard(self, delays: Delays, trip: Int, at: Int) -> Bool {
-  (trip < 0 or @has_come_aboard(delays, trip, at)) and every later: Int {
-    if later > trip { not @has_come_aboard(delays, later, at) }
+spec fn Crew.is_last_to_come_aboard(self, delays: Delays, number: Int, at: Int) -> Bool {
+  (number < 0 or @has_come_aboard(delays, number, at)) and every later: Int {
+    if later > number { not @has_come_aboard(delays, later, at) }
   }
 }
 
 // Whether `shift` is that of the last trip to come aboard, or none if no trip has the crew aboard.
 spec fn Crew.is_working(self, delays: Delays, at: Int, shift: Shift?) -> Bool {
   worked = shift else return @is_ashore(delays, at)
-  not @is_ashore(delays, at) and any trip: Int {
-    trip >= 0 and @is_last_to_come_aboard(delays, trip, at) and worked == @shift_on(trip)
+  not @is_ashore(delays, at) and any number: Int {
+    number >= 0 and @is_last_to_come_aboard(delays, number, at) and worked == @shift_on(number)
   }
 }
 
@@ -108,15 +114,16 @@ pub spec fn Crew.misses(self, delays: Delays, number: Int) -> Bool {
 
 // Whether this is `crew`, but with nobody on the trips that it misses.
 pub spec fn Crew.is_without_missed(self, crew: Crew, delays: Delays) -> Bool {
-  identical(self, Crew { ..crew, sizes: @sizes }) and every trip: Int {
-    @sizes.size_of(trip) == if crew.misses(delays, trip) { 0 } else { crew.sizes.size_of(trip) }
+  identical(self, Crew { ..crew, sizes: @sizes }) and every number: Int {
+    @sizes.size_of(number)
+      == if crew.misses(delays, number) { 0 } else { crew.sizes.size_of(number) }
   }
 }
 
 // Whether this is the flight out or home of a trip that's made.
 pub spec fn Crew.travels_by(self, due: Int) -> Bool {
-  any trip: Int {
-    @is_made(trip) and (due == @due_out(trip) or due == @due_home(trip))
+  any number: Int {
+    @is_made(number) and (due == @due_out(number) or due == @due_home(number))
   }
 }
 
@@ -152,25 +159,25 @@ pub proof fn only_a_flight_moves_crew(
 
   claim crew.presence(delays, later) == crew.presence(delays, at)
 
-  prove every trip: Int { is_flight_due(timetable, crew.due_out(trip)) }
-  prove every trip: Int { is_flight_due(timetable, crew.due_home(trip)) }
-  prove every trip: Int {
-    crew.has_come_aboard(delays, trip, later) == crew.has_come_aboard(delays, trip, at)
+  prove every number: Int { is_flight_due(timetable, crew.due_out(number)) }
+  prove every number: Int { is_flight_due(timetable, crew.due_home(number)) }
+  prove every number: Int {
+    crew.has_come_aboard(delays, number, later) == crew.has_come_aboard(delays, number, at)
   }
 }
 
 // The shift that the rotation alone gives the crew, or none in its time off.
 pub spec fn Crew.scheduled_shift(self, at: Int) -> Shift? {
-  trip = @rotation_at(at)
-  if trip >= 0 and at < @full_term(trip) { some(@shift_on(trip)) } else { none }
+  number = @rotation_at(at)
+  if number >= 0 and at < @full_term(number) { some(@shift_on(number)) } else { none }
 }
 
 // How many of the crew are aboard if every flight is on time.
 pub spec fn Crew.scheduled_people(self, at: Int) -> Int {
   claim result >= 0
 
-  trip = @rotation_at(at)
-  if @is_made(trip) and at < @due_home(trip) { @sizes.size_of(trip) } else { 0 }
+  number = @rotation_at(at)
+  if @is_made(number) and at < @due_home(number) { @sizes.size_of(number) } else { 0 }
 }
 
 // With no delays, a crew keeps to its schedule.
@@ -183,16 +190,16 @@ pub proof fn keeps_to_schedule(crew: Crew, at: Minute) {
 }
 
 // A crew that has landed stays aboard until its flight home really flies.
-pub proof fn late_flight_keeps_crew_aboard(crew: Crew, delays: Delays, trip: Int, at: Minute) {
-  require crew.is_made(trip)
-  require delays.real_time(crew.due_out(trip)) <= at < delays.real_time(crew.due_home(trip))
+pub proof fn late_flight_keeps_crew_aboard(crew: Crew, delays: Delays, number: Int, at: Minute) {
+  require crew.is_made(number)
+  require delays.real_time(crew.due_out(number)) <= at < delays.real_time(crew.due_home(number))
   claim crew.presence(delays, at) is not none
 }
 
 // A crew that has gone home from its earlier trips stays ashore until its flight out really flies.
-pub proof fn late_flight_keeps_crew_ashore(crew: Crew, delays: Delays, trip: Int, at: Minute) {
-  require at < crew.due_out(trip + 1) and at < delays.real_time(crew.due_out(trip))
-  require every earlier in 0..trip {
+pub proof fn late_flight_keeps_crew_ashore(crew: Crew, delays: Delays, number: Int, at: Minute) {
+  require at < crew.due_out(number + 1) and at < delays.real_time(crew.due_out(number))
+  require every earlier in 0..number {
     if crew.is_made(earlier) { delays.real_time(crew.due_home(earlier)) <= at }
   }
 
@@ -203,9 +210,9 @@ pub proof fn late_flight_keeps_crew_ashore(crew: Crew, delays: Delays, trip: Int
 // missed.
 pub proof fn only_a_landing_changes_shift(crew: Crew, delays: Delays, at: Minute, later: Minute) {
   require at <= later
-  require every trip: Int {
-    if crew.is_made(trip) and not crew.misses(delays, trip) {
-      not (at < delays.real_time(crew.due_out(trip)) <= later)
+  require every number: Int {
+    if crew.is_made(number) and not crew.misses(delays, number) {
+      not (at < delays.real_time(crew.due_out(number)) <= later)
     }
   }
 
@@ -222,19 +229,19 @@ pub proof fn missed_trips_count_for_nothing(
   delays: Delays,
   at: Minute,
 ) {
-  require every trip: Int {
-    if not crew.misses(delays, trip) { sizes.size_of(trip) == crew.sizes.size_of(trip) }
+  require every number: Int {
+    if not crew.misses(delays, number) { sizes.size_of(number) == crew.sizes.size_of(number) }
   }
 
   spec resized = Crew { ..crew, sizes }
   claim resized.presence(delays, at) == crew.presence(delays, at)
 
-  prove every trip: Int {
-    resized.has_come_aboard(delays, trip, at) == crew.has_come_aboard(delays, trip, at)
+  prove every number: Int {
+    resized.has_come_aboard(delays, number, at) == crew.has_come_aboard(delays, number, at)
   }
 
-  prove every trip: Int {
-    resized.is_on_trip(delays, trip, at) == crew.is_on_trip(delays, trip, at)
+  prove every number: Int {
+    resized.is_on_trip(delays, number, at) == crew.is_on_trip(delays, number, at)
   }
 
   prove (resized.presence(delays, at)?.people else 0) == (crew.presence(delays, at)?.people else 0)
@@ -269,12 +276,12 @@ pub proof fn schedule_repeats(crew: Crew, at: Int, days: Int) {
   repeat = shortest_repeat(crew.shifts)
   cycles = days / crew.cycle_length()
   trips = cycles * repeat
-  trip = crew.rotation_at(at)
+  number = crew.rotation_at(at)
 
   // The later time is the same point of a later trip, which has the same shift.
-  prove crew.full_term(trip + trips) == crew.full_term(trip) + days * 24 * 60
-  prove crew.rotation_at(at + days * 24 * 60) == trip + trips
+  prove crew.full_term(number + trips) == crew.full_term(number) + days * 24 * 60
+  prove crew.rotation_at(at + days * 24 * 60) == number + trips
 
   // A steady crew is home from the last trip that was given a size, and later ones are all alike.
-  if trip > (crew.sizes.last_entered else -1) { size_settles(crew.sizes, trip, trip + trips) }
+  if number > (crew.sizes.last_entered else -1) { size_settles(crew.sizes, number, number + trips) }
 }

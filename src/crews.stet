@@ -109,9 +109,9 @@ fn Crew.latest_trip_number(self, at: Minute) -> Int {
 // The number of the first trip that's due out on or after this day, unless the crew finishes first.
 pub fn Crew.next_trip_number(self, day: Day) -> Int? {
   claim if result is some(next) { @is_planned(next) }
-  claim every trip: Int {
-    if @is_planned(trip) {
-      (@day_out(trip) >= day) == (result is some(next) and trip >= next)
+  claim every number: Int {
+    if @is_planned(number) {
+      (@day_out(number) >= day) == (result is some(next) and number >= next)
     }
   }
 
@@ -143,13 +143,13 @@ pub fn Crew.is_booked_on(self, due: Minute) -> Bool {
 // schedule alone, and the last trip may be one that everyone is away from.
 pub fn Crew.home_before_finish(self) -> Minute? {
   claim (result is not none)
-    == (@finish is some(finish) and @is_planned(0) and every trip: Int {
-      if @is_planned(trip) { @full_term(trip) < finish }
+    == (@finish is some(finish) and @is_planned(0) and every number: Int {
+      if @is_planned(number) { @full_term(number) < finish }
     })
 
   claim if result is some(home) {
-    any trip: Int {
-      @is_planned(trip) and not @is_planned(trip + 1) and home == @full_term(trip)
+    any number: Int {
+      @is_planned(number) and not @is_planned(number + 1) and home == @full_term(number)
     }
   }
 
@@ -287,23 +287,23 @@ fn Crew.largest_held_by_trips(self, last: Int, delays: Delays, at: Minute) -> He
 // The size of the largest trip that's held aboard, found by looking through the overdue flights.
 fn Crew.largest_held_by_delays(self, delays: Delays, at: Minute) -> Headcount {
   claim result == 0 or @has_trip_aboard(delays, at, result)
-  claim every trip: Int {
-    if @is_held(delays, trip, at) { @sizes.size_of(trip) <= result }
+  claim every number: Int {
+    if @is_held(delays, number, at) { @sizes.size_of(number) <= result }
   }
 
   var largest: Headcount = 0
   for due, flies in delays.flown {
     invariant largest == 0 or @has_trip_aboard(delays, at, largest)
-    invariant every trip: Int {
-      if @is_held(delays, trip, at) and @sizes.size_of(trip) > largest {
-        _rest.has(@due_home(trip))
+    invariant every number: Int {
+      if @is_held(delays, number, at) and @sizes.size_of(number) > largest {
+        _rest.has(@due_home(number))
       }
     }
 
     if not (due <= at < flies) { continue }
     number = @latest_trip_number(due)
-    prove every trip: Int {
-      if @is_planned(trip) and @due_home(trip) == due { trip == number }
+    prove every other: Int {
+      if @is_planned(other) and @due_home(other) == due { other == number }
     }
 
     if number >= 0 and @trip(number).is_aboard(delays, at) {

@@ -164,9 +164,9 @@ test "a crew that's held over several trips counts the same, however many others
   expect crew.presence(late, minute("2027-04-10 15:00")) is none
 }
 
-fn away_from(trips: [Int]) -> Crew {
+fn away_from(numbers: [Int]) -> Crew {
   var crew = drillers()
-  for trip in trips { crew.sizes.leave_off(trip, 20) }
+  for number in numbers { crew.sizes.leave_off(number, 20) }
   crew
 }
 

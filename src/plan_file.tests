@@ -120,7 +120,7 @@ test "a rotation is made of whole days that fit in the calendar" {
 // The sizes of the divers' trips of January 4 and 21, and February 7 and 24.
 fn diver_sizes(lines: Str) -> List<Int> {
   crew = parse("{lines}\nseats: 40\nflight early: 09:30\n{divers}").crews[0]
-  List.filled_by(4, trip => Int(crew.sizes.on_trip(trip)))
+  List.filled_by(4, number => Int(crew.sizes.on_trip(number)))
 }
 
 test "a change applies to each trip that's due out on or after its date" {

@@ -18,14 +18,14 @@ pub proof fn only_cycles_repeat(crew: Crew, since: Int, days: Int) {
   trips = days / crew.rotation_days()
   repeat = shortest_repeat(crew.shifts)
   rounds = max(crew.rotation_at(since), 0) + 1
-  first_trip = rounds * crew.shifts.size
+  first_number = rounds * crew.shifts.size
 
   // Follow one round of the shifts, which begins after `since`.
-  landing_repeats(crew, since, days, first_trip)
+  landing_repeats(crew, since, days, first_number)
   prove every i in 0..crew.shifts.size { crew.shift_on(i + trips) == crew.shift_on(i) } by {
-    landing_repeats(crew, since, days, first_trip + i)
-    prove (first_trip + i).floor_mod(crew.shifts.size) == i
-    prove (first_trip + i + trips).floor_mod(crew.shifts.size)
+    landing_repeats(crew, since, days, first_number + i)
+    prove (first_number + i).floor_mod(crew.shifts.size) == i
+    prove (first_number + i + trips).floor_mod(crew.shifts.size)
       == (i + trips).floor_mod(crew.shifts.size)
   }
 
@@ -37,23 +37,23 @@ pub proof fn only_cycles_repeat(crew: Crew, since: Int, days: Int) {
 
 // A crew is ashore in the minute before it lands, and aboard in the next. That only happens again
 // when a later trip begins.
-proof fn landing_repeats(crew: Crew, since: Int, days: Int, trip: Int) {
+proof fn landing_repeats(crew: Crew, since: Int, days: Int, number: Int) {
   require days > 0 and crew.repeats_after(days, since)
-  require trip >= 0 and crew.due_out(trip) > since
+  require number >= 0 and crew.due_out(number) > since
   claim days % crew.rotation_days() == 0
-  claim crew.shift_on(trip + days / crew.rotation_days()) == crew.shift_on(trip)
+  claim crew.shift_on(number + days / crew.rotation_days()) == crew.shift_on(number)
 
-  landing = Exactly { value: crew.due_out(trip) }
+  landing = Exactly { value: crew.due_out(number) }
   before = Exactly { value: landing.value - 1 }
   later = landing.value + days * 24 * 60
-  prove crew.rotation_at(landing.value) == trip
-  prove crew.rotation_at(before.value) == trip - 1
-  prove crew.scheduled_shift(later) == some(crew.shift_on(trip))
+  prove crew.rotation_at(landing.value) == number
+  prove crew.rotation_at(before.value) == number - 1
+  prove crew.scheduled_shift(later) == some(crew.shift_on(number))
   prove crew.rotation_at(later - 1) != crew.rotation_at(later)
 
   // A new trip begins in that very minute.
   prove crew.due_out(crew.rotation_at(later)) == later
-  prove days == (crew.rotation_at(later) - trip) * crew.rotation_days()
+  prove days == (crew.rotation_at(later) - number) * crew.rotation_days()
 }
 
 proof fn shortest_repeat_holds(crew: Crew) {
@@ -64,22 +64,22 @@ spec fn Crew.shifts_repeat_after(self, trips: Int) -> Bool {
   every i in 0..@shifts.size { @shift_on(i + trips) == @shift_on(i) }
 }
 
-proof fn repeat_holds_for_any_trip(crew: Crew, trips: Int, trip: Int) {
+proof fn repeat_holds_for_any_trip(crew: Crew, trips: Int, number: Int) {
   require crew.shifts_repeat_after(trips)
-  claim crew.shift_on(trip + trips) == crew.shift_on(trip)
+  claim crew.shift_on(number + trips) == crew.shift_on(number)
 
-  i = trip.floor_mod(crew.shifts.size)
-  prove (i + trips).floor_mod(crew.shifts.size) == (trip + trips).floor_mod(crew.shifts.size)
+  i = number.floor_mod(crew.shifts.size)
+  prove (i + trips).floor_mod(crew.shifts.size) == (number + trips).floor_mod(crew.shifts.size)
 }
 
-proof fn repeats_are_dropped(crew: Crew, trips: Int, trip: Int, many: Int) {
+proof fn repeats_are_dropped(crew: Crew, trips: Int, number: Int, many: Int) {
   require trips > 0 and many >= 0 and crew.shifts_repeat_after(trips)
-  claim crew.shift_on(trip + many) == crew.shift_on(trip + many % trips)
+  claim crew.shift_on(number + many) == crew.shift_on(number + many % trips)
   decreases many
 
   if many >= trips {
-    repeats_are_dropped(crew, trips, trip, many - trips)
-    repeat_holds_for_any_trip(crew, trips, trip + many - trips)
+    repeats_are_dropped(crew, trips, number, many - trips)
+    repeat_holds_for_any_trip(crew, trips, number + many - trips)
   }
 }
 
