@@ -1,5 +1,6 @@
-// Crews and visitors, and which trip they're on at a given time.
-part crew_changes, crew_rules, shortest_cycle
+// Crews and visitors, and which trip they're on at a given time. A `number` is the number of one
+// of a crew's trips, counted from 0, and a `trip` is always a Trip.
+part crew_definitions, crew_lemmas, shortest_cycle
 
 import ./calendar { ClockTime, Day, Days, Minute, day_after, minute_of, minutes_per_day }
 import ./delays { Delays, is_flight_due }

@@ -1,5 +1,5 @@
 // How the crews' cycles combine, and when they peak together.
-part cycle_rules
+part cycle_lemmas
 
 import big { Nat }
 import ./calendar { Day, Span, is_rising, last_day }

@@ -1,5 +1,5 @@
 // All that the galley manager has entered, and the meals that its rotations alone make.
-part grounding
+part grounding_lemmas
 
 import ./calendar { ClockTime, Day, Minute, minute_of }
 import ./crews { Crew, Visitors }
