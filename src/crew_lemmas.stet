@@ -66,6 +66,29 @@ pub proof fn only_a_landing_changes_shift(crew: Crew, delays: Delays, at: Minute
   }
 }
 
+// A crew's count and its shift depend only on which of its trips have come aboard, and on the sizes
+// of those that still are.
+proof fn same_trips_give_same_presence(crew: Crew, other: Crew, delays: Delays, at: Minute) {
+  require other.shifts == crew.shifts
+  require every number: Int {
+    other.has_come_aboard(delays, number, at) == crew.has_come_aboard(delays, number, at)
+  }
+
+  require every number: Int {
+    other.is_on_trip(delays, number, at) == crew.is_on_trip(delays, number, at)
+  }
+
+  require every number: Int {
+    if crew.is_on_trip(delays, number, at) {
+      other.sizes.size_of(number) == crew.sizes.size_of(number)
+    }
+  }
+
+  claim other.presence(delays, at) == crew.presence(delays, at)
+
+  prove (other.presence(delays, at)?.people else 0) == (crew.presence(delays, at)?.people else 0)
+}
+
 // A missed trip gives just the counts and the shifts that it would if everyone were away from it.
 pub proof fn missed_trips_count_for_nothing(
   crew: Crew,
@@ -80,15 +103,7 @@ pub proof fn missed_trips_count_for_nothing(
   spec resized = Crew { ..crew, sizes }
   claim resized.presence(delays, at) == crew.presence(delays, at)
 
-  prove every number: Int {
-    resized.has_come_aboard(delays, number, at) == crew.has_come_aboard(delays, number, at)
-  }
-
-  prove every number: Int {
-    resized.is_on_trip(delays, number, at) == crew.is_on_trip(delays, number, at)
-  }
-
-  prove (resized.presence(delays, at)?.people else 0) == (crew.presence(delays, at)?.people else 0)
+  same_trips_give_same_presence(crew, resized, delays, at)
 }
 
 // Except while a flight is overdue, a crew is where it would have been with no delays at all, and
@@ -137,13 +152,7 @@ pub proof fn finish_alters_nothing_sooner(crew: Crew, delays: Delays, at: Minute
   spec endless = Crew { ..crew, finish: none }
   claim crew.presence(delays, at) == endless.presence(delays, at)
 
-  prove every number: Int {
-    endless.has_come_aboard(delays, number, at) == crew.has_come_aboard(delays, number, at)
-  }
-
-  prove every number: Int {
-    endless.is_on_trip(delays, number, at) == crew.is_on_trip(delays, number, at)
-  }
+  same_trips_give_same_presence(crew, endless, delays, at)
 }
 
 // The size of a trip makes no difference until it's due out, even if everyone is away.
@@ -157,15 +166,7 @@ pub proof fn size_alters_nothing_sooner(crew: Crew, sizes: TripSizes, delays: De
   spec resized = Crew { ..crew, sizes }
   claim resized.presence(delays, at) == crew.presence(delays, at)
 
-  prove every number: Int {
-    resized.has_come_aboard(delays, number, at) == crew.has_come_aboard(delays, number, at)
-  }
-
-  prove every number: Int {
-    resized.is_on_trip(delays, number, at) == crew.is_on_trip(delays, number, at)
-  }
-
-  prove (resized.presence(delays, at)?.people else 0) == (crew.presence(delays, at)?.people else 0)
+  same_trips_give_same_presence(crew, resized, delays, at)
 }
 
 // Every trip keeps its flight out and its shift, and its flight home unless the finish is sooner.
