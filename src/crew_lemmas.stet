@@ -85,8 +85,6 @@ proof fn same_trips_give_same_presence(crew: Crew, other: Crew, delays: Delays, 
   }
 
   claim other.presence(delays, at) == crew.presence(delays, at)
-
-  prove (other.presence(delays, at)?.people else 0) == (crew.presence(delays, at)?.people else 0)
 }
 
 // A missed trip gives just the counts and the shifts that it would if everyone were away from it.
