@@ -23,12 +23,6 @@ pub proof fn nothing_flies_in_a_spell(delays: Delays, timetable: [ClockTime], du
   }
 }
 
-// Whether everyone travels by these flights.
-pub spec fn Plan.keeps_to(self, timetable: [ClockTime]) -> Bool {
-  @crews.all(crew => crew.keeps_to(timetable))
-    and @visitors.all(party => party.trip.keeps_to(timetable))
-}
-
 // In each minute of a spell, everyone is where they were a minute ago, unless a flight with its own
 // `delay` line flies then.
 pub proof fn nobody_moves_in_a_spell(

@@ -46,3 +46,9 @@ pub fn Plan.has_anyone_on(self, due: Minute) -> Bool {
 
   @crews.any(crew => crew.is_booked_on(due)) or @visitors.any(party => party.trip.is_booked_on(due))
 }
+
+// Whether everyone travels by these flights.
+pub spec fn Plan.keeps_to(self, timetable: [ClockTime]) -> Bool {
+  @crews.all(crew => crew.keeps_to(timetable))
+    and @visitors.all(party => party.trip.keeps_to(timetable))
+}
