@@ -1,8 +1,17 @@
 # Offshore rotation headcount
 
-Combines crews' on-and-off cycles, visitors and flight delays into counts for a galley's four daily
-meals. It also prints the length of the combined cycle, the coming dates that need a second sitting,
-and the days when the cycles peak together.
+This program tells the manager of an offshore platform's galley how many people to feed. You write a
+*plan*, which is a text file that lists the seats, the daily helicopters, the crews, the visitors and
+any delays. The program counts who is aboard and awake for each of four daily meals. It also prints
+the coming dates that need a second sitting, and the days when the crews' cycles peak together.
+
+A *trip* is one stay on the platform, from the flight out to the flight home. Visitors make one trip.
+A crew makes one after another, on a *rotation* such as two weeks on and three weeks off.
+
+## Running it
+
+Run these commands in the project's folder. The first builds the program as `tmp/main`, and the second
+reports on [example.plan](example.plan).
 
     stet build
     tmp/main example.plan --from 2027-01-07 --days 3 --ahead 7
@@ -28,8 +37,24 @@ Peak of the cycles, Thu 2027-01-07 to Sun 2028-03-05
   Wed 2027-01-13                    lunch, dinner
   Thu 2027-01-14 to Mon 2027-01-18  breakfast, lunch, dinner
   Tue 2027-01-19                    breakfast, lunch
-  ...
+  Tue 2027-03-16                    dinner
+  Wed 2027-03-17                    breakfast, lunch
+  Tue 2027-04-20                    dinner
+  Wed 2027-04-21 to Tue 2027-04-27  breakfast, dinner
+  Wed 2027-04-28                    breakfast
+  Tue 2027-05-25                    dinner
+  Wed 2027-05-26 to Mon 2027-06-07  breakfast, lunch, dinner
+  and 62 more, from Tue 2027-06-08
 ```
+
+The report has four sections.
+- **Meal counts** gives the number of diners at each meal.
+- **Combined cycle** is how long it takes until every crew is back on the same day of its rotation and
+  the same shift. The counts may repeat sooner, as when two crews of one size relieve each other.
+- **Second sittings** lists the meals that exceed the seats. If two sittings won't seat everyone, it
+  says how many will.
+- **Peak of the cycles** is the largest meal that the crews alone ever make from the first date on, with
+  every flight on time. Ten lines of its dates are printed, and then how many more dates there are.
 
 | Option | Meaning | Default |
 |-|-|-|
@@ -37,17 +62,18 @@ Peak of the cycles, Thu 2027-01-07 to Sun 2028-03-05
 | `--days N` | Days of meal counts | 14 |
 | `--ahead N` | Days to check for second sittings | 90, or `--days` if that's more |
 
-Give `-` as the plan to read standard input. The exit code is 1 for a mistake in the plan, 2 for a
-wrong option or a file that can't be read, and 3 if the report can't be written.
+Give `-` in place of the plan's file to read standard input.
 
-The peak is searched for day by day. If the combined cycle runs to thousands of years, that takes
-about a second for every four crews.
+Messages go to standard error and begin with `headcount`, which is this program's name for itself. A
+mistake in the plan is refused, with no report. A *warning* points out something that you may not have
+meant. It comes whatever dates the report covers, and changes neither the report nor the exit code.
+The exit code is 0 for a report, 1 for a mistake in the plan, 2 for a wrong option or a file that can't
+be read, and 3 if the report can't be written.
 
-## The plan
+## Writing a plan
 
-A plan is a text file like [example.plan](example.plan). Its lines may come in any order, and one
-that begins with `#` is a comment. Only `seats` is required. A number can't have a sign, so a `change`
-gives the new size, and not `+3`. A time is on the 24-hour clock, with two digits for the hour, so
+A plan's lines may come in any order, and one that begins with `#` is a comment. Only `seats` is
+required. A number can't have a sign. A time is on the 24-hour clock, with two digits for the hour, so
 `2:00` and `9:30` are refused.
 
 ```
@@ -67,41 +93,16 @@ grounded 2027-02-09 morning: until 2027-02-11 08:00
 - **awake** changes a shift's waking hours. Otherwise `day` is awake from 05:00 to 22:00, and
   `night` from 17:00 to 10:00.
 - **flight** names a daily helicopter, and the time when it drops people off and picks them up.
-- **crew** starts with the trip that `arrive` gives, so for a crew that's aboard now, give the date
-  when it came out. `leave` is only needed if it goes home by another flight. Successive trips take
-  the `shifts` in turn, and with none, the crew works days.
-- **visitors** make one trip. They keep the day shift's hours, unless they have `shift night`.
+- **crew** starts with the trip that `arrive` gives, and isn't counted before then. So for a crew
+  that's aboard now, give the date when it came out. `leave` is only needed if it goes home by another
+  flight. Successive trips take the `shifts` in turn, and with none, the crew works days.
+- **visitors** keep the day shift's hours, unless they have `shift night`.
 - **delay** holds up everyone who arrives or leaves by that date's flight. For a delay within the
-  day, write just the time, as in `until 14:00`.
+  day, write just the time, as in `until 14:00`. If nobody is booked on the flight there's a warning,
+  since the date may be mistyped.
 - **grounded** is written like a `delay`, and holds up the later flights too.
 
-## When every flight is grounded
-
-```
-grounded 2027-01-11 morning: until 2027-01-14 08:00
-```
-
-This holds that flight, and every later one that's due before the `until` minute. They all fly in that
-minute, so the report is what a `delay` line for each would give. A flight that has its own `delay`
-line flies when that says, even while the rest are grounded. Since that line may have been forgotten,
-it gets a warning if anyone is booked on the flight, and it flies from the minute that a spell's first
-flight is due, up to but not including the `until` minute. If the flight is really held too, give its
-line the spell's `until`.
-
-```
-headcount: warning: the delayed flight of Tue 2027-01-19 09:30 flies Wed 2027-01-20 14:00, while flights are grounded until Sat 2027-01-23 08:00
-```
-
-A flight that nobody is booked on only gets a warning if it has its own `delay` line. People who
-[miss a whole trip](#when-a-delay-makes-people-miss-their-trip) are still warned about, as when their
-flights out and home are both held.
-
-A plan may have several `grounded` lines, in any order. One is refused if a `delay` line with its
-flight and `until` would be, if its `until` date is more than 30 days after its own, or if its first
-flight is due during another's spell, up to and including that one's `until` minute. If the fog lasts
-longer, change the line's `until`.
-
-## When a crew finishes, changes size or has people away
+### When a crew finishes, changes size or has people away
 
 ```
 crew Drilling: people 22, on 2 weeks, off 3 weeks, arrive 2027-01-05 morning, finish 2027-04-28 afternoon
@@ -113,7 +114,7 @@ away 2027-03-16 Drilling: people 3
   out before that flight is. If the last is due home later, it goes home by that flight instead. It
   can't [keep a crew on](#when-a-crew-stays-on).
 - **change** sets the size of each trip that's due out on or after its date, so a trip that's under
-  way keeps its size. Where several apply, the latest date wins.
+  way keeps its size. Give the new size, and not `+3`. Where several apply, the latest date wins.
 - **away** leaves that many people off the one trip that's due out on its date. If that's everyone,
   the trip isn't made, but still takes its turn in the shifts.
 
@@ -127,7 +128,7 @@ lines has had its effect.
 A plan is refused if a `finish` isn't after its crew's first flight out, if a `change` or an `away`
 has no crew or no trip to apply to, or if more people are away than the trip has.
 
-## When a crew stays on
+### When a crew stays on
 
 A `finish` never makes a trip longer. If it's due after the crew's last trip is due home, the crew
 still leaves with that trip, and there's a warning. The last trip is the last that's due out before
@@ -145,12 +146,12 @@ crew Deck: people 22, on 2 weeks, off 2 weeks, arrive 2027-01-05 morning, finish
 visitors Deck overrun: people 22, arrive 2027-01-19 morning, leave 2027-01-21 afternoon
 ```
 
-## When a delay makes people miss their trip
+### When a delay makes people miss their trip
 
-A trip is missed if its flight out lands in or after the minute that its flight home leaves, with the
-delays of both taken into account. Nobody is counted for that trip, and it gets a line on standard
-error, whatever dates the report covers. The exit code is still 0. The trip still takes its turn in the
-shifts, but a crew that's held aboard from an earlier trip stays on the shift that it was working.
+A trip is *missed* if its flight out lands in or after the minute that its flight home leaves, with the
+delays of both taken into account. Nobody is counted for that trip, and it gets one warning. It still
+takes its turn in the shifts, but a crew that's held aboard from an earlier trip stays on the shift
+that it was working.
 
 ```
 headcount: warning: visitors Auditors will miss the trip of Fri 2027-01-08: the flight out lands Sat 2027-01-09 11:00, and the flight home leaves Sat 2027-01-09 09:30
@@ -163,99 +164,114 @@ If the people do come, enter when they'll go home, which has to be after they la
   Like any delay, this holds up everyone else on the flight too. If `finish` shortens the trip, its
   flight home is the `finish` flight.
 
-## What's proved, and what's tested
+### When every flight is grounded
 
-The proofs start from the names, numbers, dates and times that were read from the plan. Reading those
-correctly is only tested, and so is the wording of what's printed. Arithmetic is checked for overflow
-as the program runs, and the proofs are about the runs where none occurs.
+```
+grounded 2027-01-11 morning: until 2027-01-14 08:00
+```
 
-Below, a trip is *made* unless an `away` takes everyone off it or it's due out at or after its crew's
-`finish`. So a trip that's missed because of a delay still counts as made.
+This line starts a *spell*, which runs from the minute that its flight is due, up to but not including
+its `until` minute. Every flight that's due during the spell flies in the `until` minute, so the report
+is what a `delay` line for each would give. Missed trips get their warnings, but a flight that nobody
+is booked on only gets one if it has its own `delay` line.
 
-Proved, of the counts:
-- A meal's count is the people who are aboard and awake when it's served.
-- Each crew or party of visitors counts once, and a crew counts as the largest of its trips that are
-  aboard. People who are entered on two lines, as for a new rotation, count twice while both are aboard.
-- A crew is aboard from when a trip's flight out really lands until that trip's flight home really
-  leaves, and at no other time.
-- A crew works the shift of the latest trip that's made, has landed and isn't missed. So however long
-  it's held aboard, only such a landing changes its shift. A missed trip gives the same counts and
-  shifts as one that everyone is away from.
-- Whenever no flight is overdue, every crew is where it would have been with no delays, at the
-  same size and on the same shift.
-- A meal gets the fewest sittings that seat everyone. Of the dates that `--ahead` covers, just those
-  with a meal that exceeds the seats are listed for a second sitting, in order and once each.
+A flight that has its own `delay` line flies when that says, even while the rest are grounded. Since
+that line may have been forgotten, there's a warning if the flight flies during a spell with anyone
+booked on it. If the flight is really held too, give its line the spell's `until`.
 
-Proved, of `finish`, `change` and `away`:
-- Applying a `change` sets the size of just the trips that are due out on or after its date, and
-  applying an `away` takes its people off just the trip of its date.
-- Whatever the delays, a `finish` alters no count before its flight is due, and a trip's size alters
-  none before that trip is due out.
-- Every trip keeps its flight out and its shift, and its flight home unless the `finish` is sooner.
-- Once a finished crew's flights home have all flown, it's never counted again.
-- A crew is booked on exactly the flights of the trips that it makes.
-- A `finish` is found to be late exactly when all the crew's trips are due home before it, and the
-  time that's given with it is when the last of them is.
+```
+headcount: warning: the delayed flight of Tue 2027-01-19 09:30 flies Wed 2027-01-20 14:00, while flights are grounded until Sat 2027-01-23 08:00
+```
 
-Only tested are that every such line is applied to its own crew, in the order of their dates so that
-the latest wins, and which lines are refused.
+A plan may have several `grounded` lines. One is refused if a `delay` line with its flight and `until`
+would be, if its `until` date is more than 30 days after its own date, or if it starts during another
+spell or in that one's `until` minute. If the fog lasts longer, change the line's `until`.
 
-Proved, of `grounded`, whose *spell* runs from when its first flight is due to its `until` minute:
-- A flight with no `delay` line flies in the `until` minute if it's due during a spell. Otherwise it
-  flies on time.
-- Before the `until` minute, only flights with their own `delay` lines fly during a spell. Except when
-  one of those flies, no crew or visitors land, leave, or change in number or shift.
-- The program finds exactly the flights that fly during a spell with someone booked on them, each with
-  the time that it flies and that spell's `until`, in the order that they were due.
-- A plan is refused if an `until` date is more than 30 days after its line's own, or if a spell starts
-  during another or in its `until` minute.
+## Limits
 
-Only tested are which line a refusal names, and that empty flights are spared their warnings.
+- A crew that's entered again for a new rotation counts twice while a delay holds the old one aboard.
+- A `change` that's dated before `arrive` outranks the size on the crew's line. A change that's undone
+  within one trip alters nothing, so enter a short increase as a `visitors` line.
+- A `delay` has no limit of 30 days, so a wrong year holds a crew for a year.
+- A warning that can't be written leaves the exit code 0.
+- A far-off `finish`, such as 9999-12-31, or a mix of odd rotations, makes the search for the peak slow,
+  and crews that have finished add to that. A search through thousands of years takes about a second
+  for every four crews, and the peak may then be centuries off. Leave `finish` out if there's no end yet.
+- A delay of centuries, together with thousands of late or grounded flights, slows a very long report.
 
-Proved, of the cycles:
-- With flights on time, every crew with no `finish` repeats itself after the combined cycle, once it
-  has started and its `change` and `away` lines have had their effect. No shorter time brings all
-  those crews back to the same day of their rotations and the same shift.
-- The peak counts only the crews, with every flight on time. They make no larger meal on any date
-  from `--from` on.
-- The search for the peak covers one whole combined cycle after the last `arrive`, `finish`, `change`
-  or `away` of a crew has had its effect, unless the calendar ends sooner.
-- The peak's days are exactly the searched days that reach it, in order and once each.
+## What's proved, and what's only tested
 
-Proved, of missed trips:
-- Of the trips that are made, the program finds exactly those whose flight out lands in or after the
-  minute that their flight home leaves. Each has its own group's name, and they're in the order that
-  the flights out were due.
-- On every trip that's made, people are either aboard in the minute that their flight out lands, or
-  the trip is found to be missed. Visitors whose trip is found to be missed are never aboard.
+A rule that's *proved* holds for every plan, and `stet prove --thorough` checks the proofs. A rule
+that's *only tested* has been tried on many plans, by `stet test --thorough --scripts`. In short, the
+counting is proved, while reading the plan's words and wording the output are only tested. Arithmetic
+is checked for overflow as the program runs, and the proofs are about the runs where none occurs.
 
-Only tested are that each missed trip, flight in a spell and late `finish` that's found gets one
-warning, the order of the groups on one flight, the order of the kinds of warning, and that no warning
-changes anything in the report.
+### Proved
 
-Proved, of the report's cells and lines:
-- The table has a row for each date, and a column for each meal in the order that they're served.
-  Each cell is its meal's count, with a star exactly when that exceeds the seats.
-- The lines of second sittings cover exactly the dates that need one. The meals picked for each
-  date are those that exceed the seats, with their counts, and their sittings if two won't do.
-- The peak's lines cover its first days, and leave days out only once there are ten lines. The
-  meals picked for each date are those that reach the peak.
+The proofs start from the names, numbers, dates and times that were read from a plan, and follow them
+to the report. Here a trip is *made* unless an `away` takes everyone off it, or it's due out at or after
+its crew's `finish`. So a missed trip still counts as made.
 
-Only tested are turning the options into dates, how dates and times are spelled, joining and lining up
-the cells, the headings, the sentences that give the cycle, the peak and how many more dates it has,
-and the printing itself. So is the warning about a delay that holds nobody up. The tests compare every
-word that the command prints with a slow model's, for generated plans.
+1. **The plan.** A plan is only accepted if every line is blank, a comment or of a known kind. It has
+   one group for each `crew` or `visitors` line, and no others. It's refused if a spell's `until` date
+   is more than 30 days after its line's own, or if a spell starts during another or in its `until`
+   minute. That no flight is given two delays is checked on every run.
+2. **The flights.** A flight with a `delay` line flies when that says. Any other flies in the `until`
+   minute if it's due during a spell, and otherwise on time. So during a spell nobody lands, leaves or
+   changes shift, except when a flight with its own `delay` line flies.
+3. **The trips.** Applying a `change` sets the size of just the trips that are due out on or after its
+   date, and applying an `away` takes its people off just the trip of its date. Every trip keeps its
+   flight out and its shift, and its flight home unless a `finish` is sooner. A trip's size alters no
+   count before that trip is due out, and a `finish` alters none before its flight is due.
+4. **Who is aboard.** On each trip that's made, people are aboard from when the flight out really lands
+   until the flight home really leaves. They're aboard at no other time, so a finished crew is never
+   counted once its flights home have all flown. A crew works the shift of the latest trip that's made,
+   has landed and isn't missed. Whenever no flight is overdue, every crew is where it would have been
+   with no delays, at the same size and on the same shift.
+5. **The meals.** A meal's count is the people who are aboard and awake when it's served. Each crew or
+   party of visitors counts once, and a crew counts as the largest of its trips that are aboard. A meal
+   gets the fewest sittings that seat everyone.
+6. **The cycle and the peak.** With flights on time, every crew with no `finish` repeats itself after
+   the combined cycle, once it has started and its `change` and `away` lines have had their effect. No
+   shorter time brings all those crews back to the same day of their rotations and the same shift. With
+   flights on time, the crews alone make no meal larger than the peak on any date from `--from` on. The
+   search covers one whole cycle after the crews' lines have all had their effect, unless the calendar
+   ends sooner, and the peak's dates are exactly the searched dates that reach it.
+7. **What's found for the warnings.** Of the trips that are made, the program finds exactly those that
+   are missed. It finds exactly the flights that fly during a spell with someone booked on them. Both
+   are in the order that they were due. It finds a `finish` to be late exactly when all the crew's trips
+   are due home before it. Each finding has the right names and times.
+8. **The report's cells and lines.** The table has a row for each date and a column for each meal, in
+   the order that they're served. Each cell is its meal's count, with a star exactly when that exceeds
+   the seats. The second sittings are exactly the meals that exceed the seats on the dates that
+   `--ahead` covers, with their counts, and their sittings if two won't do. The peak's lines have the
+   meals that reach it on its first dates, and leave dates out only once there are ten lines. In both
+   lists the dates are in order, and once each.
 
-Proved, of a plan that's accepted:
-- Every line that isn't blank or a comment is of a known kind.
-- It has one group for each `crew` or `visitors` line and no others.
-- The flight of each `delay` line flies at the time that was read from it, and no other is late
-  unless it's grounded. That no flight is given two delays is checked on every run.
+### Only tested
 
-Only tested are splitting the text into lines and words, that `seats`, `meal`, `awake` and `flight`
-lines take effect, that a repeated line, a sign and an hour of one digit are refused, and that a good
-plan is accepted. The tests also damage a plan at every position, and put control characters there, to
-check that no part of it is skipped without a refusal.
+- **Reading the plan is only tested.** That covers splitting it into lines and words, reading each
+  value, and applying the `seats`, `meal`, `awake` and `flight` lines. It covers giving each `finish`,
+  `change` and `away` to its own crew, in the order of their dates. It also covers accepting a good plan,
+  every refusal that isn't listed above, and which line a refusal names.
+- **Printing the warnings is only tested.** That covers giving one warning for each finding, their
+  wording, the order of the kinds, of the groups on one flight and of late finishes, and that no warning
+  changes the report. The warning about a flight that nobody is booked on is only tested too, as is
+  sparing the empty flights that a spell holds.
+- **Printing the report is only tested.** That covers turning the options into dates, spelling dates
+  and times, joining and lining up the cells, the headings and sentences, and writing it all out.
+- **Speed is only tested.** Within the limits above, a count stays quick however long a delay is and
+  however far off its date.
 
-Speed is only tested. A count stays quick however long a delay is and however far off its date, but a
-delay of centuries together with thousands of late or grounded flights slows a very long report.
+The tests compare every word that the command prints with a slow model's, for generated plans. They
+also damage a plan at every position, to check that no part of it is skipped without a refusal.
+
+## Finding your way in the code
+
+The code is in src/, where main.stet is the command. plan_file.stet reads the text into a `Plan`, using
+the readers in lines/. delays.stet says when flights really fly, and crews.stet says who is aboard.
+From those, meal_counts.stet counts the meals, cycles.stet finds the cycle and the peak, and report.stet
+words them. warnings.stet has all four warnings.
+
+A module's tests are beside it. Whole runs of the command are in runs/, by subject, and the slow model
+is in model/. The scripts in the project's test/ folder try the built program.

@@ -75,6 +75,16 @@ test "the whole report" {
   })
 }
 
+const readme: [u8] = embed "../README.md"
+const example_plan: [u8] = embed "../example.plan"
+
+test "the example in README.md runs as shown" {
+  options = "--from 2027-01-07 --days 3 --ahead 7"
+  printed = run_plan(example_plan.utf8_lossy(), options)
+  expect printed.exit_code == 0 and printed.stderr == ""
+  expect readme.contains("tmp/main example.plan {options}\n\n```\n{printed.stdout}```")
+}
+
 test "a midnight meal at 00:30 is its date's first, and a meal may need three sittings" {
   plan = """
     seats: 10
