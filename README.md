@@ -202,7 +202,7 @@ spell or in that one's `until` minute. If the fog lasts longer, change the line'
 ## What's proved, and what's only tested
 
 A rule that's *proved* holds for every plan, and `stet prove --thorough` checks the proofs. A rule
-that's *only tested* has been tried on many plans, by `stet test --thorough --scripts`. In short, the
+that's *only tested* has been tried on examples, by `stet test --thorough --scripts`. In short, the
 counting is proved, while reading the plan's words and wording the output are only tested. Arithmetic
 is checked for overflow as the program runs, and the proofs are about the runs where none occurs.
 
@@ -223,11 +223,12 @@ its crew's `finish`. So a missed trip still counts as made.
    date, and applying an `away` takes its people off just the trip of its date. Every trip keeps its
    flight out and its shift, and its flight home unless a `finish` is sooner. A trip's size alters no
    count before that trip is due out, and a `finish` alters none before its flight is due.
-4. **Who is aboard.** On each trip that's made, people are aboard from when the flight out really lands
-   until the flight home really leaves. They're aboard at no other time, so a finished crew is never
-   counted once its flights home have all flown. A crew works the shift of the latest trip that's made,
-   has landed and isn't missed. Whenever no flight is overdue, every crew is where it would have been
-   with no delays, at the same size and on the same shift.
+4. **Who is aboard.** On each trip that's made, a crew is aboard from when the flight out really lands
+   until the flight home really leaves. It's aboard at no other time, so a finished crew is never
+   counted once its flights home have all flown. Visitors are aboard when they land, or never if they
+   miss their trip. A crew works the shift of the latest trip that's made, has landed and isn't missed.
+   Whenever no flight is overdue, every crew is where it would have been with no delays, at the same
+   size and on the same shift.
 5. **The meals.** A meal's count is the people who are aboard and awake when it's served. Each crew or
    party of visitors counts once, and a crew counts as the largest of its trips that are aboard. A meal
    gets the fewest sittings that seat everyone.
@@ -240,7 +241,7 @@ its crew's `finish`. So a missed trip still counts as made.
 7. **What's found for the warnings.** Of the trips that are made, the program finds exactly those that
    are missed. It finds exactly the flights that fly during a spell with someone booked on them. Both
    are in the order that they were due. It finds a `finish` to be late exactly when all the crew's trips
-   are due home before it. Each finding has the right names and times.
+   are due home before it. A missed trip has its own group's name, and the others have the right times.
 8. **The report's cells and lines.** The table has a row for each date and a column for each meal, in
    the order that they're served. Each cell is its meal's count, with a star exactly when that exceeds
    the seats. The second sittings are exactly the meals that exceed the seats on the dates that
